@@ -1,0 +1,36 @@
+// What the page tests share.
+import test_tabs { BrowserTab, css, open_tab, wait }
+import vectors
+import ./projection { Position }
+
+// Every frame redraws the whole map, so the tests ask for few of them.
+pub fn open_map(address: Str = "/") -> BrowserTab {
+  tab = open_tab(address)
+  tab.set_frame_rate(4)
+  tab
+}
+
+// Clicks something that sets the map moving, and waits until it has stopped.
+pub fn click_and_settle(tab: BrowserTab, label: Str) {
+  tab.click(label)
+  wait(1500ms)
+}
+
+pub fn path_of(tab: BrowserTab, selector: Str) -> Text {
+  tab.attribute(css(selector), "d") else panic("that isn't a path")
+}
+
+// The strokes in a path's data, each as the positions that it joins.
+pub fn strokes_in(path: Str) -> List<List<Position>> {
+  strokes = path.replace("Z", "").split('M').list().filter(stroke => not stroke.is_empty())
+  strokes.map(stroke => stroke.split('L').list().map(position_in))
+}
+
+pub fn position_in(text: Str) -> Position {
+  (x, y) = text.cut(' ')
+  vectors.vec2(number_in(x), number_in(y else ""))
+}
+
+pub fn number_in(text: Str) -> F64 {
+  text.replace(",", "").to_float() else panic("that isn't a number")
+}

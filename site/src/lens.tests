@@ -1,0 +1,33 @@
+import ./projection { Projection }
+import ./sphere { at_degrees }
+
+const frame = Frame { width: 1000.0, height: 700.0 }
+
+test "any place can be put at the center, with north above it" (north: i8, east_degrees: i8) {
+  place = at_degrees(F64(north) * 0.6, F64(east_degrees) * 1.41)
+  through = Lens(Shape(each(Projection.all)), facing(place), frame)
+  expect through.position_of(place) is some(middle) and middle.length() < 0.01
+
+  above = through.position_of(sphere.travel(place, sphere.heading(place, sphere.north_pole), 0.1))
+  expect above is some(position) and position.x.abs() < 0.01 and position.y < -10.0
+}
+
+test "east is to the right, and a position leads back to its place" {
+  through = Lens(Shape(each(Projection.all)), facing(at_degrees(30.0, 170.0)), frame, zoom: 2.0)
+  place = at_degrees(20.0, -150.0)
+  position = through.position_of(place) else panic("every projection shows it")
+  expect position.x > 50.0
+  expect through.place_at(position) is some(found) and sphere.distance_km(found, place) < 0.1
+}
+
+test "the globe hides its far side" {
+  through = Lens(Shape(:globe), facing(front), frame)
+  expect through.position_of(at_degrees(0.0, 91.0)) is none
+  expect through.lines([sphere.arc(at_degrees(0.0, 100.0), at_degrees(0.0, -100.0), 100.0)]) == ""
+}
+
+test "a line that crosses the edge is drawn as two" {
+  through = Lens(Shape(:plate_carree), facing(front), frame)
+  path = through.lines([[at_degrees(0.0, 179.1), at_degrees(0.0, -179.1)]])
+  expect path.replace("e-1", "") == "M4876 0L4900 0M-4900 0L-4876 0"
+}

@@ -1,0 +1,51 @@
+// What a map is made of: paths, each in one of a few inks.
+import ./lens { Lens }
+import ./sphere { Point }
+import ./terrain { Terrain }
+
+pub table Ink | fill: Literal | stroke: Literal | width: F64 | opacity: F64 {
+  rim         | "none"        | "#2c4650"       | 3.0        | 1.0
+  sea         | "#8fb8bf"     | "none"          | 0.0        | 1.0
+  shallows    | "#a9cbcc"     | "none"          | 0.0        | 1.0
+  land        | "#f0e2bd"     | "none"          | 0.0        | 1.0
+  forests     | "#cfd5a3"     | "none"          | 0.0        | 1.0
+  hills       | "#b99a6b"     | "none"          | 0.0        | 0.3
+  peaks       | "#9c7b52"     | "none"          | 0.0        | 0.35
+  ice         | "#fbfaf4"     | "none"          | 0.0        | 0.9
+  grid        | "none"        | "#2c4650"       | 0.5        | 0.25
+  equator     | "none"        | "#2c4650"       | 0.9        | 0.4
+  coast       | "none"        | "#3f5a5e"       | 0.7        | 1.0
+}
+
+pub data Layer { ink: Ink, path: Text }
+
+pub fn ground(terrain: Terrain, through: Lens) -> List<Layer> {
+  (land, coast) = through.areas_and_shores(terrain.coasts)
+  outline = through.outline()
+  [
+    Layer { ink: :rim, path: outline },
+    Layer { ink: :sea, path: outline },
+    Layer { ink: :shallows, path: through.areas(terrain.shallows) },
+    Layer { ink: :land, path: land },
+    Layer { ink: :forests, path: through.areas(terrain.forests) },
+    Layer { ink: :hills, path: through.areas(terrain.hills) },
+    Layer { ink: :peaks, path: through.areas(terrain.peaks) },
+    Layer { ink: :ice, path: through.areas(terrain.ice) },
+    Layer { ink: :grid, path: through.lines(grid()) },
+    Layer { ink: :equator, path: through.lines([parallel(0.0)]) },
+    Layer { ink: :coast, path: coast },
+  ]
+}
+
+fn grid() -> List<List<Point>> {
+  meridians = List.filled_by(12, i => meridian(F64(i) * 30.0))
+  meridians + [-60.0, -30.0, 30.0, 60.0].map(parallel)
+}
+
+fn meridian(longitude: F64) -> List<Point> {
+  List.filled_by(91, i => sphere.at_degrees(F64(i) * 2.0 - 90.0, longitude))
+}
+
+fn parallel(latitude: F64) -> List<Point> {
+  List.filled_by(181, i => sphere.at_degrees(latitude, F64(i) * 2.0))
+}
