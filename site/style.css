@@ -41,20 +41,28 @@
 
 h1 { margin: 0; font-size: 1.7rem; font-weight: 500; letter-spacing: 0; }
 
+.segmented { background: var(--muted); }
 .segmented [aria-pressed="true"] { color: var(--night); background: var(--gold); }
 
 .caption { flex: 1 1 16rem; margin: 0; color: var(--muted-foreground); }
 .caption b { color: var(--foreground); }
 
+.center { margin: 0; color: var(--muted-foreground); font-variant-numeric: tabular-nums; }
+.center span { display: inline-block; min-width: 7.5em; color: var(--foreground); }
+
 /* The map */
 
 .map { position: relative; overflow: hidden; }
 
-.map > svg {
+.surface { position: absolute; inset: 0; cursor: grab; touch-action: none; user-select: none; outline-offset: -2px; }
+.surface:active { cursor: grabbing; }
+
+.surface > svg {
   position: absolute;
   inset: 0;
   width: 100%;
   height: 100%;
+  pointer-events: none;
   stroke-linecap: round;
   stroke-linejoin: round;
 }

@@ -1,6 +1,8 @@
+import icons { Icon }
 import ./camera
 import ./map_view { WorldMap }
 import ./projection { Projection }
+import ./sphere
 
 view Page() {
   <div class="atlas">
@@ -12,6 +14,10 @@ view Page() {
       <WorldMap/>
       <footer>
         <p class="caption"><b>"{camera.projection.title}. "</b>{camera.projection.description()}</p>
+        <p class="center">"Center " <span>{sphere.coordinates(camera.center)}</span></p>
+        <button class="ghost small" on.click={camera.center_on(camera.center)}>
+          <Icon name={icons.compass}/>"North up"
+        </button>
       </footer>
     </main>
   </div>

@@ -1,12 +1,56 @@
 // How the viewer is looking at the planet.
-import ./lens { Frame, Lens }
-import ./projection { Projection, Shape }
+import ./lens { Frame, Lens, Turn }
+import ./projection { Position, Projection, Shape }
+import ./sphere { Point }
+
+pub const closest_zoom = 6.0
 
 pub var projection = Projection.mercator
 var shape = Shape(:mercator)
+var turn = Turn.identity()
+pub var zoom = 1.0
+pub var frame = frame_for_window()
 
-pub var frame = Frame { width: 1000.0, height: 720.0 }
-pub live through = Lens(@shape, lens.facing(lens.front), @frame)
+pub live through = Lens(@shape, @turn, @frame, zoom: @zoom)
+pub live center = lens.center_of(@turn)
+
+// A phone gets a smaller frame, so that its labels and lines aren't shrunk along with the map.
+fn frame_for_window() -> Frame {
+  if Window.size().0 < 600 { return Frame { width: 480.0, height: 430.0 } }
+  Frame { width: 1000.0, height: 720.0 }
+}
+
+task fit_frame {
+  loop {
+    await Window.wait_for(["resize"])
+    @frame = frame_for_window()
+  }
+}
+
+pub fn drag(from: Position, to: Position) {
+  glide_to.stop()
+  @turn = @through.dragged(@turn, from, to)
+}
+
+pub fn nudge(by: Position) {
+  glide_to.stop()
+  @turn = lens.nudged(@turn, by / @zoom)
+}
+
+pub fn zoom_by(factor: F64) { @zoom = (@zoom * factor).clamp(1.0, closest_zoom) }
+
+pub fn center_on(place: Point) { glide_to(lens.facing(place)) }
+
+pub action glide_to(target: Turn) {
+  restart if running
+
+  start = copy @turn
+  var tween = Tween {}
+  while not tween.is_over() {
+    tween.advance(await Window.next_frame())
+    @turn = start.slerp(target, tween.share())
+  }
+}
 
 pub fn choose(next: Projection) {
   @projection = next

@@ -34,3 +34,18 @@ pub fn position_in(text: Str) -> Position {
 pub fn number_in(text: Str) -> F64 {
   text.replace(",", "").to_float() else panic("that isn't a number")
 }
+
+pub fn center_of(tab: BrowserTab) -> Text { tab.texts(css(".center span")).join("") }
+
+// Moves the mouse to a position in the picture, whose frame is 1000 by 720.
+pub fn point_at(tab: BrowserTab, position: Position) {
+  box = tab.bounding_box(css(".surface"))
+  offset = position * min(box.width / 1000.0, box.height / 720.0)
+  tab.point_at(css(".surface"), box.width / 2.0 + offset.x, box.height / 2.0 + offset.y)
+}
+
+pub fn click_at(tab: BrowserTab, position: Position) {
+  point_at(tab, position)
+  tab.pointer_down()
+  tab.pointer_up()
+}

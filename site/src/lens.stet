@@ -30,6 +30,12 @@ pub data Frame { width: F64, height: F64 }
 
 pub fn Frame.view_box(self) -> Text { "{-@width / 2.0} {-@height / 2.0} {@width} {@height}" }
 
+// The picture is drawn as large as fits in its element, and in the middle of it.
+pub fn Frame.position_under(self, x: F64, y: F64, element: Frame) -> Position {
+  pixels_a_unit = min(element.width / @width, element.height / @height)
+  vectors.vec2(x - element.width / 2.0, y - element.height / 2.0) / pixels_a_unit
+}
+
 // `scale` is the length of the globe's radius at the center of the picture.
 pub type Lens { shape: Shape, onto_sheet: Mat3<F64>, pub readonly scale: F64 }
 
@@ -51,6 +57,22 @@ pub fn Lens.position_of(self, place: Point) -> Position? {
 
 pub fn Lens.place_at(self, position: Position) -> Point? {
   @onto_sheet.transpose().apply(try @shape.unproject(position / @scale))
+}
+
+// The turn after a drag, which keeps the place that was grabbed under the pointer. Off the map
+// there's nothing to grab, so the globe rolls as if it had been dragged at its center.
+pub fn Lens.dragged(self, turn: Turn, from: Position, to: Position) -> Turn {
+  if @place_at(from) is some(grabbed) and @place_at(to) is some(target) {
+    roll = Turn.rotation_between(grabbed, target) else return turn
+    return turn.times(roll).normalize() else turn
+  }
+
+  nudged(turn, (to - from) / @scale)
+}
+
+// The turn after the center has been moved right and down by these angles.
+pub fn nudged(turn: Turn, by: Position) -> Turn {
+  about(sphere.north_pole, by.x).times(about(east, by.y)).times(turn).normalize() else turn
 }
 
 // These return SVG path data.

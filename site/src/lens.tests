@@ -31,3 +31,24 @@ test "a line that crosses the edge is drawn as two" {
   path = through.lines([[at_degrees(0.0, 179.1), at_degrees(0.0, -179.1)]])
   expect path.replace("e-1", "") == "M4876 0L4900 0M-4900 0L-4876 0"
 }
+
+test "a dragged place stays under the pointer" (x: i8, y: i8) {
+  (shape, turn) = (Shape(each(Projection.all)), facing(at_degrees(50.0, -120.0)))
+  (from, to) = (vectors.vec2(-150.0, 170.0), vectors.vec2(F64(x), F64(y)) * 1.5)
+  through = Lens(shape, turn, frame)
+  grabbed = through.place_at(from) else panic("that's on every map")
+  after = Lens(shape, through.dragged(turn, from, to), frame)
+  expect after.position_of(grabbed) is some(position) and (position - to).length() < 0.01
+}
+
+test "a drag beside the map rolls the center the same way" {
+  (shape, turn) = (Shape(:globe), facing(front))
+  dragged =
+    Lens(shape, turn, frame).dragged(turn, vectors.vec2(450.0, 0.0), vectors.vec2(480.0, 20.0))
+  position = Lens(shape, dragged, frame).position_of(front) else panic("it's still in view")
+  expect (position - vectors.vec2(30.0, 20.0)).length() < 0.5
+}
+
+// The picture is drawn at half size, with 150 pixels spare on each side.
+expect frame.position_under(150.0, 350.0, Frame { width: 800.0, height: 350.0 })
+  == vectors.vec2(-500.0, 350.0)
