@@ -66,3 +66,28 @@ h1 { margin: 0; font-size: 1.7rem; font-weight: 500; letter-spacing: 0; }
   stroke-linecap: round;
   stroke-linejoin: round;
 }
+
+.land-label { font: 600 11px var(--font-heading); fill: #3d3422; text-anchor: middle; letter-spacing: 0.14em; text-transform: uppercase; }
+.land-label text { paint-order: stroke; stroke: #f6edd3; stroke-width: 3; stroke-opacity: 0.75; }
+.land-label .note { font: 10.5px var(--font-sans); letter-spacing: 0; }
+
+/* The notebook */
+
+.notebook {
+  --background: var(--paper);
+  --card: #fffcf3;
+  --border: #ded2b6;
+  display: flex;
+  flex-direction: column;
+  min-height: 0;
+  color: var(--foreground);
+  background: var(--paper);
+}
+
+.notebook > header { display: flex; align-items: center; justify-content: space-between; padding: 1rem 1.25rem 0.5rem; }
+.notebook h2 { margin: 0; font-size: 1.6rem; font-weight: 500; }
+
+.eyebrow { margin: 0; font-size: 0.72rem; letter-spacing: 0.1em; text-transform: uppercase; color: var(--muted-foreground); }
+
+.leaf { display: grid; grid-template-columns: minmax(0, 1fr); align-content: start; gap: 0.9rem; padding: 1rem 1.25rem; overflow-y: auto; }
+.leaf p { margin: 0; }

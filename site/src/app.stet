@@ -1,6 +1,7 @@
 import icons { Icon }
 import ./camera
 import ./map_view { WorldMap }
+import ./notebook { Notebook }
 import ./projection { Projection }
 import ./sphere
 
@@ -20,6 +21,7 @@ view Page() {
         </button>
       </footer>
     </main>
+    <Notebook/>
   </div>
 }
 

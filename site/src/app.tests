@@ -24,3 +24,17 @@ test "a projection that's chosen in the middle of a change still arrives" {
   click_and_settle(tab, "Mercator")
   expect path_of(tab, ".ink-land") == before
 }
+
+test "a new planet has its own address, and Back returns to the last one" {
+  tab = open_map("/?planet=12")
+  before = path_of(tab, ".ink-land")
+  tab.click("New planet")
+  expect path_of(tab, ".ink-land") != before and tab.address() != "/?planet=12"
+  tab.back()
+  expect path_of(tab, ".ink-land") == before and tab.is_visible("Planet no. 12")
+}
+
+test "an address with no usable number shows the first planet" {
+  tab = open_map(each("/?planet=-1", "/?planet=mars", "/?planet=99999999999"))
+  expect tab.is_visible("Planet no. 7")
+}

@@ -1,7 +1,10 @@
-// What the page tests share.
+// What the tests share.
 import test_tabs { BrowserTab, css, open_tab, wait }
 import vectors
+import ./field { Field }
 import ./projection { Position }
+import ./sphere { Point }
+import ./terrain { Terrain }
 
 // Every frame redraws the whole map, so the tests ask for few of them.
 pub fn open_map(address: Str = "/") -> BrowserTab {
@@ -48,4 +51,22 @@ pub fn click_at(tab: BrowserTab, position: Position) {
   point_at(tab, position)
   tab.pointer_down()
   tab.pointer_up()
+}
+
+// A terrain with no scenery.
+pub fn terrain_of(height: Field) -> Terrain {
+  Terrain {
+    height,
+    coasts: height.contours(0.0),
+    shallows: [],
+    forests: [],
+    hills: [],
+    peaks: [],
+    ice: [],
+  }
+}
+
+// How far a point is inside a circle, as the height of a round land.
+pub fn inside(center: Point, km: F64, point: Point) -> F64 {
+  km - sphere.distance_km(center, point)
 }

@@ -75,6 +75,17 @@ pub fn nudged(turn: Turn, by: Position) -> Turn {
   about(sphere.north_pole, by.x).times(about(east, by.y)).times(turn).normalize() else turn
 }
 
+// The area that a ring seems to enclose, going by the scale at the map's center.
+pub fn Lens.apparent_km2(self, ring: Ring) -> F64 {
+  var doubled = 0.0
+  for area in sheet.lay_region([ring], @onto_sheet).areas {
+    corners = area.map(spot => @shape.project(spot))
+    for i, corner in corners { doubled += corners[(i + 1) % corners.size].cross(corner) }
+  }
+
+  max(doubled, 0.0) / 2.0 * sphere.radius_km * sphere.radius_km
+}
+
 // These return SVG path data.
 
 pub fn Lens.outline(self) -> Text { @polygons([sheet.border()]) }

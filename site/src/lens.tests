@@ -52,3 +52,16 @@ test "a drag beside the map rolls the center the same way" {
 // The picture is drawn at half size, with 150 pixels spare on each side.
 expect frame.position_under(150.0, 350.0, Frame { width: 800.0, height: 350.0 })
   == vectors.vec2(-500.0, 350.0)
+
+test "a small circle seems as large as each projection's formula says" {
+  (projection, latitude, expected) = each(
+    (Projection.mercator, 60.0, 4.0),
+    (Projection.plate_carree, 60.0, 2.0),
+    (Projection.equal_earth, 60.0, 1.0),
+    (Projection.azimuthal, 90.0, 1.5708),
+    (Projection.globe, 60.0, 0.5),
+  )
+  ring = sphere.circle(at_degrees(latitude, 0.0), 100.0, 60)
+  through = Lens(Shape(projection), facing(front), frame, zoom: 3.0)
+  expect (through.apparent_km2(ring) / sphere.area_km2(ring)).is_near(expected, 0.01)
+}

@@ -2,14 +2,12 @@
 import vectors
 import extra/gestures
 import extra/zoomable/buttons
+import ./atlas
 import ./camera
 import ./lens { Frame }
 import ./projection { Position }
 import ./scene { Layer }
 import ./sphere
-import ./terrain
-
-var land = terrain.invent(7)
 
 // An arrow key rolls the globe by ten degrees.
 const key_step = 10.0.to_radians()
@@ -39,7 +37,8 @@ pub view WorldMap() {
       on.keydown={press_key(event)}
     >
       <svg viewBox={camera.frame.view_box()} aria-hidden="true">
-        <Layers layers={scene.ground(@land, camera.through)}/>
+        <Layers layers={scene.ground(atlas.world.terrain, camera.through)}/>
+        <LandLabels/>
       </svg>
     </div>
     <buttons.Buttons
@@ -77,5 +76,17 @@ view Layers(layers: [Layer]) {
       stroke-width={ink.width}
       opacity={ink.opacity}
     />
+  }
+}
+
+view LandLabels() {
+  for label in scene.land_labels(atlas.world.lands, camera.through) {
+    <g
+      class="land-label"
+      transform="translate({label.position.x.to_fixed(1)} {label.position.y.to_fixed(1)})"
+    >
+      <text>{label.name}</text>
+      <text class="note" y="13">{label.note}</text>
+    </g>
   }
 }

@@ -1,5 +1,7 @@
 // What a map is made of: paths, each in one of a few inks.
+import ./lands { Land }
 import ./lens { Lens }
+import ./projection { Position }
 import ./sphere { Point }
 import ./terrain { Terrain }
 
@@ -48,4 +50,13 @@ fn meridian(longitude: F64) -> List<Point> {
 
 fn parallel(latitude: F64) -> List<Point> {
   List.filled_by(181, i => sphere.at_degrees(latitude, F64(i) * 2.0))
+}
+
+pub data Label { key name: Text, note: Text, position: Position }
+
+pub fn land_labels(lands: [Land], through: Lens) -> List<Label> {
+  lands.filter_map(land => {
+    position = try land.inland.filter_map(point => through.position_of(point)).first()
+    Label { name: land.name, note: "×{land.swelling(through).to_fixed(1)}", position }
+  })
 }
