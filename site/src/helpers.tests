@@ -2,6 +2,8 @@
 import test_tabs { BrowserTab, css, open_tab, wait }
 import vectors
 import ./field { Field }
+import ./flocks { Flock, Hawks, Home }
+import ./migration { Flight }
 import ./projection { Position }
 import ./sphere { Point }
 import ./terrain { Terrain }
@@ -69,4 +71,12 @@ pub fn terrain_of(height: Field) -> Terrain {
 // How far a point is inside a circle, as the height of a round land.
 pub fn inside(center: Point, km: F64, point: Point) -> F64 {
   km - sphere.distance_km(center, point)
+}
+
+// A flight through these latitudes and longitudes.
+pub fn flight_through(degrees: [(F64, F64)], hawks: Hawks) -> Flight {
+  stops = degrees.map(((north, east)) => sphere.at_degrees(north, east))
+  summer = Home { land: "North", place: stops[0] }
+  winter = Home { land: "South", place: stops[stops.size - 1] }
+  Flight { flock: Flock { name: "Flock of {hawks}", hawks, summer, winter }, legs: [], stops, track: stops }
 }

@@ -1,0 +1,50 @@
+// What can be counted from one place on the globe.
+import ./migration { Flight }
+import ./sphere { Point }
+
+// A flock is routed through a lookout if it passes this close. The map draws that circle.
+pub const sight_km = 300.0
+
+// `flights` has the positions of the flights that were seen, with the largest flock first.
+pub data Tally { flights: List<Size>, hawks: Int }
+
+pub fn tally(place: Point, flights: [Flight]) -> Tally {
+  // The count is exactly the sum of the flocks that are routed through the lookout.
+  claim result.hawks
+    == flights.sum(flight => if passes(flight, place) { flight.flock.hawks } else { 0 })
+
+  // Those are the flocks that are listed, and the list adds up to the count.
+  claim every i in 0..flights.size { result.flights.has(i) == passes(flights[i], place) }
+  claim every i in result.flights { i < flights.size }
+  claim result.hawks == result.flights.sum(i => flights[i].flock.hawks)
+
+  // However a route winds past, no lookout sees more hawks than the planet has.
+  claim 0 <= result.hawks <= flights.sum(flight => flight.flock.hawks)
+
+  var seen = List<Size>(), hawks = 0
+  for i, flight in flights {
+    if not is_seen(flight, place) { continue }
+    seen.push(i)
+    hawks += flight.flock.hawks
+  }
+
+  seen.sort_by(i => -flights[i].flock.hawks)
+  Tally { flights: seen, hawks }
+}
+
+spec fn passes(flight: Flight, place: Point) -> Bool {
+  any i in 1..flight.stops.size {
+    sphere.distance_to_arc_km(place, flight.stops[i - 1], flight.stops[i]) <= sight_km
+  }
+}
+
+fn is_seen(flight: Flight, place: Point) -> Bool {
+  claim result == passes(flight, place)
+
+  for i in 1..flight.stops.size {
+    nearest_km = sphere.distance_to_arc_km(place, flight.stops[i - 1], flight.stops[i])
+    if nearest_km <= sight_km { return true }
+  }
+
+  false
+}
