@@ -91,3 +91,6 @@ h1 { margin: 0; font-size: 1.7rem; font-weight: 500; letter-spacing: 0; }
 
 .leaf { display: grid; grid-template-columns: minmax(0, 1fr); align-content: start; gap: 0.9rem; padding: 1rem 1.25rem; overflow-y: auto; }
 .leaf p { margin: 0; }
+
+.notebook > footer { margin-top: auto; padding: 0.8rem 1.25rem; border-top: 1px solid var(--border); }
+.notebook > footer label { font-weight: 400; }

@@ -1,11 +1,21 @@
 // Which planet is on show. Its number is in the address, so a link or Back leads to the same one.
 import router
+import ./migration
 import ./planet
+import ./routes { WaterCost }
 
 const first_seed: u32 = 7
 
 pub live seed = seed_in(router.query("planet")) else first_seed
 pub live world = planet.invent(@seed)
+
+pub var water_cost: WaterCost = migration.usual_water_cost
+
+// Routes follow from the planet and the cost of water. This file knows nothing of the camera.
+pub live flights = @world.flights(@water_cost)
+pub live streams = migration.streams(@flights)
+
+pub fn set_water_cost(cost: Int) { @water_cost = WaterCost.of(cost) else return }
 
 fn seed_in(text: Str?) -> u32? { u32.of(try (try text).to_int()) }
 

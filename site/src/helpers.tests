@@ -3,8 +3,9 @@ import test_tabs { BrowserTab, css, open_tab, wait }
 import vectors
 import ./field { Field }
 import ./flocks { Flock, Hawks, Home }
+import ./lens { Frame, Lens }
 import ./migration { Flight }
-import ./projection { Position }
+import ./projection { Position, Projection, Shape }
 import ./sphere { Point }
 import ./terrain { Terrain }
 
@@ -78,5 +79,24 @@ pub fn flight_through(degrees: [(F64, F64)], hawks: Hawks) -> Flight {
   stops = degrees.map(((north, east)) => sphere.at_degrees(north, east))
   summer = Home { land: "North", place: stops[0] }
   winter = Home { land: "South", place: stops[stops.size - 1] }
-  Flight { flock: Flock { name: "Flock of {hawks}", hawks, summer, winter }, legs: [], stops, track: stops }
+  Flight {
+    flock: Flock { name: "Flock of {hawks}", hawks, summer, winter },
+    legs: [],
+    stops,
+    track: stops,
+  }
+}
+
+// The strokes of every path in one ink.
+pub fn strokes_of(tab: BrowserTab, ink: Str) -> List<List<Position>> {
+  paths = List.filled_by(tab.count(css(".ink-{ink}")), i => {
+    path_of(tab, ":nth-child({i + 1} of .ink-{ink})")
+  })
+
+  paths.flat_map(path => strokes_in(path))
+}
+
+// The lens that the page starts with, or has once it has been centered on a place.
+pub fn lens_on(projection: Projection, center: Point) -> Lens {
+  Lens(Shape(projection), lens.facing(center), Frame { width: 1000.0, height: 720.0 })
 }

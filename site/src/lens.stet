@@ -94,6 +94,12 @@ pub fn Lens.lines(self, lines: [List<Point>]) -> Text {
   @strokes(lines.flat_map(line => sheet.lay_line(line, @onto_sheet)))
 }
 
+// Each is a stroke with no length, which a round cap makes into a dot.
+pub fn Lens.dots(self, places: [Point]) -> Text {
+  positions = places.filter_map(place => @position_of(place))
+  positions.map(position => "M{tenths(position.x)} {tenths(position.y)}Z").join("")
+}
+
 pub fn Lens.areas(self, rings: [Ring]) -> Text {
   @polygons(sheet.lay_region(rings, @onto_sheet).areas)
 }

@@ -38,6 +38,8 @@ pub view WorldMap() {
     >
       <svg viewBox={camera.frame.view_box()} aria-hidden="true">
         <Layers layers={scene.ground(atlas.world.terrain, camera.through)}/>
+        <Layers layers={scene.flyways(atlas.streams, camera.through)}/>
+        <Layers layers={scene.homes(atlas.world.flocks, camera.through)}/>
         <LandLabels/>
       </svg>
     </div>
@@ -73,7 +75,7 @@ view Layers(layers: [Layer]) {
       d={layer.path}
       fill={ink.fill}
       stroke={ink.stroke}
-      stroke-width={ink.width}
+      stroke-width={ink.width * layer.weight}
       opacity={ink.opacity}
     />
   }

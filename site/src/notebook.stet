@@ -15,5 +15,22 @@ pub view Notebook() {
       </button>
     </header>
     <div class="leaf"><LandsPage/></div>
+    <footer><WaterDial/></footer>
   </aside>
+}
+
+view WaterDial() {
+  <label>
+    <span>
+      "A hawk would fly " <b>"{atlas.water_cost} km"</b> " over land to avoid 1 km of sea"
+    </span>
+    <input
+      type="range"
+      min="1"
+      max="20"
+      aria-label="Cost of water"
+      value={Int(atlas.water_cost)}
+      on.input={atlas.set_water_cost(value)}
+    />
+  </label>
 }

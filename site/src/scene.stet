@@ -1,6 +1,8 @@
 // What a map is made of: paths, each in one of a few inks.
+import ./flocks { Flock }
 import ./lands { Land }
 import ./lens { Lens }
+import ./migration { Stream }
 import ./projection { Position }
 import ./sphere { Point }
 import ./terrain { Terrain }
@@ -17,9 +19,13 @@ pub table Ink | fill: Literal | stroke: Literal | width: F64 | opacity: F64 {
   grid        | "none"        | "#2c4650"       | 0.5        | 0.25
   equator     | "none"        | "#2c4650"       | 0.9        | 0.4
   coast       | "none"        | "#3f5a5e"       | 0.7        | 1.0
+  stream      | "none"        | "#b5441d"       | 1.0        | 1.0
+  home_ring   | "none"        | "#7a2a10"       | 6.0        | 1.0
+  summer      | "none"        | "#fffaf0"       | 3.6        | 1.0
 }
 
-pub data Layer { ink: Ink, path: Text }
+// `weight` multiplies the ink's width.
+pub data Layer { ink: Ink, path: Text, weight: F64 = 1.0 }
 
 pub fn ground(terrain: Terrain, through: Lens) -> List<Layer> {
   (land, coast) = through.areas_and_shores(terrain.coasts)
@@ -50,6 +56,26 @@ fn meridian(longitude: F64) -> List<Point> {
 
 fn parallel(latitude: F64) -> List<Point> {
   List.filled_by(181, i => sphere.at_degrees(latitude, F64(i) * 2.0))
+}
+
+// A stream is drawn wider for more hawks, and those of one width share a path.
+pub fn flyways(streams: [Stream], through: Lens) -> List<Layer> {
+  var by_width = Map<Int, List<List<Point>>>()
+  for stream in streams {
+    halves = (F64(stream.hawks).sqrt() / 32.0).to_int_clamped(2, 20)
+    by_width.get_or_insert(halves, []).push(stream.track)
+  }
+
+  by_width.map((halves, tracks) => {
+    Layer { ink: :stream, path: through.lines(tracks), weight: F64(halves) / 2.0 }
+  })
+}
+
+// A flock's summer home is an open dot, and its winter home a solid one.
+pub fn homes(flocks: [Flock], through: Lens) -> List<Layer> {
+  summers = through.dots(flocks.map(flock => flock.summer.place))
+  winters = through.dots(flocks.map(flock => flock.winter.place))
+  [Layer { ink: :home_ring, path: summers + winters }, Layer { ink: :summer, path: summers }]
 }
 
 pub data Label { key name: Text, note: Text, position: Position }
