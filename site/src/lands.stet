@@ -25,7 +25,7 @@ pub fn find(terrain: Terrain, seed: u32) -> List<Land> {
   }
 
   var lands = List<Land>()
-  unused_names = names.places(seed, 1)
+  unused_names = names.lands(seed)
   for i, outline in shores {
     // A lake's shore has all the rest of the globe on its left.
     area_km2 = sphere.area_km2(outline)
@@ -43,7 +43,8 @@ pub fn Land.heart(self) -> Point { @inland[0] }
 // How many times its true area the land takes up on a map.
 pub fn Land.swelling(self, through: Lens) -> F64 { through.apparent_km2(@outline) / @area_km2 }
 
-fn nearest_shore(shores: [Ring], point: Point) -> (Int, F64) {
+// Which of the shores is nearest to a point, and how many kilometers away it is.
+pub fn nearest_shore(shores: [Ring], point: Point) -> (Int, F64) {
   var nearest = 0, cosine = -1.0
   for i, shore in shores {
     for corner in shore {

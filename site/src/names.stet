@@ -10,11 +10,15 @@ const endings = [
   "ava", "mere", "ith", "ora", "und", "ene", "ria", "osk", "dal", "essa", "van", "ica",
 ]
 
-// A planet's places take their names from this list in turn, and no two begin with the same letter.
-pub fn places(seed: u32, use: Int) -> List<Text> {
-  var rng = random.stream(seed, use)
+// No two of a planet's names begin with the same letter.
+fn places(seed: u32) -> List<Text> {
+  var rng = random.stream(seed, 1)
   rng.sample(starts, starts.size).map(start => "{start}{endings[rng.below(endings.size)]}")
 }
+
+pub fn planet(seed: u32) -> Text { places(seed)[0] }
+pub fn crossings(seed: u32) -> List<Text> { places(seed)[1..8] }
+pub fn lands(seed: u32) -> List<Text> { places(seed)[8..] }
 
 const plumages = [
   "Ashen", "Barred", "Copper", "Dusky", "Ember", "Frosted", "Gilded", "Hooded", "Ivory", "Juniper",

@@ -1,5 +1,6 @@
 // Everything about a planet that follows from its number.
 import ./airways { Airways }
+import ./crossings { Crossing }
 import ./flocks { Flock }
 import ./lands { Land }
 import ./migration { Flight }
@@ -14,6 +15,7 @@ pub data Planet {
   lands: List<Land>,
   flocks: List<Flock>,
   sky: Airways,
+  crossings: List<Crossing>,
 }
 
 pub fn invent(seed: u32) -> Planet {
@@ -21,9 +23,11 @@ pub fn invent(seed: u32) -> Planet {
   named = lands.find(ground, seed)
   hatched = flocks.hatch(named, seed)
   sky = migration.chart_for(hatched, ground)
+  usual = migration.fly(hatched, sky, migration.usual_water_cost)
   Planet {
     seed,
-    name: names.places(seed, 0)[0],
+    crossings: crossings.find(ground, usual, names.crossings(seed)),
+    name: names.planet(seed),
     terrain: ground,
     lands: named,
     flocks: hatched,

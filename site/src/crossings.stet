@@ -1,0 +1,62 @@
+// The straits where flocks gather, which are what the viewer searches for.
+import ./lands
+import ./lookout
+import ./migration { Flight }
+import ./sphere { Point }
+import ./terrain { Terrain }
+
+// Its lookout stands on the `shore` that the hawks set out from.
+pub data Crossing { key name: Text, shore: Point, far_shore: Point }
+
+const least_flocks = 2
+const least_apart_km = 1700.0
+const sounding_km = 20.0
+
+// The busiest crossings come first, and there's at most one for each name.
+pub fn find(terrain: Terrain, flights: [Flight], names: [Text]) -> List<Crossing> {
+  hops = flights.flat_map(flight => hops_between_lands(terrain, flight))
+  counted = hops.map(hop => (hop, lookout.tally(hop.shore, flights)))
+  var found = List<Crossing>()
+  for (hop, tally) in counted.sorted_by(((_, tally)) => -tally.hawks) {
+    if tally.flights.size < least_flocks { continue }
+    if found.any(other => sphere.distance_km(other.shore, hop.shore) < least_apart_km) { continue }
+    name = names.get(found.size) else break
+    kind = kind_of(sphere.distance_km(hop.shore, hop.far_shore))
+    found.push(Crossing { name: "{name} {kind}", shore: hop.shore, far_shore: hop.far_shore })
+  }
+
+  found
+}
+
+fn kind_of(km: F64) -> Str {
+  if km < 200.0 { "Narrows" } else if km < 500.0 { "Strait" } else { "Passage" }
+}
+
+data Hop { shore: Point, far_shore: Point }
+
+// Cutting across a bay doesn't count, since it comes back to the same coast.
+fn hops_between_lands(terrain: Terrain, flight: Flight) -> List<Hop> {
+  var hops = List<Hop>(), last_dry = flight.stops[0], is_at_sea = false
+  for i in 1..flight.stops.size {
+    for point in sphere.arc(flight.stops[i - 1], flight.stops[i], sounding_km) {
+      is_dry = terrain.height.at(point) > 0.0
+      if is_dry and is_at_sea { hops.push(Hop { shore: last_dry, far_shore: point }) }
+      if is_dry { last_dry = point }
+      is_at_sea = not is_dry
+    }
+  }
+
+  hops.filter(hop => coast_at(terrain, hop.shore) != coast_at(terrain, hop.far_shore))
+}
+
+fn coast_at(terrain: Terrain, point: Point) -> Int { lands.nearest_shore(terrain.coasts, point).0 }
+
+// The crossing that's nearest to a place, if its water is within `reach_km`.
+pub fn near(all: [Crossing], place: Point, reach_km: F64) -> Crossing? {
+  nearest = try all.min_by(crossing => crossing.km_from(place))
+  if nearest.km_from(place) <= reach_km { nearest } else { none }
+}
+
+fn Crossing.km_from(self, place: Point) -> F64 {
+  sphere.distance_to_arc_km(place, @shore, @far_shore)
+}
