@@ -20,6 +20,8 @@
   --muted-foreground: #a9c0c2;
   --muted: #1c3740;
   --card: #1c3740;
+  --secondary: #28484f;
+  --popover: #28484f;
   --accent: #28484f;
   --border: #31525b;
   display: grid;
@@ -39,6 +41,7 @@
   padding: 0.8rem 1.5rem;
 }
 
+h1, h2, h3 { font-family: var(--font-heading); }
 h1 { margin: 0; font-size: 1.7rem; font-weight: 500; letter-spacing: 0; }
 
 .segmented { background: var(--muted); }
@@ -68,14 +71,23 @@ h1 { margin: 0; font-size: 1.7rem; font-weight: 500; letter-spacing: 0; }
 }
 
 .land-label { font: 600 11px var(--font-heading); fill: #3d3422; text-anchor: middle; letter-spacing: 0.14em; text-transform: uppercase; }
-.land-label text { paint-order: stroke; stroke: #f6edd3; stroke-width: 3; stroke-opacity: 0.75; }
+.land-label text { paint-order: stroke; stroke: #f6edd3; stroke-width: 3; stroke-opacity: 0.9; }
 .land-label .note { font: 10.5px var(--font-sans); letter-spacing: 0; }
+
+.crosshair { stroke: var(--night); opacity: 0.6; }
+
+.pin, .flag { font: 700 10px var(--font-sans); text-anchor: middle; fill: var(--gold); }
+.pin circle { fill: var(--night); stroke: var(--gold); }
+.flag { font-size: 12px; }
+.flag path { fill: var(--night); stroke: var(--night); stroke-width: 1.5; }
 
 /* The notebook */
 
 .notebook {
   --background: var(--paper);
   --card: #fffcf3;
+  --secondary: #eee3c8;
+  --accent: #e6d8b6;
   --border: #ded2b6;
   display: flex;
   flex-direction: column;
@@ -89,8 +101,36 @@ h1 { margin: 0; font-size: 1.7rem; font-weight: 500; letter-spacing: 0; }
 
 .eyebrow { margin: 0; font-size: 0.72rem; letter-spacing: 0.1em; text-transform: uppercase; color: var(--muted-foreground); }
 
-.leaf { display: grid; grid-template-columns: minmax(0, 1fr); align-content: start; gap: 0.9rem; padding: 1rem 1.25rem; overflow-y: auto; }
+.leaves { padding: 0.25rem 1.25rem; overflow-y: auto; }
+.leaf { display: grid; grid-template-columns: minmax(0, 1fr); align-content: start; gap: 0.9rem; padding: 0.9rem 0; }
 .leaf p { margin: 0; }
 
 .notebook > footer { margin-top: auto; padding: 0.8rem 1.25rem; border-top: 1px solid var(--border); }
 .notebook > footer label { font-weight: 400; }
+
+.lookout {
+  display: grid;
+  align-content: space-between;
+  gap: 0.5rem;
+  min-height: 12.5rem;
+  margin-bottom: 0.5rem;
+  padding: 0.9rem 1rem;
+  border: 1px solid var(--border);
+  border-radius: var(--radius);
+  background: var(--card);
+}
+
+.lookout > header { display: flex; align-items: start; justify-content: space-between; }
+.lookout p, .lookout h3 { margin: 0; }
+.notebook h3 { font-size: 1.25rem; font-weight: 500; }
+.count strong { font: 500 2.1rem/1 var(--font-heading); color: var(--primary-text); }
+
+.sum, .crossings { margin: 0; padding: 0; list-style: none; }
+.sum li, .crossings li { display: flex; align-items: center; gap: 0.7rem; margin: 0; }
+.sum li > :last-child, .crossings li > :last-child { margin-left: auto; }
+.crossings li { height: 2.35rem; border-top: 1px solid var(--border); }
+
+.rank { display: grid; place-items: center; width: 1.45rem; height: 1.45rem; border: 1px dashed var(--muted-foreground); border-radius: 50%; font-size: 0.75rem; }
+.found .rank { border: 0; color: var(--gold); background: var(--night); font-weight: 700; }
+
+.toasts { --toasts-inset: auto auto 4rem 1.5rem; }

@@ -1,4 +1,5 @@
 import icons { Icon }
+import widgets/toasts
 import ./camera
 import ./map_view { WorldMap }
 import ./notebook { Notebook }
@@ -22,6 +23,7 @@ view Page() {
       </footer>
     </main>
     <Notebook/>
+    <toasts.ToastList/>
   </div>
 }
 

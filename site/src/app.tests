@@ -36,5 +36,5 @@ test "a new planet has its own address, and Back returns to the last one" {
 
 test "an address with no usable number shows the first planet" {
   tab = open_map(each("/?planet=-1", "/?planet=mars", "/?planet=99999999999"))
-  expect tab.is_visible("Planet no. 7")
+  expect tab.is_visible("Planet no. 2")
 }

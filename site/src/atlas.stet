@@ -4,7 +4,7 @@ import ./migration
 import ./planet
 import ./routes { WaterCost }
 
-const first_seed: u32 = 7
+const first_seed: u32 = 2
 
 pub live seed = seed_in(router.query("planet")) else first_seed
 pub live world = planet.invent(@seed)

@@ -14,6 +14,7 @@ test "the polar land is huge on Mercator's map, and shrinks when it's put at the
   lands = planet.invent(3).lands
   polar = lands.max_by(land => land.heart().z) else panic("there's no land")
   tab = open_map("/?planet=3")
+  tab.click("Lands")
   expect tab.texts(css("tbody td:nth-child(2)"))
     == lands.map(land => (land.area_km2 / 1e6).to_fixed(1))
   expect swelling_of(tab, polar.name) > 5.0

@@ -1,12 +1,12 @@
-// The map itself.
+// The map, and what the pointer and the keys do to it.
 import vectors
 import extra/gestures
 import extra/zoomable/buttons
-import ./atlas
 import ./camera
+import ./fieldwork
 import ./lens { Frame }
+import ./picture { Picture }
 import ./projection { Position }
-import ./scene { Layer }
 import ./sphere
 
 // An arrow key rolls the globe by ten degrees.
@@ -14,6 +14,7 @@ const key_step = 10.0.to_radians()
 
 pub view WorldMap() {
   var pointers = gestures.Pointers.new()
+  var taps = gestures.Taps.new()
 
   fn move(event: PointerEvent) {
     motion = @pointers.move(event) else return
@@ -22,26 +23,27 @@ pub view WorldMap() {
     camera.zoom_by(motion.scale)
   }
 
+  fn tap(event: PointerEvent) {
+    post_near(place_under(event) else return)
+    if @taps.is_double(event) and fieldwork.post is some(post) { camera.center_on(post.place) }
+  }
+
   <div class="map">
     <div
+      id="map"
       class="surface"
       role="application"
-      aria-label="The map. Arrow keys roll it, and plus and minus zoom."
+      aria-label="The map. Arrow keys roll it, plus and minus zoom, and Enter posts a lookout at the center."
       tabindex="0"
       on.pointerdown={if event.button == 0 { @pointers.press(event) }}
       on.pointermove={move(event)}
-      on.pointerup={@pointers.lift(event)}
+      on.pointerup={if @pointers.lift(event) { tap(event) }}
       on.pointercancel={@pointers.cancel(event)}
-      on.dblclick={if place_under(event) is some(place) { camera.center_on(place) }}
       on.wheel.prevent={camera.zoom_by(gestures.wheel(event, always_zooms: true).scale)}
+      on.keydown.enter={post_near(camera.center)}
       on.keydown={press_key(event)}
     >
-      <svg viewBox={camera.frame.view_box()} aria-hidden="true">
-        <Layers layers={scene.ground(atlas.world.terrain, camera.through)}/>
-        <Layers layers={scene.flyways(atlas.streams, camera.through)}/>
-        <Layers layers={scene.homes(atlas.world.flocks, camera.through)}/>
-        <LandLabels/>
-      </svg>
+      <Picture/>
     </div>
     <buttons.Buttons
       can_zoom_in={camera.zoom < camera.closest_zoom}
@@ -59,36 +61,13 @@ fn place_under(event: PointerEvent) -> sphere.Point? {
   camera.through.place_at(position_under(event.x, event.y, event))
 }
 
+// A click reaches about a fingertip on the screen, so zooming in places a lookout more exactly.
+fn post_near(place: sphere.Point) { fieldwork.post_near(place, 500.0 / camera.zoom) }
+
 fn press_key(event: KeyEvent) {
   // A key moves by a tenth of the size that it's given.
   motion = gestures.key(event, key_step * 10.0, key_step * 10.0) else return
   event.prevent_default()
   camera.nudge(vectors.vec2(motion.dx, motion.dy))
   camera.zoom_by(motion.scale)
-}
-
-view Layers(layers: [Layer]) {
-  for i, layer in layers key i {
-    ink = layer.ink
-    <path
-      class="ink-{ink.name}"
-      d={layer.path}
-      fill={ink.fill}
-      stroke={ink.stroke}
-      stroke-width={ink.width * layer.weight}
-      opacity={ink.opacity}
-    />
-  }
-}
-
-view LandLabels() {
-  for label in scene.land_labels(atlas.world.lands, camera.through) {
-    <g
-      class="land-label"
-      transform="translate({label.position.x.to_fixed(1)} {label.position.y.to_fixed(1)})"
-    >
-      <text>{label.name}</text>
-      <text class="note" y="13">{label.note}</text>
-    </g>
-  }
 }

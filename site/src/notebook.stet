@@ -1,9 +1,19 @@
 // The panel beside the map.
 import icons { Icon }
+import widgets/tabs
 import ./atlas
+import ./crossings_page { CrossingsPage }
 import ./lands_page { LandsPage }
+import ./lookout_card { LookoutCard }
+
+table Leaf  | title: Str {
+  crossings | "Crossings"
+  lands     | "Lands"
+}
 
 pub view Notebook() {
+  var leaf = Leaf.crossings
+
   <aside class="notebook light" aria-label="Field notebook">
     <header>
       <hgroup>
@@ -14,7 +24,24 @@ pub view Notebook() {
         <Icon name={icons.dices}/>"New planet"
       </button>
     </header>
-    <div class="leaf"><LandsPage/></div>
+    <div class="leaves">
+      <LookoutCard/>
+      <tabs.Tabs
+        id="leaves"
+        aria-label="Notebook"
+        items={Leaf.all}
+        selected={@leaf}
+        on.select={@leaf = value}
+      >
+        view label(choice) { {choice.title} }
+      </tabs.Tabs>
+      <tabs.Panel id="leaves" class="leaf">
+        match @leaf {
+          :crossings => <CrossingsPage/>
+          :lands => <LandsPage/>
+        }
+      </tabs.Panel>
+    </div>
     <footer><WaterDial/></footer>
   </aside>
 }
@@ -22,7 +49,9 @@ pub view Notebook() {
 view WaterDial() {
   <label>
     <span>
-      "A hawk would fly " <b>"{atlas.water_cost} km"</b> " over land to avoid 1 km of sea"
+      "A kilometer of sea costs a hawk as much as "
+      <b>"{atlas.water_cost} km"</b>
+      " of land. At 1, flocks fly straight."
     </span>
     <input
       type="range"

@@ -2,26 +2,30 @@
 import ./flocks { Flock }
 import ./lands { Land }
 import ./lens { Lens }
+import ./lookout
 import ./migration { Stream }
 import ./projection { Position }
 import ./sphere { Point }
 import ./terrain { Terrain }
 
-pub table Ink | fill: Literal | stroke: Literal | width: F64 | opacity: F64 {
-  rim         | "none"        | "#2c4650"       | 3.0        | 1.0
-  sea         | "#8fb8bf"     | "none"          | 0.0        | 1.0
-  shallows    | "#a9cbcc"     | "none"          | 0.0        | 1.0
-  land        | "#f0e2bd"     | "none"          | 0.0        | 1.0
-  forests     | "#cfd5a3"     | "none"          | 0.0        | 1.0
-  hills       | "#b99a6b"     | "none"          | 0.0        | 0.3
-  peaks       | "#9c7b52"     | "none"          | 0.0        | 0.35
-  ice         | "#fbfaf4"     | "none"          | 0.0        | 0.9
-  grid        | "none"        | "#2c4650"       | 0.5        | 0.25
-  equator     | "none"        | "#2c4650"       | 0.9        | 0.4
-  coast       | "none"        | "#3f5a5e"       | 0.7        | 1.0
-  stream      | "none"        | "#b5441d"       | 1.0        | 1.0
-  home_ring   | "none"        | "#7a2a10"       | 6.0        | 1.0
-  summer      | "none"        | "#fffaf0"       | 3.6        | 1.0
+pub table Ink  | fill: Literal | stroke: Literal | width: F64 | opacity: F64 {
+  rim          | "none"        | "#2c4650"       | 3.0        | 1.0
+  sea          | "#8fb8bf"     | "none"          | 0.0        | 1.0
+  shallows     | "#a9cbcc"     | "none"          | 0.0        | 1.0
+  land         | "#f0e2bd"     | "none"          | 0.0        | 1.0
+  forests      | "#cfd5a3"     | "none"          | 0.0        | 1.0
+  hills        | "#b99a6b"     | "none"          | 0.0        | 0.3
+  peaks        | "#9c7b52"     | "none"          | 0.0        | 0.35
+  ice          | "#fbfaf4"     | "none"          | 0.0        | 0.9
+  grid         | "none"        | "#2c4650"       | 0.5        | 0.25
+  equator      | "none"        | "#2c4650"       | 0.9        | 0.4
+  coast        | "none"        | "#3f5a5e"       | 0.7        | 1.0
+  stream       | "none"        | "#b5441d"       | 1.0        | 1.0
+  home_ring    | "none"        | "#7a2a10"       | 6.0        | 1.0
+  summer       | "none"        | "#fffaf0"       | 3.6        | 1.0
+  faint_stream | "none"        | "#b5441d"       | 1.0        | 0.3
+  sight        | "#f2c063"     | "none"          | 0.0        | 0.6
+  sight_edge   | "none"        | "#12262d"       | 1.4        | 1.0
 }
 
 // `weight` multiplies the ink's width.
@@ -59,7 +63,7 @@ fn parallel(latitude: F64) -> List<Point> {
 }
 
 // A stream is drawn wider for more hawks, and those of one width share a path.
-pub fn flyways(streams: [Stream], through: Lens) -> List<Layer> {
+pub fn flyways(streams: [Stream], ink: Ink, through: Lens) -> List<Layer> {
   var by_width = Map<Int, List<List<Point>>>()
   for stream in streams {
     halves = (F64(stream.hawks).sqrt() / 32.0).to_int_clamped(2, 20)
@@ -67,7 +71,7 @@ pub fn flyways(streams: [Stream], through: Lens) -> List<Layer> {
   }
 
   by_width.map((halves, tracks) => {
-    Layer { ink: :stream, path: through.lines(tracks), weight: F64(halves) / 2.0 }
+    Layer { ink, path: through.lines(tracks), weight: F64(halves) / 2.0 }
   })
 }
 
@@ -78,7 +82,17 @@ pub fn homes(flocks: [Flock], through: Lens) -> List<Layer> {
   [Layer { ink: :home_ring, path: summers + winters }, Layer { ink: :summer, path: summers }]
 }
 
+// The circle that a lookout can see.
+pub fn sight(place: Point, through: Lens) -> List<Layer> {
+  (area, edge) = through.areas_and_shores([sphere.circle(place, lookout.sight_km, 32)])
+  [Layer { ink: :sight, path: area }, Layer { ink: :sight_edge, path: edge }]
+}
+
 pub data Label { key name: Text, note: Text, position: Position }
+
+pub fn Label.transform(self) -> Text {
+  "translate({@position.x.to_fixed(1)} {@position.y.to_fixed(1)})"
+}
 
 pub fn land_labels(lands: [Land], through: Lens) -> List<Label> {
   lands.filter_map(land => {

@@ -1,0 +1,49 @@
+// The notebook's checklist of crossings.
+import widgets/toasts
+import ./atlas
+import ./camera
+import ./crossings { Crossing }
+import ./fieldwork
+import ./lookout
+
+pub view CrossingsPage() {
+  live all = atlas.world.crossings
+
+  <p class="progress">
+    "You’ve found " <b>"{fieldwork.found.size} of {@all.size}"</b> " great crossings."
+  </p>
+  <ol class="crossings">
+    for i, crossing in @all {
+      <li class.found={fieldwork.has_found(crossing)}>
+        <span class="rank">{i + 1}</span>
+        if fieldwork.has_found(crossing) {
+          <button class="link" on.click={visit(crossing)}>{crossing.name}</button>
+          <span class="number">
+            {lookout.tally(crossing.shore, atlas.flights).hawks.with_commas()}
+          </span>
+        } else {
+          <span class="muted">"Not found yet"</span>
+          <button
+            class="ghost small"
+            aria-label="Hint for crossing {i + 1}"
+            on.click={hint(crossing)}
+          >
+            "Hint"
+          </button>
+        }
+      </li>
+    }
+  </ol>
+}
+
+fn visit(crossing: Crossing) {
+  fieldwork.post_at(crossing)
+  camera.center_on(crossing.shore)
+}
+
+// The focus goes to the map, so that Enter posts the lookout.
+fn hint(crossing: Crossing) {
+  camera.center_on(crossing.shore)
+  Window.focus("map")
+  toasts.show("Look at the very center of the map.")
+}

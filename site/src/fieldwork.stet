@@ -1,0 +1,56 @@
+// What the viewer has done on this planet: where her lookout is, and which crossings she has found.
+import json { Json }
+import storage
+import widgets/toasts
+import ./atlas
+import ./crossings { Crossing }
+import ./lookout { Tally }
+import ./migration
+import ./sphere { Point }
+
+data Find { planet: u32, crossing: Text }
+Find is Json
+
+live finds = storage.slot("finds", List<Find>())
+
+pub fn has_found(crossing: Crossing) -> Bool {
+  @finds.value.has(Find { planet: atlas.seed, crossing: crossing.name })
+}
+
+pub live found = atlas.world.crossings.filter(crossing => has_found(crossing))
+
+pub data Post { planet: u32, name: Text, place: Point }
+
+var last_post: Post? = none
+
+// A lookout stays behind on its own planet.
+pub live post = if @last_post?.planet == atlas.seed { @last_post } else { none }
+
+pub live tally = match @post {
+  some(here) => lookout.tally(here.place, atlas.flights)
+  none => Tally { flights: [], hawks: 0 }
+}
+
+pub live streams_in_sight = migration.streams(@tally.flights.map(i => atlas.flights[i]))
+
+// Posts the lookout, at a crossing if there's one within `reach_km`.
+pub fn post_near(place: Point, reach_km: F64) {
+  if crossings.near(atlas.world.crossings, place, reach_km) is some(crossing) {
+    post_at(crossing)
+  } else {
+    @last_post = Post { planet: atlas.seed, name: "Your lookout", place }
+  }
+}
+
+pub fn post_at(crossing: Crossing) {
+  @last_post = Post { planet: atlas.seed, name: crossing.name, place: crossing.shore }
+  if has_found(crossing) { return }
+
+  find = Find { planet: atlas.seed, crossing: crossing.name }
+  @finds.change(all => all.push(find))
+  is_last = @found.size == atlas.world.crossings.size
+  ending = if is_last { ", and that’s every crossing on {atlas.world.name}!" } else { "." }
+  toasts.show("You found {crossing.name}{ending}", kind: :success)
+}
+
+pub fn leave_post() { @last_post = none }

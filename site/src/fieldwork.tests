@@ -1,0 +1,114 @@
+import test_tabs { BrowserTab, css, wait }
+import vectors
+import ./helpers { center_of, click_and_settle, click_at, lens_on, number_in, open_map, point_at }
+import ./migration { Flight }
+import ./planet
+import ./lens
+
+with test_tabs
+
+fn count_of(tab: BrowserTab) -> Text { tab.texts(css(".count strong")).join("") }
+
+// This walks the route in small steps, where the page uses geometry.
+fn comes_into_sight(flight: Flight, place: Point) -> Bool {
+  any i in 1..flight.stops.size {
+    steps = sphere.arc(flight.stops[i - 1], flight.stops[i], 10.0)
+    steps.any(step => sphere.distance_km(step, place) <= 300.0)
+  }
+}
+
+fn expect_count(tab: BrowserTab, place: Point, flights: [Flight]) {
+  passing = flights.filter(flight => comes_into_sight(flight, place))
+  seen = passing.map(flight => flight.flock).sorted_by(flock => -flock.hawks)
+  expect count_of(tab) == seen.sum(flock => flock.hawks).with_commas()
+  expect tab.texts(css(".flag text")) == [count_of(tab)]
+  if seen.is_empty() { return }
+
+  if tab.texts(css(".sum li")).is_empty() { tab.click(css("summary")) }
+  expect tab.texts(css("summary")) == ["In {seen.size.with_noun("flock", "flocks")}"]
+  expect tab.texts(css(".sum .name")) == seen.map(flock => flock.name)
+  expect tab.texts(css(".sum .number")) == seen.map(flock => flock.hawks.with_commas())
+}
+
+test "a click beside a strait finds it, and its count is its flocks in every projection" {
+  set_time_limit(120s)
+  world = planet.invent(2)
+  crossing = world.crossings[2]
+  position = lens_on(:mercator, lens.front).position_of(crossing.shore) else panic("it's in view")
+  tab = open_map()
+  click_at(tab, position + vectors.vec2(4.0, 0.0))
+  expect tab.is_visible("You found {crossing.name}.") and tab.is_visible("1 of 7")
+  expect_count(tab, crossing.shore, world.flights(10))
+  expect tab.texts(css(".found .number")) == [count_of(tab)] and number_in(count_of(tab)) > 0.0
+
+  before = count_of(tab)
+  click_and_settle(tab, "Azimuthal")
+  click_and_settle(tab, "Center here")
+  expect count_of(tab) == before and center_of(tab) == sphere.coordinates(crossing.shore)
+
+  tab.type("Cost of water", "1")
+  expect_count(tab, crossing.shore, world.flights(1))
+  expect tab.texts(css(".found .number")) == [count_of(tab)] and count_of(tab) != before
+}
+
+test "a lookout on the open sea counts nothing, and one off the map isn't posted" {
+  tab = open_map()
+  click_at(tab, vectors.vec2(470.0, 0.0))
+  expect tab.is_visible("Where do the hawks cross?")
+  click_at(tab, vectors.vec2(0.0, 320.0))
+  expect count_of(tab) == "0" and tab.is_visible("0 of 7")
+  tab.click("Leave this lookout")
+  expect tab.is_visible("Where do the hawks cross?") and tab.count(css(".flag")) == 0
+}
+
+test "a drag posts no lookout, and a double click centers the map on one" {
+  tab = open_map()
+  point_at(tab, vectors.vec2(0.0, 0.0))
+  tab.pointer_down()
+  point_at(tab, vectors.vec2(60.0, 0.0))
+  tab.pointer_up()
+  expect tab.is_visible("Where do the hawks cross?")
+
+  point_at(tab, vectors.vec2(100.0, 250.0))
+  tab.double_click(css(".surface"))
+  wait(1500ms)
+  expect tab.texts(css(".lookout hgroup p")) == [center_of(tab)]
+}
+
+fn find_by_hint(tab: BrowserTab, number: Int) {
+  click_and_settle(tab, "Hint for crossing {number}")
+  tab.press("enter")
+}
+
+test "hints and the keyboard lead to every crossing" {
+  set_time_limit(120s)
+  tab = open_map()
+  for number in 1..=7 { find_by_hint(tab, number) }
+  expect tab.is_visible("7 of 7") and tab.has_text(css(".toasts"), "that’s every crossing")
+  counts = tab.texts(css(".found .number")).map(text => number_in(text))
+  expect counts.size == 7 and every i in 1..7 { counts[i - 1] >= counts[i] }
+  expect tab.texts(css(".pin")) == ["1", "2", "3", "4", "5", "6"]
+}
+
+test "a find counts once, outlasts a reload, and stays on its own planet" {
+  set_time_limit(120s)
+  tab = open_map()
+  find_by_hint(tab, 1)
+  tab.press("enter")
+  expect tab.is_visible("1 of 7")
+
+  tab.click("New planet")
+  expect tab.count(css(".found")) == 0 and tab.count(css(".flag")) == 0
+  tab.back()
+  tab.reload()
+  expect tab.is_visible("1 of 7")
+}
+
+test "two tabs add to the same finds" {
+  set_time_limit(120s)
+  (first, second) = (open_map(), open_map())
+  find_by_hint(first, 1)
+  find_by_hint(second, 2)
+  wait(1s)
+  expect first.is_visible("2 of 7") and second.is_visible("2 of 7")
+}

@@ -1,0 +1,70 @@
+// The card at the top of the notebook, which gives the lookout's count.
+import icons { Icon }
+import ./atlas
+import ./camera
+import ./fieldwork { Post }
+import ./lookout
+import ./sphere
+
+pub view LookoutCard() {
+  <section class="lookout" aria-label="Lookout" tabindex="-1">
+    if fieldwork.post is some(post) {
+      <Count post={post}/>
+    } else {
+      <h3>"Where do the hawks cross?"</h3>
+      <p>
+        "Hawks soar on warm air, and none rises from the sea. They’ll fly far out of their way to keep land below them."
+      </p>
+      <p>
+        <b>"Drag"</b>
+        " the map to roll the planet. "
+        <b>"Click"</b>
+        " where the red routes squeeze over water, and count who comes by."
+      </p>
+    }
+  </section>
+}
+
+view Count(post: Post) {
+  live tally = fieldwork.tally
+
+  <header>
+    <hgroup>
+      <h3>{post.name}</h3>
+      <p class="muted">{sphere.coordinates(post.place)}</p>
+    </hgroup>
+    <button
+      class="ghost icon small"
+      aria-label="Leave this lookout"
+      on.click={fieldwork.leave_post()}
+    >
+      <Icon name={icons.x}/>
+    </button>
+  </header>
+  <p class="count" role="status">
+    <strong>{@tally.hawks.with_commas()}</strong> " hawks pass each autumn"
+  </p>
+  if @tally.flights.is_empty() {
+    <p class="muted">
+      "No route comes within {lookout.sight_km.to_fixed(0)} km. Try a thick red line."
+    </p>
+  } else {
+    <details>
+      <summary>"In {@tally.flights.size.with_noun("flock", "flocks")}"</summary>
+      <ul class="sum">
+        for i in @tally.flights {
+          flock = atlas.flights[i].flock
+          <li>
+            <span class="name">{flock.name}</span>
+            <span class="number">{flock.hawks.with_commas()}</span>
+          </li>
+        }
+      </ul>
+    </details>
+  }
+  <div class="row">
+    <button on.click={camera.center_on(post.place)}>
+      <Icon name={icons.locate_fixed}/>"Center here"
+    </button>
+  </div>
+}

@@ -1,0 +1,74 @@
+// Draws the map from the page's state.
+import ./atlas
+import ./camera
+import ./fieldwork
+import ./scene { Label, Layer }
+import ./sphere { Point }
+
+pub view Picture() {
+  <svg viewBox={camera.frame.view_box()} aria-hidden="true">
+    <Layers layers={scene.ground(atlas.world.terrain, camera.through)}/>
+    <Routes/>
+    <LandLabels/>
+    <Lookouts/>
+    <path class="crosshair" d="M-9 0h5M9 0h-5M0 -9v5M0 9v-5"/>
+  </svg>
+}
+
+view Layers(layers: [Layer]) {
+  for i, layer in layers key i {
+    ink = layer.ink
+    <path
+      class="ink-{ink.name}"
+      d={layer.path}
+      fill={ink.fill}
+      stroke={ink.stroke}
+      stroke-width={ink.width * layer.weight}
+      opacity={ink.opacity}
+    />
+  }
+}
+
+// While a lookout has flocks in sight, the other routes fade.
+view Routes() {
+  if fieldwork.tally.flights.is_empty() {
+    <Layers layers={scene.flyways(atlas.streams, :stream, camera.through)}/>
+  } else {
+    <Layers layers={scene.flyways(atlas.streams, :faint_stream, camera.through)}/>
+    <Layers layers={scene.flyways(fieldwork.streams_in_sight, :stream, camera.through)}/>
+  }
+  <Layers layers={scene.homes(atlas.world.flocks, camera.through)}/>
+}
+
+view LandLabels() {
+  for label in scene.land_labels(atlas.world.lands, camera.through) {
+    <g class="land-label" transform={label.transform()}>
+      <text>{label.name}</text>
+      <text class="note" y="13">{label.note}</text>
+    </g>
+  }
+}
+
+view Lookouts() {
+  for i, crossing in atlas.world.crossings if fieldwork.has_found(crossing) {
+    label = label_at(crossing.shore, "{i + 1}", "") else continue
+    if fieldwork.post?.name == crossing.name { continue }
+    <g class="pin" transform={label.transform()}>
+      <circle r="8"/>
+      <text y="3.5">{label.name}</text>
+    </g>
+  }
+  if fieldwork.post is some(post) {
+    <Layers layers={scene.sight(post.place, camera.through)}/>
+    if label_at(post.place, post.name, fieldwork.tally.hawks.with_commas()) is some(label) {
+      <g class="flag" transform={label.transform()}>
+        <path d="M0 0V-36h62l-7 10l7 10H0"/>
+        <text x="28" y="-22">{label.note}</text>
+      </g>
+    }
+  }
+}
+
+fn label_at(place: Point, name: Str, note: Str) -> Label? {
+  Label { name, note, position: try camera.through.position_of(place) }
+}
