@@ -74,6 +74,8 @@ h1 { margin: 0; font-size: 1.7rem; font-weight: 500; letter-spacing: 0; }
 .land-label text { paint-order: stroke; stroke: #f6edd3; stroke-width: 3; stroke-opacity: 0.9; }
 .land-label .note { font: 10.5px var(--font-sans); letter-spacing: 0; }
 
+.ink-beeline { stroke-dasharray: 4 5; }
+
 .crosshair { stroke: var(--night); opacity: 0.6; }
 
 .pin, .flag { font: 700 10px var(--font-sans); text-anchor: middle; fill: var(--gold); }
@@ -101,14 +103,16 @@ h1 { margin: 0; font-size: 1.7rem; font-weight: 500; letter-spacing: 0; }
 
 .eyebrow { margin: 0; font-size: 0.72rem; letter-spacing: 0.1em; text-transform: uppercase; color: var(--muted-foreground); }
 
-.leaves { padding: 0.25rem 1.25rem; overflow-y: auto; }
+.leaves { padding: 0 1.25rem; overflow-y: auto; }
 .leaf { display: grid; grid-template-columns: minmax(0, 1fr); align-content: start; gap: 0.9rem; padding: 0.9rem 0; }
 .leaf p { margin: 0; }
 
 .notebook > footer { margin-top: auto; padding: 0.8rem 1.25rem; border-top: 1px solid var(--border); }
 .notebook > footer label { font-weight: 400; }
 
-.lookout {
+#card { outline: 0; background: var(--paper); }
+
+#card > section {
   display: grid;
   align-content: space-between;
   gap: 0.5rem;
@@ -120,12 +124,13 @@ h1 { margin: 0; font-size: 1.7rem; font-weight: 500; letter-spacing: 0; }
   background: var(--card);
 }
 
-.lookout > header { display: flex; align-items: start; justify-content: space-between; }
-.lookout p, .lookout h3 { margin: 0; }
+#card header { display: flex; align-items: start; justify-content: space-between; }
+#card :is(p, h3) { margin: 0; }
 .notebook h3 { font-size: 1.25rem; font-weight: 500; }
 .count strong { font: 500 2.1rem/1 var(--font-heading); color: var(--primary-text); }
 
 .sum, .crossings { margin: 0; padding: 0; list-style: none; }
+.sum { max-height: 11rem; overflow-y: auto; }
 .sum li, .crossings li { display: flex; align-items: center; gap: 0.7rem; margin: 0; }
 .sum li > :last-child, .crossings li > :last-child { margin-left: auto; }
 .crossings li { height: 2.35rem; border-top: 1px solid var(--border); }
@@ -134,3 +139,16 @@ h1 { margin: 0; font-size: 1.7rem; font-weight: 500; letter-spacing: 0; }
 .found .rank { border: 0; color: var(--gold); background: var(--night); font-weight: 700; }
 
 .toasts { --toasts-inset: auto auto 4rem 1.5rem; }
+
+.journey { display: grid; grid-template-columns: auto 1fr; gap: 0.15rem 0.5rem; font-size: 0.8rem; }
+.journey > span:nth-child(2) { text-align: right; }
+.journey .bar { grid-column: span 2; display: flex; height: 0.5rem; }
+.journey .dry { background: #cdb67d; }
+.journey .wet { background: #3f8594; }
+
+@media (min-width: 900px) and (min-height: 720px) {
+  #card { position: sticky; top: 0; z-index: 5; padding-bottom: 1px; }
+}
+
+.leaf tr { --row-background: var(--paper); }
+.leaf :is(th, td) { height: auto; padding-block: 0.4rem; background: transparent; }

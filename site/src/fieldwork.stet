@@ -1,9 +1,11 @@
-// What the viewer has done on this planet: where her lookout is, and which crossings she has found.
+// What the viewer has done on this planet: where her lookout is, which crossings she has found, and
+// which flock she's following.
 import json { Json }
 import storage
 import widgets/toasts
 import ./atlas
 import ./crossings { Crossing }
+import ./flocks { Flock }
 import ./lookout { Tally }
 import ./migration
 import ./sphere { Point }
@@ -38,12 +40,12 @@ pub fn post_near(place: Point, reach_km: F64) {
   if crossings.near(atlas.world.crossings, place, reach_km) is some(crossing) {
     post_at(crossing)
   } else {
-    @last_post = Post { planet: atlas.seed, name: "Your lookout", place }
+    move_post("Your lookout", place)
   }
 }
 
 pub fn post_at(crossing: Crossing) {
-  @last_post = Post { planet: atlas.seed, name: crossing.name, place: crossing.shore }
+  move_post(crossing.name, crossing.shore)
   if has_found(crossing) { return }
 
   find = Find { planet: atlas.seed, crossing: crossing.name }
@@ -53,4 +55,20 @@ pub fn post_at(crossing: Crossing) {
   toasts.show("You found {crossing.name}{ending}", kind: :success)
 }
 
+fn move_post(name: Str, place: Point) {
+  @last_post = Post { planet: atlas.seed, name, place }
+  stop_following()
+}
+
 pub fn leave_post() { @last_post = none }
+
+var chosen_flock: Flock? = none
+
+pub live followed = atlas.flights.first_where(flight => flight.flock == @chosen_flock)
+
+pub fn follow(flock: Flock) {
+  @chosen_flock = flock
+  Window.scroll_into_view("card")
+}
+
+pub fn stop_following() { @chosen_flock = none }

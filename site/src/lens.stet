@@ -23,6 +23,20 @@ pub fn facing(place: Point) -> Turn {
   about(east, sphere.latitude(place)).times(about(sphere.north_pole, -sphere.longitude(place)))
 }
 
+// The turn that lays a line across the middle of the map, where every projection bends it least. Of
+// the two such turns, it's the one that has north nearer the top.
+pub fn along(line: [Point]) -> Turn {
+  var total = Point.zero()
+  for point in line { total += point }
+
+  middle = total.normalize() else return facing(line.first() else front)
+  (early, late) = (line[line.size / 6], line[line.size - 1 - line.size / 6])
+  ahead = sphere.heading(middle, late - early)
+  right = if middle.cross(ahead).z >= 0.0 { ahead } else { ahead * -1.0 }
+  Turn.from_mat3(Mat3 { x: middle, y: right, z: middle.cross(right) }.transpose())
+    else facing(middle)
+}
+
 pub fn center_of(turn: Turn) -> Point { turn.inverse().rotate(front) }
 
 // The size of a picture. Positions in it are measured from its middle.

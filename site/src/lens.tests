@@ -65,3 +65,11 @@ test "a small circle seems as large as each projection's formula says" {
   through = Lens(Shape(projection), facing(front), frame, zoom: 3.0)
   expect (through.apparent_km2(ring) / sphere.area_km2(ring)).is_near(expected, 0.01)
 }
+
+test "a straight route is laid level, with its middle at the center" (north: i8, east_degrees: i8) {
+  (from, to) = (at_degrees(60.0, 10.0), at_degrees(F64(north) * 0.7, F64(east_degrees) * 1.4))
+  through = Lens(Shape(each(Projection.all)), along(sphere.arc(from, to, 500.0)), frame)
+  (a, b) =
+    (through.position_of(from) else panic("hidden"), through.position_of(to) else panic("hidden"))
+  expect a.y.abs() < 0.01 and (a + b).length() < 0.01
+}

@@ -7,7 +7,7 @@ import ./lookout
 import ./sphere
 
 pub view LookoutCard() {
-  <section class="lookout" aria-label="Lookout" tabindex="-1">
+  <section class="lookout" aria-label="Lookout">
     if fieldwork.post is some(post) {
       <Count post={post}/>
     } else {
@@ -55,7 +55,7 @@ view Count(post: Post) {
         for i in @tally.flights {
           flock = atlas.flights[i].flock
           <li>
-            <span class="name">{flock.name}</span>
+            <button class="link name" on.click={fieldwork.follow(flock)}>{flock.name}</button>
             <span class="number">{flock.hawks.with_commas()}</span>
           </li>
         }

@@ -3,11 +3,14 @@ import icons { Icon }
 import widgets/tabs
 import ./atlas
 import ./crossings_page { CrossingsPage }
+import ./fieldwork
+import ./flocks_page { FlockCard, FlocksPage }
 import ./lands_page { LandsPage }
 import ./lookout_card { LookoutCard }
 
 table Leaf  | title: Str {
   crossings | "Crossings"
+  flocks    | "Flocks"
   lands     | "Lands"
 }
 
@@ -25,7 +28,13 @@ pub view Notebook() {
       </button>
     </header>
     <div class="leaves">
-      <LookoutCard/>
+      <div id="card" tabindex="-1">
+        if fieldwork.followed is some(flight) {
+          <FlockCard flight={flight}/>
+        } else {
+          <LookoutCard/>
+        }
+      </div>
       <tabs.Tabs
         id="leaves"
         aria-label="Notebook"
@@ -38,6 +47,7 @@ pub view Notebook() {
       <tabs.Panel id="leaves" class="leaf">
         match @leaf {
           :crossings => <CrossingsPage/>
+          :flocks => <FlocksPage/>
           :lands => <LandsPage/>
         }
       </tabs.Panel>

@@ -29,9 +29,12 @@ view Layers(layers: [Layer]) {
   }
 }
 
-// While a lookout has flocks in sight, the other routes fade.
+// While a flock is followed, or a lookout has some in sight, the other routes fade.
 view Routes() {
-  if fieldwork.tally.flights.is_empty() {
+  if fieldwork.followed is some(flight) {
+    <Layers layers={scene.flyways(atlas.streams, :faint_stream, camera.through)}/>
+    <Layers layers={scene.detour(flight, camera.through)}/>
+  } else if fieldwork.tally.flights.is_empty() {
     <Layers layers={scene.flyways(atlas.streams, :stream, camera.through)}/>
   } else {
     <Layers layers={scene.flyways(atlas.streams, :faint_stream, camera.through)}/>

@@ -3,7 +3,7 @@ import ./flocks { Flock }
 import ./lands { Land }
 import ./lens { Lens }
 import ./lookout
-import ./migration { Stream }
+import ./migration { Flight, Stream }
 import ./projection { Position }
 import ./sphere { Point }
 import ./terrain { Terrain }
@@ -26,6 +26,9 @@ pub table Ink  | fill: Literal | stroke: Literal | width: F64 | opacity: F64 {
   faint_stream | "none"        | "#b5441d"       | 1.0        | 0.3
   sight        | "#f2c063"     | "none"          | 0.0        | 0.6
   sight_edge   | "none"        | "#12262d"       | 1.4        | 1.0
+  casing       | "none"        | "#fffaf0"       | 5.5        | 0.85
+  followed     | "none"        | "#12262d"       | 2.6        | 1.0
+  beeline      | "none"        | "#12262d"       | 1.4        | 0.8
 }
 
 // `weight` multiplies the ink's width.
@@ -80,6 +83,20 @@ pub fn homes(flocks: [Flock], through: Lens) -> List<Layer> {
   summers = through.dots(flocks.map(flock => flock.summer.place))
   winters = through.dots(flocks.map(flock => flock.winter.place))
   [Layer { ink: :home_ring, path: summers + winters }, Layer { ink: :summer, path: summers }]
+}
+
+// One flock's route, beside the straight line that it might have taken.
+pub fn detour(flight: Flight, through: Lens) -> List<Layer> {
+  (summer, winter) = (flight.flock.summer.place, flight.flock.winter.place)
+  route = through.lines([flight.track])
+  [
+    Layer {
+      ink: :beeline,
+      path: through.lines([sphere.arc(summer, winter, migration.track_step_km)]),
+    },
+    Layer { ink: :casing, path: route },
+    Layer { ink: :followed, path: route },
+  ]
 }
 
 // The circle that a lookout can see.
