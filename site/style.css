@@ -76,6 +76,9 @@ h1 { margin: 0; font-size: 1.7rem; font-weight: 500; letter-spacing: 0; }
 
 .ink-beeline { stroke-dasharray: 4 5; }
 
+.sky { will-change: transform; }
+.birds { fill: #2a1a12; stroke: #fffaf0; stroke-width: 1; paint-order: stroke; }
+
 .crosshair { stroke: var(--night); opacity: 0.6; }
 
 .pin, .flag { font: 700 10px var(--font-sans); text-anchor: middle; fill: var(--gold); }

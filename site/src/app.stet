@@ -4,6 +4,7 @@ import ./camera
 import ./map_view { WorldMap }
 import ./notebook { Notebook }
 import ./projection { Projection }
+import ./sky_view { PauseButton }
 import ./sphere
 
 view Page() {
@@ -20,6 +21,7 @@ view Page() {
         <button class="ghost small" on.click={camera.center_on(camera.center)}>
           <Icon name={icons.compass}/>"North up"
         </button>
+        <PauseButton/>
       </footer>
     </main>
     <Notebook/>

@@ -7,7 +7,7 @@ import ./atlas
 import ./crossings { Crossing }
 import ./flocks { Flock }
 import ./lookout { Tally }
-import ./migration
+import ./migration { Flight }
 import ./sphere { Point }
 
 data Find { planet: u32, crossing: Text }
@@ -33,7 +33,8 @@ pub live tally = match @post {
   none => Tally { flights: [], hawks: 0 }
 }
 
-pub live streams_in_sight = migration.streams(@tally.flights.map(i => atlas.flights[i]))
+live in_sight = @tally.flights.map(i => atlas.flights[i])
+pub live streams_in_sight = migration.streams(@in_sight)
 
 // Posts the lookout, at a crossing if there's one within `reach_km`.
 pub fn post_near(place: Point, reach_km: F64) {
@@ -65,6 +66,12 @@ pub fn leave_post() { @last_post = none }
 var chosen_flock: Flock? = none
 
 pub live followed = atlas.flights.first_where(flight => flight.flock == @chosen_flock)
+
+// The flights that the map draws attention to.
+pub live featured: List<Flight> = match @followed {
+  some(flight) => [flight]
+  none => if @in_sight.is_empty() { atlas.flights } else { @in_sight }
+}
 
 pub fn follow(flock: Flock) {
   @chosen_flock = flock

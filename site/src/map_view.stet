@@ -7,6 +7,7 @@ import ./fieldwork
 import ./lens { Frame }
 import ./picture { Picture }
 import ./projection { Position }
+import ./sky_view { Sky }
 import ./sphere
 
 // An arrow key rolls the globe by ten degrees.
@@ -44,6 +45,7 @@ pub view WorldMap() {
       on.keydown={press_key(event)}
     >
       <Picture/>
+      <Sky/>
     </div>
     <buttons.Buttons
       can_zoom_in={camera.zoom < camera.closest_zoom}
