@@ -155,3 +155,31 @@ h1 { margin: 0; font-size: 1.7rem; font-weight: 500; letter-spacing: 0; }
 
 .leaf tr { --row-background: var(--paper); }
 .leaf :is(th, td) { height: auto; padding-block: 0.4rem; background: transparent; }
+
+/* The poster's dialog */
+
+dialog.poster {
+  --secondary: #eee3c8;
+  display: flex;
+  flex-wrap: wrap;
+  justify-content: center;
+  gap: 1.5rem;
+  width: max-content;
+  max-width: calc(100vw - 1.5rem);
+  max-height: calc(100dvh - 1.5rem);
+  background: var(--paper);
+}
+
+.poster > * { margin: 0; }
+.poster .stack { width: 17rem; align-content: start; }
+.poster button { width: 100%; }
+
+.preview {
+  width: min(58dvh, 100vw - 5rem);
+  box-shadow: 0 6px 24px #0005;
+  text-anchor: middle;
+  stroke-linecap: round;
+  stroke-linejoin: round;
+}
+
+.preview text { stroke-width: 3; paint-order: stroke; }

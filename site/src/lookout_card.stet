@@ -4,6 +4,7 @@ import ./atlas
 import ./camera
 import ./fieldwork { Post }
 import ./lookout
+import ./poster_dialog { PosterDialog }
 import ./sphere
 
 pub view LookoutCard() {
@@ -26,6 +27,7 @@ pub view LookoutCard() {
 }
 
 view Count(post: Post) {
+  var is_making_poster = false
   live tally = fieldwork.tally
 
   <header>
@@ -62,7 +64,13 @@ view Count(post: Post) {
       </ul>
     </details>
   }
+  if @is_making_poster {
+    <PosterDialog post={post} on.close={@is_making_poster = false}/>
+  }
   <div class="row">
+    <button class="primary" on.click={@is_making_poster = true}>
+      <Icon name={icons.image}/>"Make a poster"
+    </button>
     <button on.click={camera.center_on(post.place)}>
       <Icon name={icons.locate_fixed}/>"Center here"
     </button>

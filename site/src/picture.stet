@@ -15,7 +15,7 @@ pub view Picture() {
   </svg>
 }
 
-view Layers(layers: [Layer]) {
+pub view Layers(layers: [Layer]) {
   for i, layer in layers key i {
     ink = layer.ink
     <path

@@ -29,6 +29,8 @@ pub table Ink  | fill: Literal | stroke: Literal | width: F64 | opacity: F64 {
   casing       | "none"        | "#fffaf0"       | 5.5        | 0.85
   followed     | "none"        | "#12262d"       | 2.6        | 1.0
   beeline      | "none"        | "#12262d"       | 1.4        | 0.8
+  night        | "#12262d"     | "none"          | 0.0        | 1.0
+  gilt         | "none"        | "#f2c063"       | 1.0        | 0.6
 }
 
 // `weight` multiplies the ink's width.

@@ -1,0 +1,89 @@
+// Where the viewer titles her poster, and saves it.
+import browser
+import icons { Icon }
+import widgets/dialog
+import widgets/toasts
+import ./atlas
+import ./fieldwork { Post }
+import ./picture { Layers }
+import ./poster { Design, Poster }
+import ./poster_files
+import ./projection { Projection }
+
+pub view PosterDialog(post: Post, on.close) {
+  var typed_title: Text = post.name
+
+  // On this projection, whatever flies straight at the lookout is drawn straight.
+  var chosen = Projection.azimuthal
+
+  live title: Text = if @typed_title.is_blank() { post.name } else { @typed_title.trim() }
+  live design = Design {
+    title: @title,
+    place: post.place,
+    projection: @chosen,
+    water_cost: atlas.water_cost,
+  }
+
+  live sheet = @design.lay_out(atlas.world, atlas.flights)
+
+  <dialog.Dialog class="poster light" aria-label="Poster" on.close={on.close()}>
+    <Preview sheet={@sheet}/>
+    <div class="stack">
+      <h2>"Your poster"</h2>
+      <p class="muted">"The planet is rolled so that your lookout is the center of the world."</p>
+      <label>
+        "Title" <input autofocus maxlength="40" placeholder={post.name} value={edit @typed_title}/>
+      </label>
+      <label>
+        "Drawn as"
+        <select value={edit @chosen}>
+          for choice in Projection.all { <option value={choice.name}>{choice.title}</option> }
+        </select>
+      </label>
+      <p class="muted">{@chosen.description()}</p>
+      <button class="primary" on.click={await save_png(@sheet, @title)}>
+        <Icon name={icons.download}/>"Save as PNG"
+      </button>
+      <button on.click={save_svg(@sheet, @title)}>"Save as SVG"</button>
+      <button class="ghost" on.click={on.close()}>"Close"</button>
+    </div>
+  </dialog.Dialog>
+}
+
+view Preview(sheet: Poster) {
+  <svg
+    class="preview"
+    role="img"
+    aria-label="A preview of the poster"
+    viewBox="{poster.left} {poster.top} {poster.width} {poster.height}"
+    font-family={poster.typeface}
+  >
+    <Layers layers={sheet.layers}/>
+    for i, words in sheet.words key i {
+      style = words.lettering
+      <text
+        x={words.x}
+        y={words.y}
+        font-size={words.size}
+        font-style={style.slant}
+        letter-spacing={style.spacing}
+        fill={style.color}
+        stroke={style.halo}
+      >
+        {words.text}
+      </text>
+    }
+  </svg>
+}
+
+fn save_svg(sheet: Poster, title: Str) {
+  Files.download(Files.from_bytes("{title}.svg", "image/svg+xml", poster_files.svg(sheet)))
+}
+
+fn save_png(take sheet: Poster, take title: Text) {
+  picture = await poster_files.png(sheet) catch _ { none }
+  match picture {
+    some(blob) => Files.download(File([blob], "{title}.png", type: "image/png"))
+    none => toasts.show("This browser couldn’t make the PNG. Try saving an SVG.", kind: :error)
+  }
+}

@@ -1,0 +1,79 @@
+import test_tabs { BrowserTab, becomes_true, css, wait }
+import ./helpers { click_and_settle, open_map, strokes_in }
+
+with test_tabs
+
+fn open_poster(tab: BrowserTab) {
+  click_and_settle(tab, "Hint for crossing 3")
+  tab.press("enter")
+
+  // The poster is centered on the lookout, wherever the map has been rolled to since.
+  for key in ["up", "left", "left"] { tab.press(key) }
+  tab.click("Make a poster")
+}
+
+fn saved_svg(tab: BrowserTab) -> Text {
+  tab.click("Save as SVG")
+  wait(1s)
+  tab.downloads().last()?.text() else panic("nothing was saved")
+}
+
+fn path_in(svg: Str, ink: Str) -> Text {
+  (svg.cut_text("class=\"ink-{ink}\" d=\"").1 else panic("there's no such path")).cut('"').0
+}
+
+test "the poster is centered on the lookout, and has its count and every flock" {
+  set_time_limit(120s)
+  tab = open_map()
+  open_poster(tab)
+  tab.press("escape")
+  tab.click(css("summary"))
+  (names, sizes) = (tab.texts(css(".sum .name")), tab.texts(css(".sum .number")))
+  count = tab.texts(css(".count strong"))[0]
+  coordinates = tab.texts(css(".lookout hgroup p"))[0]
+
+  tab.click("Make a poster")
+  svg = saved_svg(tab)
+  expect svg.contains(">{count} hawks<") and svg.contains("in {names.size} flocks<")
+  expect svg.contains(coordinates)
+
+  shown = tab.texts(css(".preview text"))
+  expect shown.all(text => svg.contains(">{text}<"))
+  roll_call = shown.filter(text => text.contains(" · ") and not text.starts_with("Planet no."))
+  expect roll_call == List.filled_by(names.size, i => "{names[i]} · {sizes[i]}")
+}
+
+test "the lookout's circle is in the middle of the poster, in every projection" {
+  set_time_limit(120s)
+  tab = open_map()
+  open_poster(tab)
+  for choice in Projection.all {
+    tab.type("Drawn as", choice.name)
+    svg = saved_svg(tab)
+    expect svg.contains("{choice.title} projection")
+    expect strokes_in(path_in(svg, "sight_edge"))[0].all(point => 5.0 < point.length() < 23.0)
+  }
+}
+
+test "a title is kept as plain text, and a blank one gives way to the lookout's name" {
+  set_time_limit(120s)
+  tab = open_map()
+  open_poster(tab)
+  name = tab.value("Title")
+  tab.type("Title", "<b>Ann & me</b>")
+  expect saved_svg(tab).contains(">&lt;b&gt;Ann &amp; me&lt;/b&gt;<")
+  tab.type("Title", "  ")
+  expect saved_svg(tab).contains(">{name}<") and tab.downloads().last()?.name == "{name}.svg"
+}
+
+test "the PNG is a picture of 3000 by 4242" {
+  set_time_limit(120s)
+  tab = open_map()
+  open_poster(tab)
+  tab.type("Title", "Ann & me")
+  tab.click("Save as PNG")
+  expect becomes_true(30s, () => not tab.downloads().is_empty())
+  png = tab.downloads()[0]
+  expect png.name == "Ann & me.png" and png.body.size > 300_000
+  expect png.body.be32(16) == 3000 and png.body.be32(20) == 4242
+}
