@@ -141,6 +141,12 @@ h1 { margin: 0; font-size: 1.7rem; font-weight: 500; letter-spacing: 0; }
 .rank { display: grid; place-items: center; width: 1.45rem; height: 1.45rem; border: 1px dashed var(--muted-foreground); border-radius: 50%; font-size: 0.75rem; }
 .found .rank { border: 0; color: var(--gold); background: var(--night); font-weight: 700; }
 
+.legend { display: grid; grid-template-columns: auto auto; grid-auto-flow: column; grid-template-rows: auto auto; gap: 0.2rem 1rem; margin: 0; padding: 0; list-style: none; font-size: 0.8rem; color: var(--muted-foreground); }
+.legend li { display: flex; align-items: center; gap: 0.4rem; margin: 0; }
+.legend :is(.summer, .winter) { width: 0.6rem; height: 0.6rem; border: 2px solid #7a2a10; border-radius: 50%; }
+.legend .winter { background: #7a2a10; }
+.legend .route { width: 1.6rem; height: 4px; border-radius: 2px; background: #b5441d; }
+
 .toasts { --toasts-inset: auto auto 4rem 1.5rem; }
 
 .journey { display: grid; grid-template-columns: auto 1fr; gap: 0.15rem 0.5rem; font-size: 0.8rem; }
@@ -149,7 +155,7 @@ h1 { margin: 0; font-size: 1.7rem; font-weight: 500; letter-spacing: 0; }
 .journey .dry { background: #cdb67d; }
 .journey .wet { background: #3f8594; }
 
-@media (min-width: 900px) and (min-height: 720px) {
+@media (min-width: 901px) and (min-height: 720px) {
   #card { position: sticky; top: 0; z-index: 5; padding-bottom: 1px; }
 }
 
@@ -183,3 +189,27 @@ dialog.poster {
 }
 
 .preview text { stroke-width: 3; paint-order: stroke; }
+
+/* On a narrow screen the notebook goes below the map, and scrolls by itself. */
+
+@media (max-width: 900px) and (orientation: portrait) {
+  .atlas { grid-template: auto minmax(0, 1fr) / minmax(0, 1fr); }
+  .atlas > main { height: min(100vw + 4.5rem, 58dvh); }
+  .notebook { display: block; overflow-y: auto; }
+  .leaves { overflow: visible; }
+  .toasts { --toasts-inset: auto 1rem 1rem auto; }
+}
+
+@media (max-width: 900px) {
+  .atlas > main > header, .atlas > main > footer { gap: 0.3rem 0.25rem; padding: 0.4rem 0.75rem; }
+  h1 { font-size: 1.2rem; }
+  .segmented button { padding-inline: 0.45rem; font-size: 0.8rem; }
+  .caption { display: none; }
+  .center { flex: 1; font-size: 0.85rem; }
+  .notebook > header { padding-top: 0.6rem; }
+}
+
+@media (max-width: 900px) and (orientation: landscape) {
+  .atlas { grid-template-columns: minmax(0, 1fr) 20rem; }
+  .notebook { display: block; overflow-y: auto; }
+}

@@ -1,5 +1,5 @@
 import test_tabs { css, wait }
-import ./helpers { click_and_settle, open_map, path_of, strokes_in }
+import ./helpers { center_of, click_and_settle, open_map, path_of, strokes_in }
 
 with test_tabs
 
@@ -37,4 +37,21 @@ test "a new planet has its own address, and Back returns to the last one" {
 test "an address with no usable number shows the first planet" {
   tab = open_map(each("/?planet=-1", "/?planet=mars", "/?planet=99999999999"))
   expect tab.is_visible("Planet no. 2")
+}
+
+test "the page fits a phone, where a finger can roll the map and pinch it" {
+  set_time_limit(120s)
+  tab = open_map()
+  tab.resize(390, 800)
+  expect not tab.overflows_horizontally(css("html"))
+  expect not tab.overflows_horizontally(css(".notebook"))
+
+  tab.finger_down(css(".surface"), 150.0, 180.0)
+  tab.finger_move(css(".surface"), 220.0, 180.0)
+  expect center_of(tab).ends_with("W") and tab.is_disabled("Zoom out")
+  tab.finger_down(css(".surface"), 180.0, 180.0, finger: 2)
+  tab.finger_move(css(".surface"), 100.0, 180.0, finger: 2)
+  tab.finger_up(finger: 2)
+  tab.finger_up()
+  expect not tab.is_disabled("Zoom out") and tab.count(css(".flag")) == 0
 }

@@ -59,6 +59,7 @@ pub fn post_at(crossing: Crossing) {
 fn move_post(name: Str, place: Point) {
   @last_post = Post { planet: atlas.seed, name, place }
   stop_following()
+  Window.scroll_into_view("card")
 }
 
 pub fn leave_post() { @last_post = none }

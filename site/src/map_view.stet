@@ -64,7 +64,9 @@ fn place_under(event: PointerEvent) -> sphere.Point? {
 }
 
 // A click reaches about a fingertip on the screen, so zooming in places a lookout more exactly.
-fn post_near(place: sphere.Point) { fieldwork.post_near(place, 500.0 / camera.zoom) }
+fn post_near(place: sphere.Point) {
+  fieldwork.post_near(place, min(12.0 / camera.through.scale * sphere.radius_km, 1000.0))
+}
 
 fn press_key(event: KeyEvent) {
   // A key moves by a tenth of the size that it's given.
