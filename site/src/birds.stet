@@ -5,12 +5,13 @@ import ./migration { Flight }
 import ./projection { Position }
 import ./sphere { Point }
 
-const hawks_a_bird = 9000
+const hawks_a_bird = 12_000
 const steps_a_second = 3.0
 
 // Half of a soaring hawk, from beak to tail, as distances ahead and to the side.
 const silhouette = [
-  (3.4, 0.0), (2.0, 0.9), (2.6, 3.4), (0.2, 7.0), (0.0, 3.4), (-0.8, 0.9), (-3.8, 1.6),
+  (2.2, 0.0), (1.3, 0.8), (3.2, 2.6), (3.1, 4.6), (1.4, 7.0), (-1.6, 8.4), (-0.2, 5.6), (0.1, 3.2),
+  (-1.2, 0.9), (-3.4, 1.7), (-3.9, 0.0),
 ]
 
 // SVG path data for every bird, this many seconds after they set out.
@@ -37,7 +38,8 @@ fn bird(track: [Point], steps: F64, through: Lens) -> Text? {
 
   // A bird that's about to cross the map's edge would point at the far side.
   if ahead.length() > 60.0 { return none }
-  outline(here, try ahead.normalize())
+  size = (through.scale / 130.0).clamp(0.7, 1.2)
+  outline(here, try ahead.normalize() * size)
 }
 
 fn point_along(track: [Point], steps: F64) -> Point? {

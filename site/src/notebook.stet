@@ -2,10 +2,12 @@
 import icons { Icon }
 import widgets/tabs
 import ./atlas
+import ./camera
 import ./crossings_page { CrossingsPage }
 import ./fieldwork
 import ./flocks_page { FlockCard, FlocksPage }
 import ./lands_page { LandsPage }
+import ./lens
 import ./lookout_card { LookoutCard }
 
 table Leaf  | title: Str {
@@ -23,7 +25,7 @@ pub view Notebook() {
         <p class="eyebrow">"Planet no. {atlas.seed}"</p>
         <h2>{atlas.world.name}</h2>
       </hgroup>
-      <button class="small" on.click={atlas.visit_new_planet()}>
+      <button class="small" on.click={start_afresh()}>
         <Icon name={icons.dices}/>"New planet"
       </button>
     </header>
@@ -56,12 +58,17 @@ pub view Notebook() {
   </aside>
 }
 
+fn start_afresh() {
+  atlas.visit_new_planet()
+  camera.center_on(lens.front)
+}
+
 view WaterDial() {
   <label>
     <span>
       "A kilometer of sea costs a hawk as much as "
       <b>"{atlas.water_cost} km"</b>
-      " of land. At 1, flocks fly straight."
+      " of land. At 1, flocks ignore the sea."
     </span>
     <input
       type="range"

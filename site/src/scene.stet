@@ -24,7 +24,7 @@ pub table Ink  | fill: Literal | stroke: Literal | width: F64 | opacity: F64 {
   home_ring    | "none"        | "#7a2a10"       | 6.0        | 1.0
   summer       | "none"        | "#fffaf0"       | 3.6        | 1.0
   faint_stream | "none"        | "#b5441d"       | 1.0        | 0.3
-  sight        | "#f2c063"     | "none"          | 0.0        | 0.6
+  sight        | "#f2c063"     | "none"          | 0.0        | 0.4
   sight_edge   | "none"        | "#12262d"       | 1.4        | 1.0
   casing       | "none"        | "#fffaf0"       | 5.5        | 0.85
   followed     | "none"        | "#12262d"       | 2.6        | 1.0
@@ -115,7 +115,11 @@ pub fn Label.transform(self) -> Text {
 
 pub fn land_labels(lands: [Land], through: Lens) -> List<Label> {
   lands.filter_map(land => {
+    // A land that's only a sliver at the globe's rim has no room for its name.
+    swelling = land.swelling(through)
+    if swelling < 0.2 { return none }
+
     position = try land.inland.filter_map(point => through.position_of(point)).first()
-    Label { name: land.name, note: "×{land.swelling(through).to_fixed(1)}", position }
+    Label { name: land.name, note: "×{swelling.to_fixed(1)}", position }
   })
 }

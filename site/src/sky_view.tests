@@ -33,5 +33,6 @@ test "a bird heads for its winter home" {
   flight = flight_through([(2.0, 0.0), (0.0, 0.0), (-2.0, 0.0)], 1)
   [bird] =
     strokes_in(birds.draw([flight], 0.0, lens_on(:mercator, lens.front))) else panic("not one")
-  expect bird[0].x == 0.0 and bird.all(corner => corner.y <= bird[0].y)
+  (beak, tail) = (bird[0], bird[bird.size / 2])
+  expect beak.x == 0.0 and tail.x == 0.0 and beak.y > tail.y
 }

@@ -1,5 +1,5 @@
 // Invents a planet's ground from its number. Continents grow on plates, and the rift between two
-// plates is always flooded, which is where the straits come from.
+// plates is flooded, which is where the straits come from.
 import random
 import vectors
 import extra/perlin { Noise }
@@ -83,7 +83,7 @@ fn Crust.height_at(self, point: Point) -> F64 {
 
   from_rift = (first - second) / 2.0
   rough = min(first, from_rift - 0.075) + sample(@roughness, point) * 0.28
-  min(rough, from_rift - 0.016)
+  min(rough, from_rift - 0.025)
 }
 
 fn noise(seed: u32, use: Int, spacing: F64, octaves: perlin.Octaves) -> Noise {
