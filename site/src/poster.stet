@@ -59,7 +59,7 @@ fn rectangle(margin: Int) -> Text {
 }
 
 fn Design.heading(self, world: Planet) -> List<Words> {
-  title_size = min(66, 1150 / max(@title.char_count(), 1))
+  title_size = min(66, 900 / max(@title.char_count(), 1))
   address = "{sphere.coordinates(@place)}, on the planet {world.name}"
   [
     Words { text: "THE HAWK’S WORLD MAP", lettering: :masthead, size: 15, y: -570 },
