@@ -55,3 +55,8 @@ test "the page fits a phone, where a finger can roll the map and pinch it" {
   tab.finger_up()
   expect not tab.is_disabled("Zoom out") and tab.count(css(".flag")) == 0
 }
+
+test "clicking about at random never breaks the page" {
+  set_time_limit(120s)
+  open_map().run_random_steps(40)
+}

@@ -1,4 +1,4 @@
-import test_tabs { BrowserTab }
+import test_tabs { BrowserTab, css }
 import ./helpers { click_and_settle, lens_on, open_map, strokes_of }
 import ./migration { Flight }
 import ./planet
@@ -40,4 +40,67 @@ test "the cost of water redraws the routes" {
   tab.type("Cost of water", "1")
   expect tab.is_visible("1 km")
   expect_streams(tab, lens_on(:mercator, lens.front), planet.invent(2).flights(1))
+}
+
+// Whether SVG's usual rule for filling would paint a position.
+fn is_painted(areas: [List<Position>], position: Position) -> Bool {
+  var winding = 0
+  for area in areas {
+    for i, a in area {
+      b = area[(i + 1) % area.size]
+      if (a.y <= position.y) == (b.y <= position.y) { continue }
+      if a.x + (b.x - a.x) * (position.y - a.y) / (b.y - a.y) > position.x {
+        winding += if a.y < b.y { 1 } else { -1 }
+      }
+    }
+  }
+
+  winding != 0
+}
+
+test "with a land rolled onto the map's edge, just the ground above sea level is painted" {
+  set_time_limit(120s)
+  world = planet.invent(2)
+  tab = open_map("/?planet=2")
+  tab.click("Lands")
+  click_and_settle(tab, world.lands[1].name)
+  for projection in Projection.all {
+    click_and_settle(tab, projection.title)
+    (through, land) = (lens_on(projection, world.lands[1].heart()), strokes_of(tab, "land"))
+    for place in sphere.spread(200) {
+      height = world.terrain.height.at(place)
+      position = through.position_of(place) else continue
+
+      // The globe's rim is drawn as a polygon, so its last fifth of a pixel is neither in nor out.
+      if projection == :globe and position.length() > through.scale - 0.2 { continue }
+      if height.abs() > 0.01 { expect is_painted(land, position) == (height > 0.0) }
+    }
+  }
+}
+
+test "open dots mark the summer homes" {
+  through = lens_on(:mercator, lens.front)
+  summers = planet.invent(2).flocks.filter_map(flock => through.position_of(flock.summer.place))
+  dots = strokes_of(open_map("/?planet=2"), "summer")
+  expect dots.size == 24
+  for i, dot in dots { expect (dot[0] - summers[i]).length() < 0.1 }
+}
+
+test "at a lookout, only its own flocks are drawn boldly" {
+  set_time_limit(120s)
+  world = planet.invent(2)
+  tab = open_map("/?planet=2")
+  click_and_settle(tab, "Hint for crossing 1")
+  tab.press("enter")
+  tab.click(css("summary"))
+  listed = tab.texts(css(".sum .name"))
+  seen = world.flights(10).filter(flight => listed.has(flight.flock.name))
+  expect_streams(tab, lens_on(:mercator, world.crossings[0].shore), seen)
+}
+
+test "four times the hawks make a stream twice as wide" {
+  track = [lens.front, sphere.at_degrees(1.0, 0.0)]
+  streams: List<Stream> = [Stream { track, hawks: 16_400 }, Stream { track, hawks: 65_600 }]
+  expect flyways(streams, :stream, lens_on(:globe, lens.front)).map(layer => layer.weight)
+    == [2.0, 4.0]
 }
