@@ -44,6 +44,14 @@ test "the flock with the longest detour is first, and its card compares it with 
   tab.click(flight.flock.name)
   figures = tab.texts(css(".journey span"))
   expect reads_as(figures[0], route) and reads_as(figures[1], straight)
+
+  // The bars share one scale, on which the route is the whole width.
+  whole = tab.bounding_boxes(css(".bar"))[0].width
+  bars = tab.bounding_boxes(css(".bar div")).map(box => box.width / whole * route.0)
+  for i, km in [route.0 - route.1, route.1, straight.0 - straight.1, straight.1] {
+    expect bars[i].is_near(km, 80.0)
+  }
+
   expect tab.has_text(
     css(".flock"),
     "from {flight.flock.summer.land} to {flight.flock.winter.land}",

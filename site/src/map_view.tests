@@ -45,3 +45,14 @@ test "taking hold of the map stops it gliding" {
   wait(2s)
   expect center_of(tab) == held
 }
+
+test "a drag also stops it gliding" {
+  tab = open_map()
+  tab.click("Hint for crossing 1")
+  point_at(tab, vectors.vec2(0.0, 0.0))
+  tab.pointer_down()
+  point_at(tab, vectors.vec2(40.0, 0.0))
+  held = center_of(tab)
+  wait(2s)
+  expect center_of(tab) == held
+}

@@ -3,6 +3,7 @@ import ./flocks { Home }
 import ./helpers { inside, terrain_of }
 import ./planet
 import ./sphere { at_degrees }
+import ./lands
 
 // Two round continents that all but touch on the equator, with a strait of 283 km between them.
 fn two_lands() -> Terrain {
@@ -51,6 +52,11 @@ test "on an invented planet, every flock flies south from its own land to its ow
     (summer, winter) = (flight.flock.summer.place, flight.flock.winter.place)
     expect flight.stops.first() == summer and flight.stops.last() == winter and summer.z > winter.z
     expect world.terrain.height.at(summer) > 0.0 and world.terrain.height.at(winter) > 0.0
+
+    outlines = world.lands.map(land => land.outline)
+    for home in [flight.flock.summer, flight.flock.winter] {
+      expect world.lands[lands.nearest_shore(outlines, home.place).0].name == home.land
+    }
 
     // However odd a detour looks, it's no dearer than flying straight, give or take the waypoints.
     (land_km, water_km) = airways.measure(world.terrain.height, summer, winter)

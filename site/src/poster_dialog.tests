@@ -1,10 +1,10 @@
 import test_tabs { BrowserTab, becomes_true, css, wait }
-import ./helpers { click_and_settle, open_map, strokes_in }
+import ./helpers { click_and_settle, open_map, strokes_in, strokes_of }
 
 with test_tabs
 
 fn open_poster(tab: BrowserTab) {
-  click_and_settle(tab, "Hint for crossing 3")
+  click_and_settle(tab, "Hint for crossing 1")
   tab.press("enter")
 
   // The poster is centered on the lookout, wherever the map has been rolled to since.
@@ -27,15 +27,18 @@ test "the poster is centered on the lookout, and has its count and every flock" 
   tab = open_map()
   open_poster(tab)
   tab.press("escape")
+  usual_count = tab.texts(css(".count strong"))[0]
+  tab.type("Cost of water", "2")
   tab.click(css("summary"))
   (names, sizes) = (tab.texts(css(".sum .name")), tab.texts(css(".sum .number")))
   count = tab.texts(css(".count strong"))[0]
+  expect count != usual_count
   coordinates = tab.texts(css(".lookout hgroup p"))[0]
 
   tab.click("Make a poster")
   svg = saved_svg(tab)
   expect svg.contains(">{count} hawks<") and svg.contains("in {names.size} flocks<")
-  expect svg.contains(coordinates)
+  expect svg.contains(coordinates) and svg.contains("1 km of sea costs 2 km of land")
 
   shown = tab.texts(css(".preview text"))
   expect shown.all(text => svg.contains(">{text}<"))
@@ -76,4 +79,20 @@ test "the PNG is a picture of 3000 by 4242" {
   png = tab.downloads()[0]
   expect png.name == "Ann & me.png" and png.body.size > 300_000
   expect png.body.be32(16) == 3000 and png.body.be32(20) == 4242
+}
+
+test "the poster draws boldly just the routes that the map does" {
+  set_time_limit(120s)
+  tab = open_map()
+  click_and_settle(tab, "Plate carrée")
+  open_poster(tab)
+  tab.type("Drawn as", "plate_carree")
+  on_poster = saved_svg(tab)
+    .split_text("class=\"ink-stream\"")
+    .list()[1..]
+    .sum(rest => { rest.cut('>').0.bytes.count(byte => byte == 'M') })
+
+  tab.press("escape")
+  click_and_settle(tab, "Center here")
+  expect on_poster > 0 and on_poster == strokes_of(tab, "stream").size
 }
