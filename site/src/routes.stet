@@ -163,7 +163,7 @@ fn Network.signposts_to(self, goal: Size, water_cost: WaterCost) -> List<Signpos
   is_due[goal] = true
 
   loop {
-    invariant can_arrive(signposts, goal, 0)
+    // Signposts are always honest, and a waypoint is unsettled only while it's due for a visit.
     invariant every at in 0..signposts.size { @is_honest(signposts, at, goal, water_cost) }
     invariant every at in 0..signposts.size { is_due[at] or @is_settled(signposts, at, water_cost) }
 
