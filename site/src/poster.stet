@@ -59,14 +59,23 @@ fn rectangle(margin: Int) -> Text {
 }
 
 fn Design.heading(self, world: Planet) -> List<Words> {
-  title_size = min(66, 900 / max(@title.char_count(), 1))
   address = "{sphere.coordinates(@place)}, on the planet {world.name}"
   [
     Words { text: "THE HAWK’S WORLD MAP", lettering: :masthead, size: 15, y: -570 },
-    Words { text: @title, lettering: :plain, size: title_size, y: -500 },
+    Words { text: @title, lettering: :plain, size: size_to_fit(@title), y: -500 },
     Words { text: address, lettering: :aside, size: 19, y: -462 },
   ]
 }
+
+// Most small letters are under 0.6 of the size wide, and any other character is given all of it.
+fn size_to_fit(title: Str) -> Int {
+  narrow = title.bytes.count(byte => byte is 'a'..='l' | 'n'..='v' | ' ')
+  min(66, 9000 / max(title.char_count() * 10 - narrow * 4, 1))
+}
+
+expect size_to_fit("Eskava Strait") == 66
+expect size_to_fit("an".repeat(20)) == 37
+expect size_to_fit("鷹".repeat(40)) == 22
 
 fn land_names(world: Planet, through: Lens) -> List<Words> {
   scene.land_labels(world.lands, through).map(label => {

@@ -119,7 +119,15 @@ pub fn land_labels(lands: [Land], through: Lens) -> List<Label> {
     swelling = land.swelling(through)
     if swelling < 0.2 { return none }
 
-    position = try land.inland.filter_map(point => through.position_of(point)).first()
+    positions = land.inland.filter_map(point => through.position_of(point))
+    position = positions.first_where(middle => has_room(middle, through)) else try positions.first()
     Label { name: land.name, note: "×{swelling.to_fixed(1)}", position }
+  })
+}
+
+// Whether a name that's centered here stays clear of the map's left and right edges.
+fn has_room(middle: Position, through: Lens) -> Bool {
+  [-34.0, 34.0].all(reach => {
+    through.place_at(Position { x: middle.x + reach, y: middle.y }) is not none
   })
 }

@@ -104,3 +104,9 @@ test "four times the hawks make a stream twice as wide" {
   expect flyways(streams, :stream, lens_on(:globe, lens.front)).map(layer => layer.weight)
     == [2.0, 4.0]
 }
+
+test "a land that's cut by the edge has its name where there's room" {
+  lands = planet.invent(2).lands
+  through = lens_on(:plate_carree, lands[0].heart() * -1.0)
+  expect land_labels(lands, through)[0].position.x.abs() <= 490.0 - 34.0
+}
