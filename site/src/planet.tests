@@ -1,0 +1,103 @@
+// A shared link has only a planet's number, and a saved find only that and a crossing's name. So
+// what a number gives must never change. These figures are what the published page gave: if one
+// fails, mend the generator, and not the figure.
+import test_tabs { css, open_blank_tab }
+import ./helpers { click_and_settle, open_map }
+import ./lookout
+import ./sphere
+
+// Each crossing's name, place and count, in the checklist's order.
+fn crossings_of(world: Planet) -> List<Text> {
+  flights = world.flights(10)
+  world.crossings.map(crossing => {
+    hawks = lookout.tally(crossing.shore, flights).hawks
+    "{crossing.name}, {sphere.coordinates(crossing.shore)}, {hawks.with_commas()}"
+  })
+}
+
+const crossings_of_planet_2: List<Text> = [
+  "Eskava Strait, 23.0°N 117.7°W, 133,886",
+  "Selene Strait, 15.8°S 116.0°W, 133,886",
+  "Galene Strait, 59.3°N 20.4°W, 133,606",
+  "Rosica Strait, 70.8°N 155.8°W, 123,266",
+  "Halosk Strait, 12.1°S 36.1°W, 79,442",
+  "Calund Strait, 27.5°N 14.3°W, 62,390",
+  "Pelmere Narrows, 37.5°N 80.6°E, 57,445",
+]
+
+test "the first planet keeps its names, its flocks and its crossings" {
+  world = invent(2)
+  expect world.name == "Norava" and crossings_of(world) == crossings_of_planet_2
+  expect world.lands.map(land => land.name).join(" ")
+    == "Kelora Isund Falria Marora Yaressa Vesria Quilosk Lorvan Torith Jorund Alora"
+  expect world.flocks[0].name == "Ashen hawks" and world.flocks.sum(flock => flock.hawks) == 361_939
+}
+
+test "so does the planet with the largest number" {
+  world = invent(4_294_967_295)
+  expect world.name == "Rosith" and world.flocks[0].name == "Ashen eagles"
+  expect crossings_of(world) == [
+    "Galdal Strait, 24.4°N 13.6°W, 109,479",
+    "Kelessa Strait, 35.3°N 112.6°E, 108,000",
+    "Selessa Strait, 14.5°N 64.5°E, 89,619",
+    "Maressa Strait, 5.7°S 57.0°E, 89,619",
+    "Vesosk Strait, 2.8°S 167.6°E, 88,399",
+    "Falica Narrows, 24.3°S 5.5°W, 64,706",
+    "Quilith Strait, 74.5°N 13.5°W, 38,475",
+  ]
+}
+
+// All that a viewer can read about a planet, boiled down to one number.
+fn fingerprint(world: Planet) -> Int {
+  land_lines = world.lands.map(land => "{land.name} {(land.area_km2 / 1e6).to_fixed(1)}")
+  flock_lines = world.flights(10).map(flight => {
+    flock = flight.flock
+    homes = [flock.summer, flock.winter].map(home => sphere.coordinates(home.place))
+    "{flock.name} {flock.hawks} {homes.join(" ")} {flight.km()} {flight.water_km()}"
+  })
+
+  var sum = 0
+  for byte in ([world.name] + land_lines + flock_lines + crossings_of(world)).join("\n").bytes {
+    sum = (sum * 257 + byte) % 999_999_937
+  }
+
+  sum
+}
+
+test "so do other planets" {
+  set_time_limit(120s)
+  (seed, expected) = each(
+    (0, 235_687_848),
+    (1, 57_191_558),
+    (2, 348_174_725),
+    (3, 809_825_213),
+    (7, 767_082_544),
+    (12, 175_119_482),
+    (404, 426_799_901),
+    (31_415, 746_865_849),
+    (65_536, 282_831_599),
+    (99_999, 21_196_053),
+  )
+  expect fingerprint(invent(u32(seed))) == expected
+}
+
+// The page runs as JavaScript, whose sines and powers aren't those of the tests above.
+test "the page gives the same crossings, and knows the finds that were saved earlier"
+    with test_tabs {
+  set_time_limit(120s)
+  names = crossings_of_planet_2.map(line => Text(line.cut(',').0))
+  finds = names.map(name => "\{\"planet\":2,\"crossing\":\"{name}\"}")
+  tab = open_blank_tab()
+  tab.store(:local, "finds", "[{finds.join(",")}]")
+  tab.visit("/?planet=2")
+  tab.set_frame_rate(4)
+  expect tab.is_visible("Norava") and tab.is_visible("7 of 7")
+
+  for i, name in names {
+    click_and_settle(tab, name)
+    card =
+      [".lookout h3", ".lookout hgroup p", ".count strong"].flat_map(part => tab.texts(css(part)))
+    expect card.join(", ") == crossings_of_planet_2[i]
+    expect tab.texts(css(".center span")) == [card[1]]
+  }
+}
