@@ -1,25 +1,10 @@
-import test_tabs { BrowserTab, css }
+import test_tabs { css }
 import ./helpers { click_and_settle, lens_on, open_map, strokes_of }
-import ./migration { Flight }
 import ./planet
 import ./projection { Projection }
+import ./readback { expect_land, expect_streams }
 
 with test_tabs
-
-// Reads the drawn streams back onto the globe, and compares them with the flights both ways.
-fn expect_streams(tab: BrowserTab, through: Lens, flights: [Flight]) {
-  drawn = strokes_of(tab, "stream").flat_map(stroke => stroke)
-  track = flights.flat_map(flight => flight.track)
-  for position in drawn {
-    place = through.place_at(position) else continue
-    expect track.any(point => point.dot(place) > (150.0 / sphere.radius_km).cos())
-  }
-
-  for stop in flights.flat_map(flight => flight.stops) {
-    expected = through.position_of(stop) else continue
-    expect drawn.any(position => (position - expected).length_squared() < 0.02)
-  }
-}
 
 test "every projection draws the same routes on the globe, and nothing streaks across the map" {
   set_time_limit(120s)
@@ -27,7 +12,7 @@ test "every projection draws the same routes on the globe, and nothing streaks a
   tab = open_map("/?planet=2")
   for projection in Projection.all {
     click_and_settle(tab, projection.title)
-    expect_streams(tab, lens_on(projection, lens.front), flights)
+    expect_streams(strokes_of(tab, "stream"), lens_on(projection, lens.front), flights)
     for stroke in strokes_of(tab, "stream") + strokes_of(tab, "coast") {
       for i in 1..stroke.size { expect (stroke[i] - stroke[i - 1]).length() < 30.0 }
     }
@@ -39,23 +24,11 @@ test "the cost of water redraws the routes" {
   tab = open_map("/?planet=2")
   tab.type("Cost of water", "1")
   expect tab.is_visible("1 km")
-  expect_streams(tab, lens_on(:mercator, lens.front), planet.invent(2).flights(1))
-}
-
-// Whether SVG's usual rule for filling would paint a position.
-fn is_painted(areas: [List<Position>], position: Position) -> Bool {
-  var winding = 0
-  for area in areas {
-    for i, a in area {
-      b = area[(i + 1) % area.size]
-      if (a.y <= position.y) == (b.y <= position.y) { continue }
-      if a.x + (b.x - a.x) * (position.y - a.y) / (b.y - a.y) > position.x {
-        winding += if a.y < b.y { 1 } else { -1 }
-      }
-    }
-  }
-
-  winding != 0
+  expect_streams(
+    strokes_of(tab, "stream"),
+    lens_on(:mercator, lens.front),
+    planet.invent(2).flights(1),
+  )
 }
 
 test "with a land rolled onto the map's edge, just the ground above sea level is painted" {
@@ -66,15 +39,8 @@ test "with a land rolled onto the map's edge, just the ground above sea level is
   click_and_settle(tab, world.lands[1].name)
   for projection in Projection.all {
     click_and_settle(tab, projection.title)
-    (through, land) = (lens_on(projection, world.lands[1].heart()), strokes_of(tab, "land"))
-    for place in sphere.spread(200) {
-      height = world.terrain.height.at(place)
-      position = through.position_of(place) else continue
-
-      // The globe's rim is drawn as a polygon, so its last fifth of a pixel is neither in nor out.
-      if projection == :globe and position.length() > through.scale - 0.2 { continue }
-      if height.abs() > 0.01 { expect is_painted(land, position) == (height > 0.0) }
-    }
+    through = lens_on(projection, world.lands[1].heart())
+    expect_land(strokes_of(tab, "land"), through, world.terrain, projection == :globe)
   }
 }
 
@@ -95,7 +61,7 @@ test "at a lookout, only its own flocks are drawn boldly" {
   tab.click(css("summary"))
   listed = tab.texts(css(".sum .name"))
   seen = world.flights(10).filter(flight => listed.has(flight.flock.name))
-  expect_streams(tab, lens_on(:mercator, world.crossings[0].shore), seen)
+  expect_streams(strokes_of(tab, "stream"), lens_on(:mercator, world.crossings[0].shore), seen)
 }
 
 test "four times the hawks make a stream twice as wide" {

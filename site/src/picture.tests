@@ -1,0 +1,99 @@
+import test_tabs { BrowserTab, css }
+import vectors
+import ./helpers { click_and_settle, lens_on, open_map, position_in, strokes_of }
+import ./lens { Frame, Lens }
+import ./planet
+import ./projection { Position, Projection, Shape }
+import ./readback { expect_land, expect_sight, expect_streams }
+
+with test_tabs
+
+fn position_of(tab: BrowserTab, selector: Str) -> Position {
+  transform = tab.attribute(css(selector), "transform") else panic("that isn't placed")
+  position_in(transform.replace("translate(", "").replace(")", ""))
+}
+
+// The markers of one kind are at just those of the places that the map shows.
+fn expect_markers(tab: BrowserTab, kind: Str, places: [Point], through: Lens) {
+  expected = places.filter_map(place => through.position_of(place))
+  expect tab.count(css(".{kind}")) == expected.size
+  for i, position in expected {
+    expect (position_of(tab, ":nth-child({i + 1} of .{kind})") - position).length() < 0.1
+  }
+}
+
+test "each pin is on its crossing, and the flag and a circle of 300 km are on the lookout" {
+  set_time_limit(120s)
+  crossings = planet.invent(2).crossings
+  tab = open_map("/?planet=2")
+  for number in [7, 2, 5, 3] {
+    click_and_settle(tab, "Hint for crossing {number}")
+    tab.press("enter")
+  }
+
+  // The lookout is at the third crossing, and the map is centered somewhere else.
+  click_and_settle(tab, "Hint for crossing 1")
+  expect tab.texts(css(".pin")) == ["2", "5", "7"]
+  for projection in Projection.all {
+    click_and_settle(tab, projection.title)
+    through = lens_on(projection, crossings[0].shore)
+    expect_markers(tab, "pin", [1, 4, 6].map(i => crossings[i].shore), through)
+    expect_markers(tab, "flag", [crossings[2].shore], through)
+    if projection != :globe {
+      (area, edge) = (strokes_of(tab, "sight"), strokes_of(tab, "sight_edge"))
+      expect_sight(area, edge, through, crossings[2].shore)
+    }
+  }
+}
+
+test "each land's name is written on that land" {
+  set_time_limit(120s)
+  world = planet.invent(2)
+  tab = open_map("/?planet=2")
+  names = tab.texts(css(".land-label text:first-child"))
+  expect names == world.lands.map(land => land.name)
+  for i, land in world.lands {
+    position = position_of(tab, ":nth-child({i + 1} of .land-label)")
+    place = lens_on(:mercator, lens.front).place_at(position) else panic("that's off the map")
+    expect land.inland.any(point => sphere.distance_km(point, place) < 5.0)
+  }
+}
+
+// Every flock's size and detour, and the count at the lookout.
+fn figures_of(tab: BrowserTab) -> List<Text> {
+  tab.texts(css("tbody td")) + tab.texts(css(".count strong"))
+}
+
+test "rolling, zooming and changing the projection leave every route where it was" {
+  set_time_limit(120s)
+  (seed, water_cost) = each((7, 3), (12, 20))
+  world = planet.invent(u32(seed))
+  flights = world.flights(water_cost)
+  tab = open_map("/?planet={seed}")
+  tab.type("Cost of water", "{water_cost}")
+  click_and_settle(tab, "Hint for crossing 2")
+  tab.press("enter")
+  tab.click("Flocks")
+  before = figures_of(tab)
+  expect before.size == 24 * 3 + 1
+
+  var turn = lens.facing(world.crossings[1].shore)
+  frame = Frame { width: 1000.0, height: 720.0 }
+  for projection in Projection.all {
+    click_and_settle(tab, projection.title)
+    tab.focus(css(".surface"))
+    for _ in 0..3 {
+      for key in ["up", "left"] { tab.press(key) }
+      turn = lens.nudged(turn, vectors.vec2(0.0, 10.0.to_radians()))
+      turn = lens.nudged(turn, vectors.vec2(10.0.to_radians(), 0.0))
+    }
+
+    for (key, presses, zoom) in [("+", 8, 6.0), ("0", 1, 1.0)] {
+      for _ in 0..presses { tab.press(key) }
+      through = Lens(Shape(projection), turn, frame, zoom: zoom)
+      expect_streams(strokes_of(tab, "faint_stream"), through, flights)
+      expect_land(strokes_of(tab, "land"), through, world.terrain, projection == :globe)
+      expect figures_of(tab) == before
+    }
+  }
+}

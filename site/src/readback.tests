@@ -1,0 +1,69 @@
+// Compares what a map or a poster has drawn with what's on the globe. Each drawing is given as its
+// strokes, along with the lens that it should have been drawn through.
+import ./lens { Lens }
+import ./migration { Flight }
+import ./projection { Position }
+import ./sphere { Point }
+import ./terrain { Terrain }
+
+// Nothing is drawn that isn't flown, and every stop that's in view is drawn.
+pub fn expect_streams(strokes: [List<Position>], through: Lens, flights: [Flight]) {
+  drawn = strokes.flat_map(stroke => stroke)
+  track = flights.flat_map(flight => flight.track)
+  for position in drawn {
+    place = through.place_at(position) else continue
+    expect track.any(point => point.dot(place) > (150.0 / sphere.radius_km).cos())
+  }
+
+  for stop in flights.flat_map(flight => flight.stops) {
+    expected = through.position_of(stop) else continue
+    expect drawn.any(position => (position - expected).length_squared() < 0.02)
+  }
+}
+
+// Just the ground above sea level is painted.
+pub fn expect_land(areas: [List<Position>], through: Lens, terrain: Terrain, is_globe: Bool) {
+  for place in sphere.spread(200) {
+    height = terrain.height.at(place)
+    position = through.position_of(place) else continue
+
+    // The globe's rim is drawn as a polygon, so its last fifth of a pixel is neither in nor out.
+    if is_globe and position.length() > through.scale - 0.2 { continue }
+    if height.abs() > 0.01 { expect is_painted(areas, position) == (height > 0.0) }
+  }
+}
+
+// Whether SVG's usual rule for filling would paint a position.
+fn is_painted(areas: [List<Position>], position: Position) -> Bool {
+  var winding = 0
+  for area in areas {
+    for i, a in area {
+      b = area[(i + 1) % area.size]
+      if (a.y <= position.y) == (b.y <= position.y) { continue }
+      if a.x + (b.x - a.x) * (position.y - a.y) / (b.y - a.y) > position.x {
+        winding += if a.y < b.y { 1 } else { -1 }
+      }
+    }
+  }
+
+  winding != 0
+}
+
+// A lookout's circle goes all the way round it, 300 km away. A path is rounded to a tenth of a
+// pixel, which is up to 5 km.
+pub fn expect_sight(
+  area: [List<Position>],
+  edge: [List<Position>],
+  through: Lens,
+  lookout: Point,
+) {
+  for position in (area + edge).flat_map(stroke => stroke) {
+    place = through.place_at(position) else panic("the circle is on the map")
+    expect sphere.distance_km(place, lookout).is_near(300.0, 5.0)
+  }
+
+  expect edge.size == 1 and edge[0].first() == edge[0].last()
+  for place in sphere.circle(lookout, 290.0, 12) {
+    expect through.position_of(place) is some(position) and is_painted(area, position)
+  }
+}
