@@ -1,5 +1,11 @@
 import test_tabs { BrowserTab, becomes_true, css, wait }
-import ./helpers { click_and_settle, open_map, strokes_in, strokes_of }
+import vectors
+import ./helpers { click_and_settle, number_in, open_map, path_of, strokes_in, strokes_of }
+import ./lens { Frame, Lens }
+import ./lookout
+import ./planet
+import ./projection { Position, Shape }
+import ./readback { expect_land, expect_sight, expect_streams }
 
 with test_tabs
 
@@ -20,6 +26,20 @@ fn saved_svg(tab: BrowserTab) -> Text {
 
 fn path_in(svg: Str, ink: Str) -> Text {
   (svg.cut_text("class=\"ink-{ink}\" d=\"").1 else panic("there's no such path")).cut('"').0
+}
+
+// The strokes of every path in one ink.
+fn strokes_on(svg: Str, ink: Str) -> List<List<Position>> {
+  svg.split_text("class=\"ink-{ink}\" d=\"")
+    .list()[1..]
+    .flat_map(rest => strokes_in(rest.cut('"').0))
+}
+
+// Where some words are written.
+fn position_on(svg: Str, text: Str) -> Position? {
+  (before, some(_)) = svg.cut_text(">{text}<") else return none
+  quoted = (try before.cut_last('<').1).split('"').list()
+  vectors.vec2(number_in(quoted[1]), number_in(quoted[3]))
 }
 
 test "the poster is centered on the lookout, and has its count and every flock" {
@@ -55,6 +75,42 @@ test "the lookout's circle is in the middle of the poster, in every projection" 
     svg = saved_svg(tab)
     expect svg.contains("{choice.title} projection")
     expect strokes_in(path_in(svg, "sight_edge"))[0].all(point => 5.0 < point.length() < 23.0)
+  }
+}
+
+test "the land, the names, the routes and the homes are all rolled to put the lookout there" {
+  set_time_limit(120s)
+  world = planet.invent(2)
+  (place, flights) = (world.crossings[0].shore, world.flights(10))
+  seen = lookout.tally(place, flights).flights.map(i => flights[i])
+  tab = open_map("/?planet=2")
+  open_poster(tab)
+  for choice in Projection.all {
+    tab.type("Drawn as", choice.name)
+    svg = saved_svg(tab)
+    through = Lens(Shape(choice), lens.facing(place), Frame { width: 910.0, height: 890.0 })
+    expect_land(strokes_on(svg, "land"), through, world.terrain, choice == :globe)
+    expect_streams(strokes_on(svg, "faint_stream"), through, flights)
+    expect_streams(strokes_on(svg, "stream"), through, seen)
+    edge = strokes_in(path_in(svg, "sight_edge"))
+    expect_sight(strokes_on(svg, "sight"), edge, through, place)
+
+    summers = seen.filter_map(flight => through.position_of(flight.flock.summer.place))
+    dots = strokes_on(svg, "summer")
+    expect dots.size == summers.size
+    for i, dot in dots { expect (dot[0] - summers[i]).length() < 0.1 }
+
+    // The globe shows only some of the lands. A name is written at whole pixels.
+    named = world.lands.filter_map(land => (land, try position_on(svg, land.name.upper_ascii())))
+    expect if choice == :globe { named.size > 2 } else { named.size == world.lands.size }
+    for (land, position) in named {
+      inland = land.inland.filter_map(point => through.position_of(point))
+      expect inland.any(other => (other - position).length() < 1.5)
+    }
+
+    for ink in ["sea", "land", "coast", "sight"] {
+      expect path_of(tab, ".preview .ink-{ink}") == path_in(svg, ink)
+    }
   }
 }
 

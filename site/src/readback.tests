@@ -57,13 +57,16 @@ pub fn expect_sight(
   through: Lens,
   lookout: Point,
 ) {
-  for position in (area + edge).flat_map(stroke => stroke) {
-    place = through.place_at(position) else panic("the circle is on the map")
-    expect sphere.distance_km(place, lookout).is_near(300.0, 5.0)
-  }
-
   expect edge.size == 1 and edge[0].first() == edge[0].last()
+  for position in edge[0] { expect km_from(lookout, position, through).is_near(300.0, 5.0) }
+
+  // At the middle of a round map, the shape that's filled also runs in to the center and back.
+  for position in area.flat_map(shape => shape) { expect km_from(lookout, position, through) < 305.0 }
   for place in sphere.circle(lookout, 290.0, 12) {
     expect through.position_of(place) is some(position) and is_painted(area, position)
   }
+}
+
+fn km_from(place: Point, position: Position, through: Lens) -> F64 {
+  sphere.distance_km(place, through.place_at(position) else panic("that's off the map"))
 }
