@@ -37,6 +37,11 @@ fn svg_text(words: Words) -> Html {
 const png_scale = 3
 
 pub fn png(sheet: Poster) -> Blob? {
+  // A picture is only given once all of the poster's words have been painted on it.
+  claim if succeeds and result is not none {
+    every wanted in sheet.words { paint_text(words: wanted) returned _ }
+  }
+
   canvas = OffscreenCanvas(poster.width * png_scale, poster.height * png_scale)
   pen = try canvas.get_context("2d")
   pen.scale(png_scale, png_scale)

@@ -34,7 +34,7 @@ pub fn expect_land(areas: [List<Position>], through: Lens, terrain: Terrain, is_
 }
 
 // Whether SVG's usual rule for filling would paint a position.
-fn is_painted(areas: [List<Position>], position: Position) -> Bool {
+pub fn is_painted(areas: [List<Position>], position: Position) -> Bool {
   var winding = 0
   for area in areas {
     for i, a in area {
