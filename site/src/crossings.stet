@@ -14,18 +14,44 @@ const sounding_km = 20.0
 
 // The busiest crossings come first, and there's at most one for each name.
 pub fn find(terrain: Terrain, flights: [Flight], names: [Text]) -> List<Crossing> {
+  // The figures are README.md's, and are written out so that a change to a constant is refused.
+  claim every later in 0..result.size {
+    every earlier in 0..later {
+      sphere.distance_km(result[earlier].shore, result[later].shore) >= 1700.0
+    }
+  }
+
+  claim every crossing in result { lookout.tally(crossing.shore, flights).flights.size >= 2 }
+  claim every i in 1..result.size {
+    hawks_at(result[i - 1], flights) >= hawks_at(result[i], flights)
+  }
+
+  // A find is saved by its name, so the names are given out in order, and none twice.
+  claim result.size <= names.size
+  claim every i in 0..result.size { result[i].name.starts_with(names[i]) }
+
   hops = flights.flat_map(flight => hops_between_lands(terrain, flight))
   counted = hops.map(hop => (hop, lookout.tally(hop.shore, flights)))
+  ranked = counted.sorted_by(((_, tally)) => -tally.hawks)
   var found = List<Crossing>()
-  for (hop, tally) in counted.sorted_by(((_, tally)) => -tally.hawks) {
+  for rank, (hop, tally) in ranked {
+    invariant if found.last() is some(latest) {
+      every (_, later) in ranked[rank..] { hawks_at(latest, flights) >= later.hawks }
+    }
+
     if tally.flights.size < least_flocks { continue }
-    if found.any(other => sphere.distance_km(other.shore, hop.shore) < least_apart_km) { continue }
+    is_apart = found.all(other => sphere.distance_km(other.shore, hop.shore) >= least_apart_km)
+    if not is_apart { continue }
     name = names.get(found.size) else break
     kind = kind_of(sphere.distance_km(hop.shore, hop.far_shore))
     found.push(Crossing { name: "{name} {kind}", shore: hop.shore, far_shore: hop.far_shore })
   }
 
   found
+}
+
+spec fn hawks_at(crossing: Crossing, flights: [Flight]) -> Int {
+  lookout.tally(crossing.shore, flights).hawks
 }
 
 fn kind_of(km: F64) -> Str {

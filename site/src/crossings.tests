@@ -34,7 +34,35 @@ test "each strait is found once, busiest first, and a lake isn't one" {
 
 expect find(two_straits(), [south_along(0.0, 10)], ["A"]).is_empty()
 
-test "a planet has some crossings to find" {
+// Two lands face each other all the way round the equator, where a degree is 104.7 km.
+fn one_channel() -> Terrain {
+  terrain_of(Field.of(80, point => sphere.latitude(point).abs().to_degrees() - 1.5))
+}
+
+test "crossings 1,730 km apart are both great, and at 1,670 km only the busier is" {
+  (east, expected) = each((16.52, 2), (15.95, 1))
+  flights = [
+    south_along(0.0, 10),
+    south_along(0.0, 20),
+    south_along(east, 30),
+    south_along(east, 5),
+  ]
+  found = find(one_channel(), flights, ["A", "B", "C"])
+  expect found.size == expected
+  expect sphere.distance_km(found[0].shore, at_degrees(1.5, east)) < 25.0
+}
+
+test "a planet has some crossings to find, each on a shore, far apart and with its own name" {
   set_time_limit(120s)
-  expect planet.invent(u32(each(0..24)) * 4001).crossings.size >= 3
+  world = planet.invent(u32(each(0..24)) * 4001)
+  expect 3 <= world.crossings.size <= 7
+  for i, crossing in world.crossings {
+    way = sphere.arc(crossing.shore, crossing.far_shore, 5.0)
+    expect world.terrain.height.at(crossing.shore) > 0.0
+    expect way.any(point => world.terrain.height.at(point) <= 0.0)
+    for other in world.crossings[..i] {
+      expect sphere.distance_km(other.shore, crossing.shore) >= 1700.0
+      expect other.name != crossing.name
+    }
+  }
 }

@@ -51,17 +51,17 @@ pub fn is_painted(areas: [List<Position>], position: Position) -> Bool {
 
 // A lookout's circle goes all the way round it, 300 km away. A path is rounded to a tenth of a
 // pixel, which is up to 5 km.
-pub fn expect_sight(
-  area: [List<Position>],
-  edge: [List<Position>],
-  through: Lens,
-  lookout: Point,
-) {
+pub fn expect_sight(area: [List<Position>], edge: [List<Position>], through: Lens, lookout: Point) {
   expect edge.size == 1 and edge[0].first() == edge[0].last()
-  for position in edge[0] { expect km_from(lookout, position, through).is_near(300.0, 5.0) }
+  for position in edge[0] {
+    expect km_from(lookout, position, through).is_near(300.0, 5.0)
+  }
 
   // At the middle of a round map, the shape that's filled also runs in to the center and back.
-  for position in area.flat_map(shape => shape) { expect km_from(lookout, position, through) < 305.0 }
+  for position in area.flat_map(shape => shape) {
+    expect km_from(lookout, position, through) < 305.0
+  }
+
   for place in sphere.circle(lookout, 290.0, 12) {
     expect through.position_of(place) is some(position) and is_painted(area, position)
   }
