@@ -1,11 +1,13 @@
 // What the tests share.
 import test_tabs { BrowserTab, css, open_tab, wait }
 import vectors
+import ./airways { Airways }
 import ./field { Field }
 import ./flocks { Flock, Hawks, Home }
 import ./lens { Frame, Lens }
 import ./migration { Flight }
 import ./projection { Position, Projection, Shape }
+import ./routes { Leg, Network }
 import ./sphere { Point }
 import ./terrain { Terrain }
 
@@ -79,12 +81,13 @@ pub fn flight_through(degrees: [(F64, F64)], hawks: Hawks) -> Flight {
   stops = degrees.map(((north, east)) => sphere.at_degrees(north, east))
   summer = Home { land: "North", place: stops[0] }
   winter = Home { land: "South", place: stops[stops.size - 1] }
-  Flight {
-    flock: Flock { name: "Flock of {hawks}", hawks, summer, winter },
-    legs: [],
-    stops,
-    track: stops,
+  var network = Network(stops.size)
+  for to in 1..stops.size {
+    network.add(Leg { from: to - 1, to, land_km: 1, water_km: 0 })
   }
+
+  flock = Flock { name: "Flock of {hawks}", hawks, summer, winter }
+  migration.fly([flock], Airways { waypoints: stops, network }, 1)[0]
 }
 
 // The strokes of every path in one ink.

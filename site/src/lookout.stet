@@ -18,11 +18,19 @@ pub fn tally(place: Point, flights: [Flight]) -> Tally {
   claim every i in result.flights { i < flights.size }
   claim result.hawks == result.flights.sum(i => flights[i].flock.hawks)
 
+  // No flock is listed twice, and the largest comes first.
+  claim result.flights.all_distinct(i => i)
+  claim every row in 1..result.flights.size {
+    flights[result.flights[row - 1]].flock.hawks >= flights[result.flights[row]].flock.hawks
+  }
+
   // However a route winds past, no lookout sees more hawks than the planet has.
   claim 0 <= result.hawks <= flights.sum(flight => flight.flock.hawks)
 
   var seen = List<Size>(), hawks = 0
   for i, flight in flights {
+    invariant seen.all_distinct(row => row) and every row in seen { row < i }
+
     if not is_seen(flight, place) { continue }
     seen.push(i)
     hawks += flight.flock.hawks
@@ -32,9 +40,10 @@ pub fn tally(place: Point, flights: [Flight]) -> Tally {
   Tally { flights: seen, hawks }
 }
 
+// The 300 km is README.md's, and is written out so that a change to `sight_km` is refused.
 spec fn passes(flight: Flight, place: Point) -> Bool {
   any i in 1..flight.stops.size {
-    sphere.distance_to_arc_km(place, flight.stops[i - 1], flight.stops[i]) <= sight_km
+    sphere.distance_to_arc_km(place, flight.stops[i - 1], flight.stops[i]) <= 300.0
   }
 }
 

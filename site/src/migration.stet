@@ -7,9 +7,45 @@ import ./terrain { Terrain }
 
 pub const usual_water_cost: WaterCost = 10
 
-// `stops` are where the legs begin and end, and `track` is the same route in steps short enough to
-// draw.
-pub data Flight { flock: Flock, legs: List<Leg>, stops: List<Point>, track: List<Point> }
+// One route in three forms: the `legs` that were chosen, the `stops` that a lookout counts by, and
+// the `track` that's drawn. Only this file can make or change one, so they can't drift apart.
+pub type Flight {
+  pub readonly flock: Flock,
+  pub readonly legs: List<Leg>,
+  pub readonly stops: List<Point>,
+  pub readonly track: List<Point>,
+}
+  claim @stops.size == @legs.size + 1
+  claim @stops[0] == @flock.summer.place and @stops[@legs.size] == @flock.winter.place
+  claim identical(@track, joined_by_arcs(@stops))
+
+// The first stop, and then the shortest way on to each of the others.
+spec fn joined_by_arcs(stops: [Point]) -> [Point] {
+  if stops.size < 2 { return stops }
+  last = stops.size - 1
+  joined_by_arcs(stops[..last]) + sphere.arc(stops[last - 1], stops[last], 150.0)[1..]
+}
+
+// Each leg runs from one of the flight's stops to the next.
+pub spec fn Flight.stops_at(self, waypoints: [Point]) -> Bool {
+  every i, leg in @legs {
+    leg.from < waypoints.size
+      and leg.to < waypoints.size
+      and identical(@stops[i], waypoints[leg.from])
+      and identical(@stops[i + 1], waypoints[leg.to])
+  }
+}
+
+// The flight's legs join the waypoints at its flock's two homes, and no others do so more cheaply.
+pub spec fn Flight.is_cheapest(self, sky: Airways, water_cost: WaterCost) -> Bool {
+  start = sky.waypoints.find(@flock.summer.place) else return false
+  goal = sky.waypoints.find(@flock.winter.place) else return false
+  sky.network.is_route(@legs, start, goal) and every other: List<Leg> {
+    if sky.network.is_route(other, start, goal) {
+      routes.effort(@legs, water_cost) <= routes.effort(other, water_cost)
+    }
+  }
+}
 
 pub const track_step_km = 150.0
 
@@ -27,15 +63,27 @@ pub fn chart_for(all: [Flock], terrain: Terrain) -> Airways {
 }
 
 pub fn fly(all: [Flock], sky: Airways, water_cost: WaterCost) -> List<Flight> {
-  all.map(flock => {
-    (start, goal) = (sky.waypoint_at(flock.summer.place), sky.waypoint_at(flock.winter.place))
-    legs = sky.network.cheapest_route(start, goal, water_cost) else panic("the legs all join up")
-    stops = [flock.summer.place] + legs.map(leg => sky.waypoints[leg.to])
-    Flight { flock, legs, stops, track: track_through(stops) }
-  })
+  claim result.size == all.size and every i, flight in result { identical(flight.flock, all[i]) }
+  claim every flight in result { flight.is_cheapest(sky, water_cost) }
+  claim every flight in result { flight.stops_at(sky.waypoints) }
+
+  all.map(flock => flight_of(flock, sky, water_cost))
+}
+
+fn flight_of(flock: Flock, sky: Airways, water_cost: WaterCost) -> Flight {
+  claim identical(result.flock, flock)
+  claim result.is_cheapest(sky, water_cost)
+  claim result.stops_at(sky.waypoints)
+
+  (start, goal) = (sky.waypoint_at(flock.summer.place), sky.waypoint_at(flock.winter.place))
+  legs = sky.network.cheapest_route(start, goal, water_cost) else panic("the legs all join up")
+  stops = [sky.waypoints[start]] + legs.map(leg => sky.waypoints[leg.to])
+  Flight { flock, legs, stops, track: track_through(stops) }
 }
 
 fn track_through(stops: [Point]) -> List<Point> {
+  claim identical(result, joined_by_arcs(stops))
+
   var track: List<Point> = [stops[0]]
   for i in 1..stops.size {
     track.extend(sphere.arc(stops[i - 1], stops[i], track_step_km)[1..])

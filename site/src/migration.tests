@@ -53,6 +53,17 @@ test "on an invented planet, every flock flies south from its own land to its ow
     expect flight.stops.first() == summer and flight.stops.last() == winter and summer.z > winter.z
     expect world.terrain.height.at(summer) > 0.0 and world.terrain.height.at(winter) > 0.0
 
+    // What's drawn stays on the legs that a lookout counts by, and passes through every stop.
+    for point in flight.track {
+      expect any i in 1..flight.stops.size {
+        sphere.distance_to_arc_km(point, flight.stops[i - 1], flight.stops[i]) < 0.001
+      }
+    }
+
+    for stop in flight.stops {
+      expect flight.track.any(point => sphere.distance_km(point, stop) < 0.001)
+    }
+
     outlines = world.lands.map(land => land.outline)
     for home in [flight.flock.summer, flight.flock.winter] {
       expect world.lands[lands.nearest_shore(outlines, home.place).0].name == home.land

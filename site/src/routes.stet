@@ -25,12 +25,12 @@ pub fn Network.add(edit self, leg: Leg) {
   @arrivals[leg.to].push(leg)
 }
 
-spec fn Network.has(self, leg: Leg) -> Bool {
+pub spec fn Network.has(self, leg: Leg) -> Bool {
   leg.to < @arrivals.size and @arrivals[leg.to].has(leg)
 }
 
 // Whether these are legs of the network that lead without a gap from `start` to `goal`.
-spec fn Network.is_route(self, legs: [Leg], start: Int, goal: Int) -> Bool {
+pub spec fn Network.is_route(self, legs: [Leg], start: Int, goal: Int) -> Bool {
   (every i in 0..legs.size { @has(legs[i]) and legs[i].from == end_of(legs[..i], start) })
     and end_of(legs, start) == goal
 }
@@ -40,7 +40,7 @@ spec fn end_of(legs: [Leg], start: Int) -> Int {
 }
 
 // The brief's rule: the distance, with each kilometer of water counted several times.
-spec fn effort(legs: [Leg], water_cost: Int) -> Int {
+pub spec fn effort(legs: [Leg], water_cost: Int) -> Int {
   legs.sum(leg => leg.land_km + leg.water_km * water_cost)
 }
 
