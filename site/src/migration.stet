@@ -92,19 +92,91 @@ fn track_through(stops: [Point]) -> List<Point> {
   track
 }
 
-// A stretch of sky, and all the hawks that fly it.
-pub data Stream { track: List<Point>, hawks: Int }
+// A stretch of sky between two waypoints, and all the hawks that fly it either way.
+pub data Stream { ends: (Size, Size), track: List<Point>, hawks: Int }
 
-// Where flocks share a leg they make one stream.
+// Where flocks share a leg they make one stream. These are what the map and the poster draw.
 pub fn streams(flights: [Flight]) -> List<Stream> {
-  var by_leg = Map<(Size, Size), Stream>()
-  for flight in flights {
-    for i, leg in flight.legs {
-      track = sphere.arc(flight.stops[i], flight.stops[i + 1], track_step_km)
-      ends = (min(leg.from, leg.to), max(leg.from, leg.to))
-      by_leg.get_or_insert(ends, Stream { track, hawks: 0 }).hawks += flight.flock.hawks
+  // Every leg that's flown has one stream.
+  claim every flight in flights {
+    every leg in flight.legs {
+      any stream in result { stream.ends == ends_of(leg) }
     }
   }
 
+  claim result.all_distinct(stream => stream.ends)
+
+  // A stream has just the hawks that fly it, and there's none where nothing flies.
+  claim every stream in result { 0 < stream.hawks == hawks_between(stream.ends, flights) }
+
+  // A stream's track is the shortest way between its waypoints, which are those flights' stops.
+  claim every waypoints: List<Point> {
+    if every flight in flights { flight.stops_at(waypoints) } {
+      every stream in result { stream.joins(waypoints) }
+    }
+  }
+
+  var by_leg = Map<(Size, Size), Stream>()
+  for done, flight in flights {
+    invariant every ends, stream in by_leg { stream.ends == ends and stream.hawks > 0 }
+    invariant every ends: (Size, Size) {
+      (by_leg.get(ends)?.hawks else 0) == hawks_between(ends, flights[..done])
+    }
+
+    invariant every earlier in flights[..done] {
+      every leg in earlier.legs { by_leg.has(ends_of(leg)) }
+    }
+
+    invariant every waypoints: List<Point> {
+      if every other in flights { other.stops_at(waypoints) } {
+        every _, stream in by_leg { stream.joins(waypoints) }
+      }
+    }
+
+    add_flight(edit by_leg, flight)
+  }
+
   by_leg.values()
+}
+
+fn add_flight(edit by_leg: Map<(Size, Size), Stream>, flight: Flight) {
+  proved require every ends, stream in by_leg { stream.ends == ends and stream.hawks > 0 }
+
+  claim every ends, stream in by_leg { stream.ends == ends and stream.hawks > 0 }
+  claim every ends, _ in old by_leg { by_leg.has(ends) }
+  claim every leg in flight.legs { by_leg.has(ends_of(leg)) }
+  claim every ends: (Size, Size) {
+    (by_leg.get(ends)?.hawks else 0)
+      == ((old by_leg).get(ends)?.hawks else 0) + hawks_on(ends, flight.legs, flight.flock.hawks)
+  }
+
+  claim every waypoints: List<Point> {
+    if flight.stops_at(waypoints) and every _, stream in old by_leg { stream.joins(waypoints) } {
+      every _, stream in by_leg { stream.joins(waypoints) }
+    }
+  }
+
+  for i, leg in flight.legs {
+    track = sphere.arc(flight.stops[i], flight.stops[i + 1], track_step_km)
+    ends = (min(leg.from, leg.to), max(leg.from, leg.to))
+    by_leg.get_or_insert(ends, Stream { ends, track, hawks: 0 }).hawks += flight.flock.hawks
+  }
+}
+
+spec fn ends_of(leg: Leg) -> (Size, Size) {
+  if leg.from < leg.to { (leg.from, leg.to) } else { (leg.to, leg.from) }
+}
+
+spec fn Stream.joins(self, waypoints: [Point]) -> Bool {
+  a = waypoints.get(@ends.0) else return false
+  b = waypoints.get(@ends.1) else return false
+  identical(@track, sphere.arc(a, b, 150.0)) or identical(@track, sphere.arc(b, a, 150.0))
+}
+
+spec fn hawks_between(ends: (Size, Size), flights: [Flight]) -> Int {
+  flights.sum(flight => hawks_on(ends, flight.legs, flight.flock.hawks))
+}
+
+spec fn hawks_on(ends: (Size, Size), legs: [Leg], hawks: Int) -> Int {
+  legs.sum(leg => if ends_of(leg) == ends { hawks } else { 0 })
 }

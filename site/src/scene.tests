@@ -66,7 +66,10 @@ test "at a lookout, only its own flocks are drawn boldly" {
 
 test "four times the hawks make a stream twice as wide" {
   track = [lens.front, sphere.at_degrees(1.0, 0.0)]
-  streams: List<Stream> = [Stream { track, hawks: 16_400 }, Stream { track, hawks: 65_600 }]
+  streams: List<Stream> = [
+    Stream { ends: (0, 1), track, hawks: 16_400 },
+    Stream { ends: (0, 1), track, hawks: 65_600 },
+  ]
   expect flyways(streams, :stream, lens_on(:globe, lens.front)).map(layer => layer.weight)
     == [2.0, 4.0]
 }
