@@ -7,6 +7,21 @@ import ./terrain { Terrain }
 
 pub data Airways { waypoints: List<Point>, network: Network }
 
+// The network has every leg that it should, and no others.
+pub spec fn Airways.is_charted_on(self, height: Field) -> Bool {
+  every leg: Leg { @network.has(leg) == is_airway(leg, @waypoints, height) }
+}
+
+// A leg joins two waypoints that are within 1,500 km, and has the land and the water that lie
+// between them. Those are the same in both directions.
+spec fn is_airway(leg: Leg, waypoints: [Point], height: Field) -> Bool {
+  first = waypoints.get(min(leg.from, leg.to)) else return false
+  second = waypoints.get(max(leg.from, leg.to)) else return false
+  leg.from != leg.to
+    and first.dot(second) >= (1500.0 / sphere.radius_km).cos()
+    and measure(height, first, second) == (leg.land_km, leg.water_km)
+}
+
 // Spread points are about 550 km apart, so a leg reaches well past its neighbors. That gives hawks
 // many headings to choose from, and their routes don't zigzag.
 const spread_count = 1500
@@ -16,6 +31,8 @@ const sounding_km = 45.0
 
 // Each of the `homes` is a waypoint too.
 pub fn chart(terrain: Terrain, homes: [Point]) -> Airways {
+  claim result.is_charted_on(terrain.height)
+
   var waypoints = sphere.spread(spread_count) + shore_points(terrain)
   for home in homes {
     if not waypoints.has(home) { waypoints.push(home) }
@@ -24,8 +41,17 @@ pub fn chart(terrain: Terrain, homes: [Point]) -> Airways {
   least_cosine = (longest_leg_km / sphere.radius_km).cos()
   var network = Network(waypoints.size)
   for to, end in waypoints {
+    invariant every leg: Leg {
+      network.has(leg) == (is_airway(leg, waypoints, terrain.height) and is_before(leg, 0, to))
+    }
+
     for from in 0..to {
-      if waypoints[from].dot(end) < least_cosine { continue }
+      invariant every leg: Leg {
+        network.has(leg) == (is_airway(leg, waypoints, terrain.height) and is_before(leg, from, to))
+      }
+
+      is_in_reach = waypoints[from].dot(end) >= least_cosine
+      if not is_in_reach { continue }
       (land_km, water_km) = measure(terrain.height, waypoints[from], end)
       network.add(Leg { from, to, land_km, water_km })
       network.add(Leg { from: to, to: from, land_km, water_km })
@@ -33,6 +59,12 @@ pub fn chart(terrain: Terrain, homes: [Point]) -> Airways {
   }
 
   Airways { waypoints, network }
+}
+
+// Whether `chart` comes to this leg before the one between these waypoints.
+spec fn is_before(leg: Leg, from: Int, to: Int) -> Bool {
+  (low, high) = (min(leg.from, leg.to), max(leg.from, leg.to))
+  high < to or (high == to and low < from)
 }
 
 pub fn Airways.waypoint_at(self, home: Point) -> Size {
@@ -56,6 +88,8 @@ fn shore_points(terrain: Terrain) -> List<Point> {
 
 // The kilometers of land and of water on the shortest way between two places.
 pub fn measure(height: Field, from: Point, to: Point) -> (u16, u16) {
+  claim result.0 + result.1 == sphere.distance_km(from, to).round().to_int_clamped(0, 65_535)
+
   km = sphere.distance_km(from, to)
   steps = (km / sounding_km).ceil().to_int_clamped(1, 1000)
   step = km / sphere.radius_km / F64(steps)

@@ -8,15 +8,17 @@ import ./names
 import ./routes { WaterCost }
 import ./terrain { Terrain }
 
-pub data Planet {
-  seed: u32,
-  name: Text,
-  terrain: Terrain,
-  lands: List<Land>,
-  flocks: List<Flock>,
-  sky: Airways,
-  crossings: List<Crossing>,
+pub type Planet {
+  pub readonly seed: u32,
+  pub readonly name: Text,
+  pub readonly terrain: Terrain,
+  pub readonly lands: List<Land>,
+  pub readonly flocks: List<Flock>,
+  pub readonly sky: Airways,
+  pub readonly crossings: List<Crossing>,
 }
+  // Hawks choose their routes over the ground that's drawn.
+  claim @sky.is_charted_on(@terrain.height)
 
 pub fn invent(seed: u32) -> Planet {
   ground = terrain.invent(seed)
@@ -36,5 +38,13 @@ pub fn invent(seed: u32) -> Planet {
 }
 
 pub fn Planet.flights(self, water_cost: WaterCost) -> List<Flight> {
+  // Each of the planet's flocks has one flight, which is its cheapest at this cost of water.
+  claim result.size == @flocks.size
+  claim every i, flight in result {
+    identical(flight.flock, @flocks[i])
+      and flight.is_cheapest(@sky, water_cost)
+      and flight.stops_at(@sky.waypoints)
+  }
+
   migration.fly(@flocks, @sky, water_cost)
 }

@@ -16,11 +16,16 @@ pub type Network { pub readonly arrivals: List<List<Leg>> }
   }
 
 pub fn Network.new(waypoint_count: Size) -> Network {
+  claim result.arrivals.size == waypoint_count and every leg: Leg { not result.has(leg) }
+
   Network { arrivals: List.filled(waypoint_count, List<Leg>()) }
 }
 
 pub fn Network.add(edit self, leg: Leg) {
   require leg.from < @arrivals.size, leg.to < @arrivals.size
+
+  claim @arrivals.size == (old @arrivals).size
+  claim every other: Leg { @has(other) == (other == leg or (old self).has(other)) }
 
   @arrivals[leg.to].push(leg)
 }
