@@ -1,5 +1,5 @@
 import ./field { Field }
-import ./helpers { flight_through, inside, terrain_of }
+import ./samples { flight_through, inside, terrain_of }
 import ./planet
 import ./sphere { at_degrees }
 import ./flocks

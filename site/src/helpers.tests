@@ -1,15 +1,9 @@
-// What the tests share.
+// What the page's tests share.
 import test_tabs { BrowserTab, css, open_tab, wait }
 import vectors
-import ./airways { Airways }
-import ./field { Field }
-import ./flocks { Flock, Hawks, Home }
 import ./lens { Frame, Lens }
-import ./migration { Flight }
 import ./projection { Position, Projection, Shape }
-import ./routes { Leg, Network }
 import ./sphere { Point }
-import ./terrain { Terrain }
 
 // Every frame redraws the whole map, so the tests ask for few of them.
 pub fn open_map(address: Str = "/") -> BrowserTab {
@@ -56,38 +50,6 @@ pub fn click_at(tab: BrowserTab, position: Position) {
   point_at(tab, position)
   tab.pointer_down()
   tab.pointer_up()
-}
-
-// A terrain with no scenery.
-pub fn terrain_of(height: Field) -> Terrain {
-  Terrain {
-    height,
-    coasts: height.contours(0.0),
-    shallows: [],
-    forests: [],
-    hills: [],
-    peaks: [],
-    ice: [],
-  }
-}
-
-// How far a point is inside a circle, as the height of a round land.
-pub fn inside(center: Point, km: F64, point: Point) -> F64 {
-  km - sphere.distance_km(center, point)
-}
-
-// A flight through these latitudes and longitudes.
-pub fn flight_through(degrees: [(F64, F64)], hawks: Hawks) -> Flight {
-  stops = degrees.map(((north, east)) => sphere.at_degrees(north, east))
-  summer = Home { land: "North", place: stops[0] }
-  winter = Home { land: "South", place: stops[stops.size - 1] }
-  var network = Network(stops.size)
-  for to in 1..stops.size {
-    network.add(Leg { from: to - 1, to, land_km: 1, water_km: 0 })
-  }
-
-  flock = Flock { name: "Flock of {hawks}", hawks, summer, winter }
-  migration.fly([flock], Airways { waypoints: stops, network }, 1)[0]
 }
 
 // The strokes of every path in one ink.

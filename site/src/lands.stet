@@ -1,6 +1,5 @@
 // A planet's continents and large islands.
 import math { tau }
-import ./lens { Lens }
 import ./names
 import ./sphere { Point, Ring }
 import ./terrain { Terrain }
@@ -39,9 +38,6 @@ pub fn find(terrain: Terrain, seed: u32) -> List<Land> {
 }
 
 pub fn Land.heart(self) -> Point { @inland[0] }
-
-// How many times its true area the land takes up on a map.
-pub fn Land.swelling(self, through: Lens) -> F64 { through.apparent_km2(@outline) / @area_km2 }
 
 // Which of the shores is nearest to a point, and how many kilometers away it is.
 pub fn nearest_shore(shores: [Ring], point: Point) -> (Int, F64) {

@@ -1,6 +1,6 @@
 import math { pi }
 import ./field { Field }
-import ./helpers { inside, terrain_of }
+import ./samples { inside, terrain_of }
 
 test "lands are found largest first, and neither a lake nor an islet is one" {
   (large, small) = (sphere.at_degrees(0.0, 180.0), sphere.north_pole)

@@ -3,6 +3,7 @@ import fields
 import extra/data_table
 import ./atlas
 import ./camera
+import ./scene
 
 data Row { name: Text, area: F64, swelling: F64 }
 Row is fields.Fields
@@ -11,7 +12,7 @@ pub view LandsPage() {
   live rows = atlas.world.lands.map(land => Row {
     name: land.name,
     area: land.area_km2 / 1e6,
-    swelling: land.swelling(camera.through),
+    swelling: scene.swelling_of(land, camera.through),
   })
 
   live columns = [

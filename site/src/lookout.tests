@@ -1,4 +1,4 @@
-import ./helpers { flight_through }
+import ./samples { flight_through }
 import ./sphere { at_degrees }
 
 // A degree is 104.7 km, so a lookout sees 2.86 degrees.

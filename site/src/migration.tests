@@ -1,6 +1,6 @@
 import ./field { Field }
 import ./flocks { Home }
-import ./helpers { inside, terrain_of }
+import ./samples { inside, terrain_of }
 import ./planet
 import ./sphere { at_degrees }
 import ./lands

@@ -1,9 +1,8 @@
 // A shared link has only a planet's number, and a saved find only that and a crossing's name. So
 // what a number gives must never change. These figures are what the published page gave: if one
 // fails, mend the generator, and not the figure.
-import test_tabs { css, open_blank_tab }
-import ./helpers { click_and_settle, open_map }
 import ./lookout
+import ./samples { crossings_of_planet_2 }
 import ./sphere
 
 // Each crossing's name, place and count, in the checklist's order.
@@ -14,16 +13,6 @@ fn crossings_of(world: Planet) -> List<Text> {
     "{crossing.name}, {sphere.coordinates(crossing.shore)}, {hawks.with_commas()}"
   })
 }
-
-const crossings_of_planet_2: List<Text> = [
-  "Eskava Strait, 23.0°N 117.7°W, 133,886",
-  "Selene Strait, 15.8°S 116.0°W, 133,886",
-  "Galene Strait, 59.3°N 20.4°W, 133,606",
-  "Rosica Strait, 70.8°N 155.8°W, 123,266",
-  "Halosk Strait, 12.1°S 36.1°W, 79,442",
-  "Calund Strait, 27.5°N 14.3°W, 62,390",
-  "Pelmere Narrows, 37.5°N 80.6°E, 57,445",
-]
 
 test "the first planet keeps its names, its flocks and its crossings" {
   world = invent(2)
@@ -79,25 +68,4 @@ test "so do other planets" {
     (99_999, 21_196_053),
   )
   expect fingerprint(invent(u32(seed))) == expected
-}
-
-// The page runs as JavaScript, whose sines and powers aren't those of the tests above.
-test "the page gives the same crossings, and knows the finds that were saved earlier"
-    with test_tabs {
-  set_time_limit(120s)
-  names = crossings_of_planet_2.map(line => Text(line.cut(',').0))
-  finds = names.map(name => "\{\"planet\":2,\"crossing\":\"{name}\"}")
-  tab = open_blank_tab()
-  tab.store(:local, "finds", "[{finds.join(",")}]")
-  tab.visit("/?planet=2")
-  tab.set_frame_rate(4)
-  expect tab.is_visible("Norava") and tab.is_visible("7 of 7")
-
-  for i, name in names {
-    click_and_settle(tab, name)
-    card =
-      [".lookout h3", ".lookout hgroup p", ".count strong"].flat_map(part => tab.texts(css(part)))
-    expect card.join(", ") == crossings_of_planet_2[i]
-    expect tab.texts(css(".center span")) == [card[1]]
-  }
 }

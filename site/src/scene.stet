@@ -113,10 +113,15 @@ pub fn Label.transform(self) -> Text {
   "translate({@position.x.to_fixed(1)} {@position.y.to_fixed(1)})"
 }
 
+// How many times its true area a land takes up on a map.
+pub fn swelling_of(land: Land, through: Lens) -> F64 {
+  through.apparent_km2(land.outline) / land.area_km2
+}
+
 pub fn land_labels(lands: [Land], through: Lens) -> List<Label> {
   lands.filter_map(land => {
     // A land that's only a sliver at the globe's rim has no room for its name.
-    swelling = land.swelling(through)
+    swelling = swelling_of(land, through)
     if swelling < 0.2 { return none }
 
     positions = land.inland.filter_map(point => through.position_of(point))

@@ -1,0 +1,24 @@
+import test_tabs { css, open_blank_tab }
+import ./helpers { click_and_settle }
+import ./samples { crossings_of_planet_2 }
+
+// The page runs as JavaScript, whose sines and powers aren't those that planet.tests runs with.
+test "the page gives the same crossings, and knows the finds that were saved earlier"
+    with test_tabs {
+  set_time_limit(120s)
+  names = crossings_of_planet_2.map(line => Text(line.cut(',').0))
+  finds = names.map(name => "\{\"planet\":2,\"crossing\":\"{name}\"}")
+  tab = open_blank_tab()
+  tab.store(:local, "finds", "[{finds.join(",")}]")
+  tab.visit("/?planet=2")
+  tab.set_frame_rate(4)
+  expect tab.is_visible("Norava") and tab.is_visible("7 of 7")
+
+  for i, name in names {
+    click_and_settle(tab, name)
+    card =
+      [".lookout h3", ".lookout hgroup p", ".count strong"].flat_map(part => tab.texts(css(part)))
+    expect card.join(", ") == crossings_of_planet_2[i]
+    expect tab.texts(css(".center span")) == [card[1]]
+  }
+}
