@@ -5,7 +5,7 @@ import ./map_view { WorldMap }
 import ./notebook { Notebook }
 import ./projection { Projection }
 import ./sky_view { PauseButton }
-import ./sphere
+import ./globe/sphere
 
 view Page() {
   <div class="atlas">

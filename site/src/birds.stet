@@ -1,9 +1,9 @@
 // The little hawks that glide along the routes.
 import vectors
 import ./lens { Lens, tenths }
-import ./migration { Flight }
+import ./globe/migration { Flight }
 import ./projection { Position }
-import ./sphere { Point }
+import ./globe/sphere { Point }
 
 const hawks_a_bird = 12_000
 const steps_a_second = 3.0

@@ -1,7 +1,7 @@
 // How the viewer is looking at the planet.
 import ./lens { Frame, Lens, Turn }
 import ./projection { Position, Projection, Shape }
-import ./sphere { Point }
+import ./globe/sphere { Point }
 
 pub const closest_zoom = 6.0
 

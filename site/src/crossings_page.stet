@@ -1,10 +1,10 @@
 // The notebook's checklist of crossings.
 import widgets/toasts
-import ./atlas
+import ./globe/atlas
 import ./camera
-import ./crossings { Crossing }
+import ./globe/crossings { Crossing }
 import ./fieldwork
-import ./lookout
+import ./globe/lookout
 
 pub view CrossingsPage() {
   live all = atlas.world.crossings

@@ -1,6 +1,6 @@
 import test_tabs { css, open_blank_tab }
 import ./helpers { click_and_settle }
-import ./samples { crossings_of_planet_2 }
+import ./globe/samples { crossings_of_planet_2 }
 
 // The page runs as JavaScript, whose sines and powers aren't those that planet.tests runs with.
 test "the page gives the same crossings, and knows the finds that were saved earlier"

@@ -3,12 +3,12 @@
 import json { Json }
 import storage
 import widgets/toasts
-import ./atlas
-import ./crossings { Crossing }
-import ./flocks { Flock }
-import ./lookout { Tally }
-import ./migration { Flight }
-import ./sphere { Point }
+import ./globe/atlas
+import ./globe/crossings { Crossing }
+import ./globe/flocks { Flock }
+import ./globe/lookout { Tally }
+import ./globe/migration { Flight }
+import ./globe/sphere { Point }
 
 data Find { planet: u32, crossing: Text }
 Find is Json

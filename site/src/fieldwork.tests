@@ -1,8 +1,8 @@
 import test_tabs { BrowserTab, css, wait }
 import vectors
 import ./helpers { center_of, click_and_settle, click_at, lens_on, number_in, open_map, point_at }
-import ./migration { Flight }
-import ./planet
+import ./globe/migration { Flight }
+import ./globe/planet
 import ./lens
 
 with test_tabs

@@ -2,12 +2,12 @@
 import fields
 import icons { Icon }
 import extra/data_table
-import ./airways
-import ./atlas
+import ./globe/airways
+import ./globe/atlas
 import ./camera
 import ./fieldwork
 import ./lens
-import ./migration { Flight }
+import ./globe/migration { Flight }
 
 data Row { name: Text, hawks: Int, detour: Int }
 Row is fields.Fields

@@ -1,7 +1,7 @@
 import test_tabs { BrowserTab, css }
 import ./helpers { click_and_settle, lens_on, number_in, open_map, strokes_of }
-import ./planet
-import ./sphere
+import ./globe/planet
+import ./globe/sphere
 
 with test_tabs
 

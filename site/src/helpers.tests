@@ -3,7 +3,7 @@ import test_tabs { BrowserTab, css, open_tab, wait }
 import vectors
 import ./lens { Frame, Lens }
 import ./projection { Position, Projection, Shape }
-import ./sphere { Point }
+import ./globe/sphere { Point }
 
 // Every frame redraws the whole map, so the tests ask for few of them.
 pub fn open_map(address: Str = "/") -> BrowserTab {

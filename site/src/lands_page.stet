@@ -1,7 +1,7 @@
 // The notebook's page on how the map swells and shrinks each land.
 import fields
 import extra/data_table
-import ./atlas
+import ./globe/atlas
 import ./camera
 import ./scene
 

@@ -1,7 +1,7 @@
 import test_tabs { BrowserTab, css, wait }
 import ./helpers { center_of, click_and_settle, number_in, open_map }
-import ./planet
-import ./sphere
+import ./globe/planet
+import ./globe/sphere
 
 with test_tabs
 

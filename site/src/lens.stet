@@ -4,7 +4,7 @@ import extra/space { Mat3, Quat }
 import ./projection { Position, Shape }
 import ./seam { Line }
 import ./sheet
-import ./sphere { Point, Ring }
+import ./globe/sphere { Point, Ring }
 
 // A turn of the globe. It takes the place at the map's center to `front`, and whatever is drawn
 // straight above that toward the north pole.

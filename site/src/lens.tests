@@ -1,5 +1,5 @@
 import ./projection { Projection }
-import ./sphere { at_degrees }
+import ./globe/sphere { at_degrees }
 
 const frame = Frame { width: 1000.0, height: 700.0 }
 

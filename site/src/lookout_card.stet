@@ -1,11 +1,11 @@
 // The card at the top of the notebook, which gives the lookout's count.
 import icons { Icon }
-import ./atlas
+import ./globe/atlas
 import ./camera
 import ./fieldwork { Post }
-import ./lookout
+import ./globe/lookout
 import ./poster_dialog { PosterDialog }
-import ./sphere
+import ./globe/sphere
 
 pub view LookoutCard() {
   <section class="lookout" aria-label="Lookout">

@@ -8,7 +8,7 @@ import ./lens { Frame }
 import ./picture { Picture }
 import ./projection { Position }
 import ./sky_view { Sky }
-import ./sphere
+import ./globe/sphere
 
 // An arrow key rolls the globe by ten degrees.
 const key_step = 10.0.to_radians()

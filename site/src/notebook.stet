@@ -1,7 +1,7 @@
 // The panel beside the map.
 import icons { Icon }
 import widgets/tabs
-import ./atlas
+import ./globe/atlas
 import ./camera
 import ./crossings_page { CrossingsPage }
 import ./fieldwork

@@ -1,9 +1,9 @@
 // Draws the map from the page's state.
-import ./atlas
+import ./globe/atlas
 import ./camera
 import ./fieldwork
 import ./scene { Label, Layer }
-import ./sphere { Point }
+import ./globe/sphere { Point }
 
 pub view Picture() {
   <svg viewBox={camera.frame.view_box()} aria-hidden="true">

@@ -2,7 +2,7 @@ import test_tabs { BrowserTab, css }
 import vectors
 import ./helpers { click_and_settle, lens_on, open_map, position_in, strokes_of }
 import ./lens { Frame, Lens }
-import ./planet
+import ./globe/planet
 import ./projection { Position, Projection, Shape }
 import ./readback { expect_land, expect_sight, expect_streams }
 

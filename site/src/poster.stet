@@ -1,12 +1,12 @@
 // The layout of a poster, which shows the world with a lookout at its center.
 import ./lens { Frame, Lens }
-import ./lookout
-import ./migration { Flight }
-import ./planet { Planet }
+import ./globe/lookout
+import ./globe/migration { Flight }
+import ./globe/planet { Planet }
 import ./projection { Projection, Shape }
-import ./routes { WaterCost }
+import ./globe/routes { WaterCost }
 import ./scene { Layer }
-import ./sphere { Point }
+import ./globe/sphere { Point }
 
 // The sheet has the proportions of A3 paper, and positions on it are measured from the lookout.
 pub const width = 1000

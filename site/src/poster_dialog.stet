@@ -3,7 +3,7 @@ import browser
 import icons { Icon }
 import widgets/dialog
 import widgets/toasts
-import ./atlas
+import ./globe/atlas
 import ./fieldwork { Post }
 import ./picture { Layers }
 import ./poster { Design, Poster }

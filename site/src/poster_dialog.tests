@@ -2,8 +2,8 @@ import test_tabs { BrowserTab, becomes_true, css, wait }
 import vectors
 import ./helpers { click_and_settle, number_in, open_map, path_of, strokes_in, strokes_of }
 import ./lens { Frame, Lens }
-import ./lookout
-import ./planet
+import ./globe/lookout
+import ./globe/planet
 import ./projection { Position, Shape }
 import ./readback { expect_land, expect_sight, expect_streams }
 

@@ -2,7 +2,7 @@ import gzip
 import test_tabs { becomes_true }
 import vectors
 import ./helpers { click_and_settle, open_map, strokes_in }
-import ./planet
+import ./globe/planet
 import ./poster { Design }
 import ./projection { Position }
 import ./readback { is_painted }

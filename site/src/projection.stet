@@ -5,7 +5,7 @@ import math { pi }
 import vectors
 import ./seam { Spot, quarter_turn }
 import ./sheet { units_a_radian }
-import ./sphere
+import ./globe/sphere
 
 pub type Position = vectors.Vec2<F64>
 

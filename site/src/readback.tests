@@ -1,10 +1,10 @@
 // Compares what a map or a poster has drawn with what's on the globe. Each drawing is given as its
 // strokes, along with the lens that it should have been drawn through.
 import ./lens { Lens }
-import ./migration { Flight }
+import ./globe/migration { Flight }
 import ./projection { Position }
-import ./sphere { Point }
-import ./terrain { Terrain }
+import ./globe/sphere { Point }
+import ./globe/terrain { Terrain }
 
 // Nothing is drawn that isn't flown, and every stop that's in view is drawn.
 pub fn expect_streams(strokes: [List<Position>], through: Lens, flights: [Flight]) {

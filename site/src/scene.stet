@@ -1,12 +1,12 @@
 // What a map is made of: paths, each in one of a few inks.
-import ./flocks { Flock }
-import ./lands { Land }
+import ./globe/flocks { Flock }
+import ./globe/lands { Land }
 import ./lens { Lens }
-import ./lookout
-import ./migration { Flight, Stream }
+import ./globe/lookout
+import ./globe/migration { Flight, Stream }
 import ./projection { Position }
-import ./sphere { Point }
-import ./terrain { Terrain }
+import ./globe/sphere { Point }
+import ./globe/terrain { Terrain }
 
 pub table Ink  | fill: Literal | stroke: Literal | width: F64 | opacity: F64 {
   rim          | "none"        | "#2c4650"       | 3.0        | 1.0

@@ -1,6 +1,6 @@
 import test_tabs { css }
 import ./helpers { click_and_settle, lens_on, open_map, strokes_of }
-import ./planet
+import ./globe/planet
 import ./projection { Projection }
 import ./readback { expect_land, expect_streams }
 

@@ -3,7 +3,7 @@
 import math { pi }
 import extra/space { Mat3 }
 import ./seam { Line, Spot, half_turn, quarter_turn }
-import ./sphere { Point, Ring }
+import ./globe/sphere { Point, Ring }
 
 pub const units_a_radian = F64(half_turn) / pi
 

@@ -1,4 +1,4 @@
-import ./sphere { at_degrees }
+import ./globe/sphere { at_degrees }
 
 const upright = Mat3<F64>.identity()
 

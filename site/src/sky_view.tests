@@ -1,7 +1,7 @@
 import test_tabs { css, wait }
 import ./helpers { lens_on, open_map, path_of, strokes_in, strokes_of }
 import ./lens
-import ./samples { flight_through }
+import ./globe/samples { flight_through }
 
 with test_tabs
 

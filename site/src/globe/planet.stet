@@ -1,4 +1,6 @@
 // Everything about a planet that follows from its number.
+pub module
+
 import ./airways { Airways }
 import ./crossings { Crossing }
 import ./flocks { Flock }

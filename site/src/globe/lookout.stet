@@ -1,4 +1,6 @@
 // What can be counted from one place on the globe.
+pub module
+
 import ./migration { Flight }
 import ./sphere { Point }
 

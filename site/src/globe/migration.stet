@@ -1,4 +1,6 @@
 // Sends each flock along its cheapest route.
+pub module
+
 import ./airways { Airways }
 import ./flocks { Flock }
 import ./routes { Leg, WaterCost }

@@ -2,6 +2,8 @@
 // of a subdivided octahedron, where the triangle under a point can be found by arithmetic alone.
 // Reading a value and tracing a contour use the same triangles, so hawks meet the coast that's
 // drawn.
+pub module
+
 import vectors
 import ./sphere { Point, Ring }
 

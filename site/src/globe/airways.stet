@@ -1,5 +1,7 @@
 // The flights that a hawk can choose from: straight legs between waypoints that are spread over the
 // globe and along its shores.
+pub module
+
 import ./field { Field }
 import ./routes { Leg, Network }
 import ./sphere { Point }

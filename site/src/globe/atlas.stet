@@ -1,4 +1,6 @@
 // Which planet is on show. Its number is in the address, so a link or Back leads to the same one.
+pub module
+
 import router
 import ./migration
 import ./planet
@@ -11,7 +13,7 @@ pub live world = planet.invent(@seed)
 
 pub var water_cost: WaterCost = migration.usual_water_cost
 
-// Routes follow from the planet and the cost of water. This file knows nothing of the camera.
+// Routes follow from the planet and the cost of water. package.stet keeps the camera out of reach.
 pub live flights = @world.flights(@water_cost)
 pub live streams = migration.streams(@flights)
 

@@ -1,5 +1,7 @@
 // Invents a planet's ground from its number. Continents grow on plates, and the rift between two
 // plates is flooded, which is where the straits come from.
+pub module
+
 import random
 import vectors
 import extra/perlin { Noise }

@@ -1,4 +1,6 @@
 // The straits where flocks gather, which are what the viewer searches for.
+pub module
+
 import ./lands
 import ./lookout
 import ./migration { Flight }

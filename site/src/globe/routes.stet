@@ -1,5 +1,6 @@
 // How a flock chooses its route. This file knows only waypoints and kilometers on the globe, so
 // nothing about a map can reach it.
+pub module
 
 // How many kilometers over land a hawk would fly to avoid one over water.
 pub type WaterCost = Int where 1 <= it <= 20

@@ -1,4 +1,6 @@
 // A planet's continents and large islands.
+pub module
+
 import math { tau }
 import ./names
 import ./sphere { Point, Ring }

@@ -1,5 +1,7 @@
 // Geometry on the globe. A point is a vector of length 1, with z toward the north pole, and an
 // angle is in radians unless its name says otherwise.
+pub module
+
 import math { tau }
 import vectors
 

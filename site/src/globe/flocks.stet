@@ -1,4 +1,6 @@
 // A planet's flocks, each of which nests in the north and winters in the south.
+pub module
+
 import random
 import ./lands { Land }
 import ./names
