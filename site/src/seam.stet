@@ -21,6 +21,13 @@ pub fn split(line: [Spot]) -> List<Line> {
   // Where one piece leaves, the next comes in at the opposite edge and the same height.
   claim every i in 1..result.size { carries_on(result[i - 1], result[i]) }
 
+  // Each cut is in a step that crosses the edge, at the height where that step meets it.
+  claim every i in 1..result.size { is_cut_in_step(result[i - 1], result[i]) }
+
+  // Without the two points that each cut adds, the pieces are the line.
+  claim rejoined(result) == line
+  claim result.first()?.first() == line.first() and result.last()?.last() == line.last()
+
   // The pieces have the line's points in order, and gain points only on the edge.
   claim result.flat_map(piece => piece.filter(is_off_edge)) == line.filter(is_off_edge)
 
@@ -33,6 +40,9 @@ pub fn split(line: [Spot]) -> List<Line> {
     invariant every done in pieces { is_unbroken(done) }
     invariant pieces.flat_map(done => done.filter(is_off_edge)) + piece.filter(is_off_edge)
       == line[..i].filter(is_off_edge)
+    invariant rejoined(pieces + [piece]) == line[..i]
+    invariant every j in 1..pieces.size { is_cut_in_step(pieces[j - 1], pieces[j]) }
+    invariant if pieces.last() is some(latest) { is_cut_in_step(latest, piece) }
 
     (from, to) = (line[i - 1], line[i])
     if (to.x - from.x).abs() > half_turn {
@@ -54,6 +64,7 @@ fn exit_between(from: Spot, to: Spot) -> Spot {
   require (to.x - from.x).abs() > half_turn
 
   claim min(from.y, to.y) <= result.y <= max(from.y, to.y)
+  claim is_on_step(result, from, to)
 
   (before, after) = (half_turn - from.x.abs(), half_turn - to.x.abs())
   rise = if before == 0 { 0 } else { (to.y - from.y) * before / (before + after) }
@@ -72,4 +83,27 @@ spec fn carries_on(before: [Spot], after: [Spot]) -> Bool {
     and exit.x.abs() == half_turn
     and entry.x == -exit.x
     and entry.y == exit.y
+}
+
+spec fn is_cut_in_step(before: [Spot], after: [Spot]) -> Bool {
+  if before.size < 2 or after.size < 2 { return false }
+  (from, exit, to) = (before[before.size - 2], before[before.size - 1], after[1])
+  (to.x - from.x).abs() > half_turn and is_on_step(exit, from, to)
+}
+
+// With `to` moved a whole turn, so that the step is unbroken, the exit is on the straight line
+// between its ends. Its height is out by less than one unit.
+spec fn is_on_step(exit: Spot, from: Spot, to: Spot) -> Bool {
+  far_x = if to.x < from.x { to.x + 2 * half_turn } else { to.x - 2 * half_turn }
+  (run, rise) = (far_x - from.x, to.y - from.y)
+  if run == 0 { return exit == from }
+  min(from.x, far_x) <= exit.x <= max(from.x, far_x)
+    and ((exit.y - from.y) * run - rise * (exit.x - from.x)).abs() < run.abs()
+}
+
+spec fn rejoined(pieces: [Line]) -> [Spot] {
+  last = pieces.last() else return []
+  earlier = rejoined(pieces[..pieces.size - 1])
+  if pieces.size == 1 or earlier.is_empty() or last.is_empty() { return last }
+  earlier[..earlier.size - 1] + last[1..]
 }
