@@ -121,6 +121,12 @@ fn border_between(from: Int, to: Int) -> Line {
 
 pub fn border() -> Line { [border_spot(0)] + border_between(0, perimeter) }
 
+// The way along the border from an exit to an entry. It runs backward only where a ring has crossed
+// itself, so that the two have come out of turn.
+fn link(from: Int, to: Int) -> Line {
+  if from <= to { border_between(from, to) } else { border_between(to, from).reversed() }
+}
+
 // Round the border, exits and entries take turns, so the nth exit leads to the nth entry. If the
 // region has the top edge then an entry comes first, and each exit leads to the one after.
 fn join_along_border(pieces: [Line], has_top: Bool) -> List<Line> {
@@ -133,7 +139,7 @@ fn join_along_border(pieces: [Line], has_top: Bool) -> List<Line> {
   for rank, i in numbers.sorted_by(i => exits[i]) {
     partner = if has_top { rank + 1 } else { rank }
     next[i] = by_entry[partner % pieces.size]
-    links[i] = border_between(exits[i], entries[next[i]] + perimeter * (partner / pieces.size))
+    links[i] = link(exits[i], entries[next[i]] + perimeter * (partner / pieces.size))
   }
 
   var areas = List<Line>(), is_used = List.filled(pieces.size, false)

@@ -60,3 +60,19 @@ test "that holds when a shore runs through a pole, along the edge, or just touch
   center = at_degrees(each(-90.0, -45.0, 0.0, 45.0, 90.0), each(0.0, 90.0, 135.0, 180.0, -180.0))
   check_round_land(center, each(45.0, 90.0, 135.0).to_radians() * sphere.radius_km)
 }
+
+// A land's outline is thinned out before its area is measured, so it can cross itself.
+test "a ring that crosses itself on the edge is still closed along the edge, in short steps" {
+  corners = [(30.0, 170.0), (-30.0, -170.0), (-30.0, 160.0), (50.0, -160.0), (30.0, 170.0)]
+  ring = List.filled_by(4, i => i).flat_map(i => {
+    (from, to) = (corners[i], corners[i + 1])
+    sphere.arc(at_degrees(from.0, from.1), at_degrees(to.0, to.1), 100.0)[1..]
+  })
+
+  for area in lay_region([each(ring, ring.reversed())], upright).areas {
+    for i, spot in area {
+      next = area[(i + 1) % area.size]
+      expect (next.x - spot.x).abs() <= longest_step and (next.y - spot.y).abs() <= longest_step
+    }
+  }
+}
