@@ -73,11 +73,11 @@ fn exit_between(from: Spot, to: Spot) -> Spot {
 
 spec fn is_off_edge(spot: Spot) -> Bool { spot.x.abs() < half_turn }
 
-spec fn is_unbroken(piece: [Spot]) -> Bool {
+pub spec fn is_unbroken(piece: [Spot]) -> Bool {
   every i in 1..piece.size { (piece[i].x - piece[i - 1].x).abs() <= half_turn }
 }
 
-spec fn carries_on(before: [Spot], after: [Spot]) -> Bool {
+pub spec fn carries_on(before: [Spot], after: [Spot]) -> Bool {
   before.last() is some(exit)
     and after.first() is some(entry)
     and exit.x.abs() == half_turn
