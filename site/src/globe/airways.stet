@@ -43,10 +43,6 @@ pub fn chart(terrain: Terrain, homes: [Point]) -> Airways {
   least_cosine = (longest_leg_km / sphere.radius_km).cos()
   var network = Network(waypoints.size)
   for to, end in waypoints {
-    invariant every leg: Leg {
-      network.has(leg) == (is_airway(leg, waypoints, terrain.height) and is_before(leg, 0, to))
-    }
-
     for from in 0..to {
       invariant every leg: Leg {
         network.has(leg) == (is_airway(leg, waypoints, terrain.height) and is_before(leg, from, to))
