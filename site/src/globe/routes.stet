@@ -61,6 +61,9 @@ pub fn Network.cheapest_route(self, start: Size, goal: Size, water_cost: WaterCo
     }
   }
 
+  // However the legs are laid out, even in circles that cost nothing, the page doesn't hang.
+  claim terminates
+
   signposts = @signposts_to(goal, water_cost)
   prove every other: List<Leg> {
     if @is_route(other, start, goal) { can_arrive(signposts, start, effort(other, water_cost)) }
@@ -72,6 +75,7 @@ pub fn Network.cheapest_route(self, start: Size, goal: Size, water_cost: WaterCo
 
   var route = List<Leg>(), here = start
   loop {
+    decreases (signposts[here]?.cost else 0, legs_left(signposts[here]))
     invariant here < @arrivals.size and @is_route(route, start, here)
     invariant if signposts[start] is some(first) {
       can_arrive(signposts, here, first.cost - effort(route, water_cost))
@@ -87,13 +91,19 @@ pub fn Network.cheapest_route(self, start: Size, goal: Size, water_cost: WaterCo
 }
 
 // What it costs to reach the goal from a waypoint, and the leg to take. The goal has no leg.
-data Signpost { cost: Int, next: Leg? }
+// For the proof that a route ends, it also has how many legs were left when it was put up.
+data Signpost { cost: Int, next: Leg?, legs_left: ProofOnly<Count> }
+spec data Count { value: Int } where value >= 0
+
+spec fn legs_left(signpost: Signpost?) -> Int {
+  if signpost is some(known) { known.legs_left.value } else { 0 }
+}
 
 spec fn can_arrive(signposts: [Signpost?], from: Int, budget: Int) -> Bool {
   0 <= from < signposts.size and signposts[from] is some(signpost) and signpost.cost <= budget
 }
 
-// Following this waypoint's signpost costs no more than it says.
+// Following this waypoint's signpost costs no more than it says, and gets nearer to the goal.
 spec fn Network.is_honest(
   self,
   signposts: [Signpost?],
@@ -109,6 +119,8 @@ spec fn Network.is_honest(
     and @has(leg)
     and leg.from == at
     and can_arrive(signposts, leg.to, signpost.cost - leg.cost(water_cost))
+    and (can_arrive(signposts, leg.to, signpost.cost - 1)
+      or legs_left(signposts[leg.to]) < legs_left(signpost))
 }
 
 // None of these legs, followed by a journey that costs `onward`, beats the signpost where it
@@ -158,6 +170,7 @@ proof fn no_shortcut(
 fn Network.signposts_to(self, goal: Size, water_cost: WaterCost) -> List<Signpost?> {
   require goal < @arrivals.size
 
+  claim terminates
   claim result.size == @arrivals.size and can_arrive(result, goal, 0)
   claim every at in 0..result.size { @is_honest(result, at, goal, water_cost) }
   claim every at in 0..result.size { @is_settled(result, at, water_cost) }
@@ -165,10 +178,18 @@ fn Network.signposts_to(self, goal: Size, water_cost: WaterCost) -> List<Signpos
   var signposts = List<Signpost?>.filled(@arrivals.size, none)
   var is_due = List.filled(@arrivals.size, false)
   var nearest = Heap<(Int, Size)>()
-  signposts[goal] = Signpost { cost: 0, next: none }
+  signposts[goal] = Signpost { cost: 0, next: none, legs_left: proof_only(Count { value: 0 }) }
   is_due[goal] = true
 
   loop {
+    // A visit either improves a signpost, or leaves less to visit.
+    decreases (
+      unmarked(signposts),
+      total_cost(signposts),
+      is_due.count(due => due),
+      nearest.items().size,
+    )
+
     // Signposts are always honest, and a waypoint is unsettled only while it's due for a visit.
     invariant every at in 0..signposts.size { @is_honest(signposts, at, goal, water_cost) }
     invariant every at in 0..signposts.size { is_due[at] or @is_settled(signposts, at, water_cost) }
@@ -178,7 +199,16 @@ fn Network.signposts_to(self, goal: Size, water_cost: WaterCost) -> List<Signpos
     is_due[here] = false
     onward = signposts[here]?.cost else continue
 
+    spec before = (signposts, is_due, nearest.items().size)
     for i, leg in @arrivals[here] {
+      invariant if unmarked(signposts) == unmarked(before.0)
+          and total_cost(signposts) == total_cost(before.0) {
+        is_due == before.1 and nearest.items().size == before.2
+      }
+
+      invariant unmarked(signposts) < unmarked(before.0)
+        or (unmarked(signposts) == unmarked(before.0)
+          and total_cost(signposts) <= total_cost(before.0))
       invariant can_arrive(signposts, goal, 0) and signposts[here]?.cost == onward
       invariant every at in 0..signposts.size { @is_honest(signposts, at, goal, water_cost) }
       invariant every at in 0..signposts.size {
@@ -189,11 +219,22 @@ fn Network.signposts_to(self, goal: Size, water_cost: WaterCost) -> List<Signpos
 
       cost = onward + leg.cost(water_cost)
       if signposts[leg.from] is some(known) and known.cost <= cost { continue }
-      signposts[leg.from] = Signpost { cost, next: leg }
+      signposts[leg.from] = Signpost {
+        cost,
+        next: leg,
+        legs_left: proof_only(Count { value: legs_left(signposts[here]) + 1 }),
+      }
+
       is_due[leg.from] = true
       nearest.push((cost, leg.from), is_nearer)
     }
   }
+}
+
+spec fn unmarked(signposts: [Signpost?]) -> Int { signposts.count(signpost => signpost is none) }
+
+spec fn total_cost(signposts: [Signpost?]) -> Int {
+  signposts.sum(signpost => max(signpost?.cost else 0, 0))
 }
 
 fn is_nearer(a: (Int, Size), b: (Int, Size)) -> Bool { a.0 < b.0 }
