@@ -1,3 +1,7 @@
+import random
+import ./globe/terrain
+import ./helpers { strokes_in }
+import ./readback { expect_land }
 import ./projection { Projection }
 import ./globe/sphere { at_degrees }
 
@@ -72,4 +76,30 @@ test "a straight route is laid level, with its middle at the center" (north: i8,
   (a, b) =
     (through.position_of(from) else panic("hidden"), through.position_of(to) else panic("hidden"))
   expect a.y.abs() < 0.01 and (a + b).length() < 0.01
+}
+
+// Any place at the center, and any direction up. Right angles come up often, and those put the
+// terrain's own seams and poles on the map's.
+fn random_turn(edit rng: random.Rng) -> Turn {
+  angles = List.filled_by(3, _ => if rng.below(3) == 0 {
+    F64(rng.below(4)) * 90.0
+  } else {
+    rng.float() * 360.0
+  })
+
+  about(front, angles[0].to_radians()).times(facing(at_degrees(angles[1], angles[2])))
+}
+
+test "however a planet is turned, just its land is painted and no coast streaks" (seed: u32) {
+  set_time_limit(120s)
+  ground = terrain.invent(seed)
+  var rng = random.new(seed)
+  for projection in Projection.all {
+    through = Lens(Shape(projection), random_turn(edit rng), frame)
+    (land, coast) = through.areas_and_shores(ground.coasts)
+    expect_land(strokes_in(land), through, ground)
+    for stroke in strokes_in(coast) {
+      for i in 1..stroke.size { expect (stroke[i] - stroke[i - 1]).length() < 30.0 }
+    }
+  }
 }

@@ -92,7 +92,7 @@ test "rolling, zooming and changing the projection leave every route where it wa
       for _ in 0..presses { tab.press(key) }
       through = Lens(Shape(projection), turn, frame, zoom: zoom)
       expect_streams(strokes_of(tab, "faint_stream"), through, flights)
-      expect_land(strokes_of(tab, "land"), through, world.terrain, projection == :globe)
+      expect_land(strokes_of(tab, "land"), through, world.terrain)
       expect figures_of(tab) == before
     }
   }

@@ -89,7 +89,7 @@ test "the land, the names, the routes and the homes are all rolled to put the lo
     tab.type("Drawn as", choice.name)
     svg = saved_svg(tab)
     through = Lens(Shape(choice), lens.facing(place), Frame { width: 910.0, height: 890.0 })
-    expect_land(strokes_on(svg, "land"), through, world.terrain, choice == :globe)
+    expect_land(strokes_on(svg, "land"), through, world.terrain)
     expect_streams(strokes_on(svg, "faint_stream"), through, flights)
     expect_streams(strokes_on(svg, "stream"), through, seen)
     edge = strokes_in(path_in(svg, "sight_edge"))

@@ -22,15 +22,21 @@ pub fn expect_streams(strokes: [List<Position>], through: Lens, flights: [Flight
 }
 
 // Just the ground above sea level is painted.
-pub fn expect_land(areas: [List<Position>], through: Lens, terrain: Terrain, is_globe: Bool) {
+pub fn expect_land(areas: [List<Position>], through: Lens, terrain: Terrain) {
+  var compared = 0
   for place in sphere.spread(200) {
     height = terrain.height.at(place)
     position = through.position_of(place) else continue
 
-    // The globe's rim is drawn as a polygon, so its last fifth of a pixel is neither in nor out.
-    if is_globe and position.length() > through.scale - 0.2 { continue }
-    if height.abs() > 0.01 { expect is_painted(areas, position) == (height > 0.0) }
+    // A map's outline is a polygon with rounded numbers, so its last fifth of a pixel is neither in
+    // nor out.
+    if through.place_at(position + position.normalize_or_zero() * 0.2) is none { continue }
+    if height.abs() <= 0.01 { continue }
+    expect is_painted(areas, position) == (height > 0.0)
+    compared += 1
   }
+
+  expect compared > 70
 }
 
 // Whether SVG's usual rule for filling would paint a position.

@@ -40,7 +40,7 @@ test "with a land rolled onto the map's edge, just the ground above sea level is
   for projection in Projection.all {
     click_and_settle(tab, projection.title)
     through = lens_on(projection, world.lands[1].heart())
-    expect_land(strokes_of(tab, "land"), through, world.terrain, projection == :globe)
+    expect_land(strokes_of(tab, "land"), through, world.terrain)
   }
 }
 
