@@ -1,7 +1,7 @@
 import random
 import ./globe/terrain
 import ./helpers { strokes_in }
-import ./readback { expect_land }
+import ./readback { expect_coast, expect_land }
 import ./projection { Projection }
 import ./globe/sphere { at_degrees }
 
@@ -98,6 +98,7 @@ test "however a planet is turned, just its land is painted and no coast streaks"
     through = Lens(Shape(projection), random_turn(edit rng), frame)
     (land, coast) = through.areas_and_shores(ground.coasts)
     expect_land(strokes_in(land), through, ground)
+    expect_coast(strokes_in(coast), through, ground)
     for stroke in strokes_in(coast) {
       for i in 1..stroke.size { expect (stroke[i] - stroke[i - 1]).length() < 30.0 }
     }

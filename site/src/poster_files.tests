@@ -5,7 +5,7 @@ import ./helpers { click_and_settle, open_map, strokes_in }
 import ./globe/planet
 import ./poster { Design }
 import ./projection { Position }
-import ./readback { is_painted }
+import ./readback { distance_to, is_painted }
 
 // Red, green and blue, from 0 to 255.
 type Color = vectors.Vec3<F64>
@@ -75,21 +75,6 @@ fn expect_words(picture: Bitmap, words: Words) {
       }
     }
   }
-}
-
-// Steps are short, so those that end over 40 units away are skipped.
-fn distance_to(strokes: [List<Position>], position: Position) -> F64 {
-  var least = 1e9
-  for stroke in strokes {
-    for i, end in stroke {
-      start = stroke[max(i - 1, 0)]
-      if (end - position).length_squared() > 1600.0 { continue }
-      share = (position - start).dot(end - start) / max((end - start).length_squared(), 1e-9)
-      least = min(least, (start.mix(end, share.clamp(0.0, 1.0)) - position).length())
-    }
-  }
-
-  least
 }
 
 // The color that the layers give a position, or none if it's so near an edge that it's a blend.

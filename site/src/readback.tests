@@ -6,7 +6,7 @@ import ./projection { Position }
 import ./globe/sphere { Point }
 import ./globe/terrain { Terrain }
 
-// Nothing is drawn that isn't flown, and every stop that's in view is drawn.
+// Nothing is drawn that isn't flown, and every stop and leg that's in view is drawn.
 pub fn expect_streams(strokes: [List<Position>], through: Lens, flights: [Flight]) {
   drawn = strokes.flat_map(stroke => stroke)
   track = flights.flat_map(flight => flight.track)
@@ -18,6 +18,43 @@ pub fn expect_streams(strokes: [List<Position>], through: Lens, flights: [Flight
   for stop in flights.flat_map(flight => flight.stops) {
     expected = through.position_of(stop) else continue
     expect drawn.any(position => (position - expected).length_squared() < 0.02)
+  }
+
+  for flight in flights {
+    for i in 1..flight.stops.size {
+      middle = (flight.stops[i - 1] + flight.stops[i]).normalize_or_zero()
+      expected = through.position_of(middle) else continue
+      expect distance_to(strokes, expected) < through.scale / 200.0
+    }
+  }
+}
+
+// How far a position is from the nearest of the strokes.
+pub fn distance_to(strokes: [List<Position>], position: Position) -> F64 {
+  var least = 1e9
+  for stroke in strokes {
+    for i, end in stroke {
+      start = stroke[max(i - 1, 0)]
+      share = (position - start).dot(end - start) / max((end - start).length_squared(), 1e-9)
+      least = min(least, (start.mix(end, share.clamp(0.0, 1.0)) - position).length())
+    }
+  }
+
+  least
+}
+
+// The coast is stroked where the ground is at sea level, and no coast is left out.
+pub fn expect_coast(strokes: [List<Position>], through: Lens, terrain: Terrain) {
+  for position in strokes.flat_map(stroke => stroke) {
+    // Nearer its outline, a round map squeezes too many kilometers into a tenth of a pixel.
+    if through.place_at(position * 1.05) is none { continue }
+    place = through.place_at(position) else panic("that's on the map")
+    expect terrain.height.at(place).abs() < 0.005
+  }
+
+  for coast in terrain.coasts {
+    expected = through.position_of(coast[0]) else continue
+    expect distance_to(strokes, expected) < 0.1
   }
 }
 

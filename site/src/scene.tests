@@ -1,8 +1,8 @@
 import test_tabs { css }
-import ./helpers { click_and_settle, lens_on, open_map, strokes_of }
+import ./helpers { click_and_settle, lens_on, open_map, strokes_in, strokes_of }
 import ./globe/planet
 import ./projection { Projection }
-import ./readback { expect_land, expect_streams }
+import ./readback { expect_coast, expect_land, expect_streams }
 
 with test_tabs
 
@@ -41,15 +41,47 @@ test "with a land rolled onto the map's edge, just the ground above sea level is
     click_and_settle(tab, projection.title)
     through = lens_on(projection, world.lands[1].heart())
     expect_land(strokes_of(tab, "land"), through, world.terrain)
+    expect_coast(strokes_of(tab, "coast"), through, world.terrain)
   }
 }
 
-test "open dots mark the summer homes" {
-  through = lens_on(:mercator, lens.front)
-  summers = planet.invent(2).flocks.filter_map(flock => through.position_of(flock.summer.place))
-  dots = strokes_of(open_map("/?planet=2"), "summer")
-  expect dots.size == 24
-  for i, dot in dots { expect (dot[0] - summers[i]).length() < 0.1 }
+test "open dots mark the summer homes, and solid ones the winter homes" {
+  (through, flocks) = (lens_on(:mercator, lens.front), planet.invent(2).flocks)
+  summers = flocks.filter_map(flock => through.position_of(flock.summer.place))
+  winters = flocks.filter_map(flock => through.position_of(flock.winter.place))
+  tab = open_map("/?planet=2")
+  for (ink, homes) in [("summer", summers), ("home_ring", summers + winters)] {
+    dots = strokes_of(tab, ink)
+    expect dots.size == homes.size >= 24
+    for i, dot in dots { expect (dot[0] - homes[i]).length() < 0.1 }
+  }
+}
+
+test "the edge of a cut land isn't stroked, and each kind of scenery has its own ink" {
+  scenery = terrain.invent(2)
+  through = lens_on(:plate_carree, lens.front)
+  layers = ground(scenery, through)
+  for (ink, rings) in [
+    (Ink.shallows, scenery.shallows), (Ink.forests, scenery.forests), (Ink.hills, scenery.hills),
+    (Ink.peaks, scenery.peaks), (Ink.ice, scenery.ice),
+  ] {
+    expect layers.filter(layer => layer.ink == ink).map(layer => layer.path)
+      == [through.areas(rings)]
+  }
+
+  coast = layers.filter(layer => layer.ink == :coast).flat_map(layer => strokes_in(layer.path))
+  expect coast.any(stroke => stroke[0].x.abs() == 490.0)
+  for stroke in coast {
+    expect stroke[1..stroke.size - 1].count(point => point.x.abs() == 490.0) <= 2
+  }
+}
+
+test "a flock that's followed has its whole route drawn" {
+  flight = planet.invent(2).flights(10)[5]
+  tab = open_map("/?planet=2")
+  tab.click("Flocks")
+  tab.click(flight.flock.name)
+  expect_streams(strokes_of(tab, "followed"), lens_on(:mercator, lens.front), [flight])
 }
 
 test "at a lookout, only its own flocks are drawn boldly" {
