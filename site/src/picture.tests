@@ -1,10 +1,11 @@
 import test_tabs { BrowserTab, css }
 import vectors
-import ./helpers { click_and_settle, lens_on, open_map, position_in, strokes_of }
+import ./helpers { click_and_settle, lens_on, number_in, open_map, position_in, strokes_of }
+import ./globe/migration
 import ./lens { Frame, Lens }
 import ./globe/planet
 import ./projection { Position, Projection, Shape }
-import ./readback { expect_land, expect_sight, expect_streams }
+import ./readback { expect_inked, expect_land, expect_sight, expect_streams }
 
 with test_tabs
 
@@ -46,16 +47,24 @@ test "each pin is on its crossing, and the flag and a circle of 300 km are on th
   }
 }
 
-test "each land's name is written on that land" {
+test "each land's name is written on that land, with how swollen it is" {
   set_time_limit(120s)
   world = planet.invent(2)
   tab = open_map("/?planet=2")
   names = tab.texts(css(".land-label text:first-child"))
   expect names == world.lands.map(land => land.name)
+  notes = tab.texts(css(".land-label .note"))
+  tab.click("Lands")
+  cells = tab.texts(css("tbody td"))
+  rows = cells.chunks(3).map(row => row[..].map(cell => Text(cell)))
   for i, land in world.lands {
     position = position_of(tab, ":nth-child({i + 1} of .land-label)")
     place = lens_on(:mercator, lens.front).place_at(position) else panic("that's off the map")
     expect land.inland.any(point => sphere.distance_km(point, place) < 5.0)
+
+    // Mercator's map never shrinks a land, and the notebook gives the same figure.
+    expect number_in(notes[i].replace("×", "")) >= 1.0
+    expect rows.any(row => row[0] == land.name and row[2] == notes[i])
   }
 }
 
@@ -95,5 +104,23 @@ test "rolling, zooming and changing the projection leave every route where it wa
       expect_land(strokes_of(tab, "land"), through, world.terrain)
       expect figures_of(tab) == before
     }
+  }
+}
+
+test "the picture is centered in its frame, and each layer has its ink and its width" {
+  world = planet.invent(2)
+  through = lens_on(:mercator, lens.front)
+  layers = scene.ground(world.terrain, through)
+    + scene.flyways(migration.streams(world.flights(10)), :stream, through)
+    + scene.homes(world.flocks, through)
+  tab = open_map("/?planet=2")
+  for picture in ["svg:not(.sky)", "svg.sky"] {
+    expect tab.attribute(css(".surface {picture}"), "viewBox") == "-500 -360 1000 720"
+  }
+
+  expect tab.count(css(".surface [class^=ink-]")) == layers.size
+  for i, layer in layers {
+    path = css(".surface :nth-child({i + 1} of [class^=ink-])")
+    expect_inked(layer, name => tab.attribute(path, name))
   }
 }

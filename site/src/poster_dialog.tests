@@ -4,8 +4,9 @@ import ./helpers { click_and_settle, number_in, open_map, path_of, strokes_in, s
 import ./lens { Frame, Lens }
 import ./globe/lookout
 import ./globe/planet
+import ./globe/sphere
 import ./projection { Position, Shape }
-import ./readback { expect_land, expect_sight, expect_streams }
+import ./readback { expect_inked, expect_land, expect_sight, expect_streams }
 
 with test_tabs
 
@@ -151,4 +152,50 @@ test "the poster draws boldly just the routes that the map does" {
   tab.press("escape")
   click_and_settle(tab, "Center here")
   expect on_poster > 0 and on_poster == strokes_of(tab, "stream").size
+}
+
+// The attributes of each `<tag>` in a file, as they're written.
+fn tags_in(svg: Str, tag: Str) -> List<Text> {
+  svg.split_text("<{tag} ").list()[1..].map(rest => " {rest.cut('>').0}")
+}
+
+fn attribute_in(tag: Str, name: Str) -> Text? {
+  Text((try tag.cut_text(" {name}=\"").1).cut('"').0)
+}
+
+fn expect_lettered(words: poster.Words, attribute: fn(Str) -> Text?) {
+  style = words.lettering
+  names = ["x", "y", "font-size", "font-style", "letter-spacing", "fill", "stroke"]
+  expect names.map(name => attribute(name) else "").join(" ")
+    == "{words.x} {words.y} {words.size} {style.slant} {style.spacing} {style.color} {style.halo}"
+}
+
+test "at a lookout that's no crossing, the preview and the SVG both follow the poster's layout" {
+  set_time_limit(120s)
+  tab = open_map("/?planet=2")
+  tab.focus(css(".surface"))
+  for key in ["right", "right", "right", "enter"] { tab.press(key) }
+  tab.click("Make a poster")
+  svg = saved_svg(tab)
+  expect svg.contains(">0.0°N 30.0°E, on the planet Norava<")
+  expect attribute_in(tags_in(svg, "svg")[0], "viewBox") == "-500 -650 1000 1414"
+  expect tab.attribute(css(".preview"), "viewBox") == "-500 -650 1000 1414"
+
+  world = planet.invent(2)
+  place = sphere.at_degrees(0.0, 30.0)
+  design = Design { title: "Your lookout", place, projection: :azimuthal, water_cost: 10 }
+  sheet = design.lay_out(world, world.flights(10))
+  (paths, texts) = (tags_in(svg, "path"), tags_in(svg, "text"))
+  expect paths.size == sheet.layers.size == tab.count(css(".preview path"))
+  for i, layer in sheet.layers {
+    expect_inked(layer, name => attribute_in(paths[i], name))
+    expect_inked(layer, name => tab.attribute(css(".preview path:nth-of-type({i + 1})"), name))
+  }
+
+  expect texts.size == sheet.words.size
+  expect tab.texts(css(".preview text")) == sheet.words.map(words => words.text)
+  for i, words in sheet.words {
+    expect_lettered(words, name => attribute_in(texts[i], name))
+    expect_lettered(words, name => tab.attribute(css(".preview text:nth-of-type({i + 1})"), name))
+  }
 }

@@ -1,5 +1,7 @@
 // Compares what a map or a poster has drawn with what's on the globe. Each drawing is given as its
 // strokes, along with the lens that it should have been drawn through.
+import ./helpers { number_in }
+import ./scene { Layer }
 import ./lens { Lens }
 import ./globe/migration { Flight }
 import ./projection { Position }
@@ -112,4 +114,12 @@ pub fn expect_sight(area: [List<Position>], edge: [List<Position>], through: Len
 
 fn km_from(place: Point, position: Position, through: Lens) -> F64 {
   sphere.distance_km(place, through.place_at(position) else panic("that's off the map"))
+}
+
+// `attribute` reads one of the attributes of the path that should be this layer.
+pub fn expect_inked(layer: Layer, attribute: fn(Str) -> Text?) {
+  ink = layer.ink
+  expect attribute("fill") == Text(ink.fill) and attribute("stroke") == Text(ink.stroke)
+  expect number_in(attribute("stroke-width") else "").is_near(ink.width * layer.weight, 0.001)
+  expect number_in(attribute("opacity") else "").is_near(ink.opacity, 0.001)
 }
