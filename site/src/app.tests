@@ -45,6 +45,7 @@ test "the page fits a phone, where a finger can roll the map and pinch it" {
   tab.resize(390, 800)
   expect not tab.overflows_horizontally(css("html"))
   expect not tab.overflows_horizontally(css(".notebook"))
+  expect tab.attribute(css("svg.sky"), "viewBox") == "-240 -215 480 430"
 
   tab.finger_down(css(".surface"), 150.0, 180.0)
   tab.finger_move(css(".surface"), 220.0, 180.0)

@@ -90,6 +90,19 @@ test "hints and the keyboard lead to every crossing" {
   expect tab.texts(css(".pin")) == ["1", "2", "3", "4", "5", "6"]
 }
 
+test "zooming in lets a lookout be posted close to a crossing" {
+  set_time_limit(120s)
+  tab = open_map()
+  click_and_settle(tab, "Hint for crossing 1")
+
+  // At the closest zoom, this is 350 km to the north.
+  for _ in 0..8 { tab.press("+") }
+  for key in ["up", "up", "enter"] { tab.press(key) }
+  expect tab.texts(css(".lookout h3")) == ["Your lookout"] and tab.is_visible("0 of 7")
+  for key in ["0", "enter"] { tab.press(key) }
+  expect tab.texts(css(".lookout h3")) == ["Eskava Strait"]
+}
+
 test "a find counts once, outlasts a reload, and stays on its own planet" {
   set_time_limit(120s)
   tab = open_map()

@@ -1,4 +1,4 @@
-import test_tabs { css, wait }
+import test_tabs { css, open_blank_tab, wait }
 import ./helpers { center_of, click_and_settle, open_map, path_of, point_at, strokes_in }
 
 with test_tabs
@@ -55,4 +55,22 @@ test "a drag also stops it gliding" {
   held = center_of(tab)
   wait(2s)
   expect center_of(tab) == held
+}
+
+test "scrolling up zooms in, and scrolling down zooms out again" {
+  tab = open_map()
+  tab.scroll_by(css(".surface"), 0.0, -200.0)
+  expect not tab.is_disabled("Zoom out")
+  tab.scroll_by(css(".surface"), 0.0, 400.0)
+  expect tab.is_disabled("Zoom out")
+}
+
+test "for someone who prefers less motion, the map jumps and the birds stay still" {
+  tab = open_blank_tab()
+  tab.set_reduced_motion(true)
+  tab.visit("/?planet=2")
+  tab.set_frame_rate(4)
+  tab.click("Hint for crossing 1")
+  wait(500ms)
+  expect center_of(tab) == "23.0°N 117.7°W" and tab.is_visible("Fly")
 }

@@ -122,6 +122,8 @@ test "a title is kept as plain text, and a blank one gives way to the lookout's 
   name = tab.value("Title")
   tab.type("Title", "<b>Ann & me</b>")
   expect saved_svg(tab).contains(">&lt;b&gt;Ann &amp; me&lt;/b&gt;<")
+  tab.type("Title", "bell\u{7}")
+  expect not saved_svg(tab).has(7)
   tab.type("Title", "  ")
   expect saved_svg(tab).contains(">{name}<") and tab.downloads().last()?.name == "{name}.svg"
 }

@@ -30,6 +30,9 @@ test "each strait is found once, busiest first, and a lake isn't one" {
 
   expect near(found, at_degrees(-2.0, 123.0), 400.0)?.name == "A Passage"
   expect near(found, at_degrees(-2.0, 125.0), 400.0) is none
+
+  // With both in reach, it's the nearer and not the busier.
+  expect near(found, at_degrees(0.0, 50.0), 9000.0)?.name == "B Strait"
 }
 
 expect find(two_straits(), [south_along(0.0, 10)], ["A"]).is_empty()

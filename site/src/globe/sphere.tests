@@ -28,6 +28,28 @@ test "the distance to an arc is that to the nearest of its points" (north: i8, e
   expect distance_to_arc_km(point, from, to).is_near(nearest, 2.0)
 }
 
+test "an arc with no length is as far away as its one point" {
+  (point, end) = (at_degrees(10.0, 0.0), at_degrees(0.0, 0.0))
+  expect distance_to_arc_km(point, end, end).is_near(10.0 * km_a_degree, 0.001)
+}
+
+// A lookout's count rests on this, for legs anywhere and places about as far off as it can see.
+test "the distance to any leg is right, from beside it or beyond its ends" (
+  leg: (i8, i8, i8, i8),
+  along: u8,
+  aside: u8,
+  bearing: u8,
+) {
+  from = at_degrees(F64(leg.0) * 0.703125, F64(leg.1) * 1.40625)
+  toward = at_degrees(F64(leg.2) * 0.703125, F64(leg.3) * 1.40625)
+  direction = heading(from, toward)
+  to = travel(from, direction, min(distance_km(from, toward), 1500.0) / radius_km)
+  beside = travel(from, direction, (F64(along) * 10.0 - 500.0) / radius_km)
+  point = circle(beside, F64(aside) * 2.0, 256)[bearing]
+  nearest = arc(from, to, 2.0).map(step => distance_km(point, step)).min() else 0.0
+  expect distance_to_arc_km(point, from, to).is_near(nearest, 1.01)
+}
+
 test "a ring encloses what's on its left" {
   globe = 4.0 * pi * radius_km * radius_km
   octant = [at_degrees(0.0, 0.0), at_degrees(0.0, 90.0), north_pole]
