@@ -29,33 +29,70 @@ A planet's number is in the address, as in `/?planet=7`, so a link leads to the 
 of straight legs between waypoints that are spread over the globe and along its shores. It costs
 its kilometers of land, plus its kilometers of water times the dial's figure.
 
-- Proved (routes.stet): the route that's chosen leads from the start to the goal by legs of the
-  network, no other such route is cheaper, and one is found if there is one. That the search ends
-  isn't proved.
-- Only tested: building the network, measuring each leg's land and water, and giving the search
-  each flock's homes. A route is the best over the waypoints, and not over every curve on the globe.
+- Proved (airways, routes, migration, planet): a planet's network has a leg each way between any
+  two waypoints within 1,500 km, and no others, each measured on that planet's ground. Every flock
+  has one flight, which joins its two homes by those legs, and no other such route is cheaper at the
+  cost of water that's asked for. The search always ends, and finds a route if there is one.
+- Proved (migration): the legs that were chosen, the stops that a lookout counts by and the track
+  that's drawn are one route. Each leg that's flown has one stream, with just the hawks that fly it.
+- Only tested: where the waypoints are, how much of a leg is water, the points along a leg, and that
+  the page passes on the dial's figure and draws those streams. That any two homes are joined is
+  checked on every call. A route is the best over the waypoints, not over every curve on the globe.
 
-**Routes never change with the projection.** The search is given nothing about the map. That isn't
-a claim: a page test reads the drawn routes back onto the globe under all five projections.
+**Routes never change with the projection.**
+
+- Checked by the compiler (package.stet): the planet, its routes and the dial's figure are all in
+  site/src/globe, which can't import the camera, a projection or a view. No other code may invent a
+  planet or make a flight, and only the notebook may set the dial.
+- Only tested: that the map and the poster draw each route in its place. Tests read the routes of
+  three planets back onto the globe, under all five projections, and two of them rolled and zoomed.
 
 **Coasts split cleanly at the map's edge.**
 
-- Proved (seam.stet): when a line is split, no step of any piece jumps more than half the map. Each
-  piece after the first comes in at the opposite edge, at the height where the last one left. No
-  point off the edge is lost, added or reordered, and a line that needs no cut is left whole.
-- Only tested: turning the globe, closing a cut coast along the edge so that just land is filled,
-  cropping Mercator's map at 82° and the globe at its horizon, and the projections' formulas.
+- Proved (seam): when a line is split, no step of any piece jumps more than half the map. Each cut
+  is in a step that crosses the edge, at the height where that step meets it, to a ten-thousandth of
+  a degree. The next piece comes in at the opposite edge and the same height. Without the points
+  that the cuts add, the pieces are the line, and a line that needs no cut is left whole.
+- Proved (sheet, border): each shore that's stroked is a loop or runs from edge to edge, and
+  together they take just the steps of the split coasts. The shapes that are filled are outlined by
+  those same steps, each as often and in the same direction, and otherwise only by steps of two
+  degrees or less along the map's border.
+- Only tested: that it's the land's side of that outline which is filled, and not the sea's. Also
+  turning the globe and laying its points on the sheet, cropping Mercator's map at 82° and the globe
+  at its horizon, the projections' formulas, and writing the paths. Generated planets are turned
+  every way, and what's painted is compared with their heights.
 
 **A lookout's count is exactly the sum of the flocks routed through it.** A flock is routed through
 a lookout if it passes within 300 km, which is the circle that the map draws.
 
-- Proved (lookout.stet): the count is the sum of just those flocks, the list has just those flocks
-  and adds up to the count, and no lookout counts more hawks than the planet has.
-- Only tested: the distance from a lookout to a leg, which the claim shares with the code, and that
-  the card, the flag, the checklist and the poster show that count.
+- Proved (lookout): the count is the sum of just those flocks. The list has just those flocks, once
+  each and largest first, and adds up to the count. No lookout counts more hawks than the planet
+  has.
+- Only tested: the distance from a lookout to a leg, which the claim shares with the code, that the
+  circle is drawn at 300 km, and that the card, the flag, the checklist and the poster show that
+  count.
 
-Everything else is only tested, including inventing planets, finding their crossings, the areas and
-the gestures. The PNG is tested just for its name and size.
+**The great crossings are at least 1,700 km apart,** going by the shores where their lookouts stand.
+
+- Proved (crossings): that, and that each has two or more flocks in sight, with the busiest first.
+- Only tested: that any are found, that each is a strait, that no busier one was passed over, that
+  they go by the routes at a cost of 10, and that their pins are drawn on them.
+
+**A planet's number always gives the same planet,** since links and saved finds rely on it.
+
+- Only tested: planet.tests pins the names, flocks, routes and crossings of eleven planets, and a
+  page test loads saved finds. Browsers may round a sine differently, and that isn't tested.
+
+**A poster is centered on its lookout.**
+
+- Proved (poster_files): a PNG is only given after each of the poster's words has been passed to the
+  function that paints them.
+- Only tested: the rest. The SVG's land, names, routes and circle are read back onto the globe in
+  every projection. The preview and the SVG are compared with the layout, and one PNG is decoded and
+  sampled for the map's colors and for ink where each word should be. No test reads its letters.
+
+Everything else is only tested, including inventing planets, the areas and the gestures. Apart from
+the search's ending, the proofs are about calls that return, so they don't rule out a panic.
 
 ## Where the brief was silent
 
@@ -66,14 +103,15 @@ the gestures. The PNG is tested just for its name and size.
 
 ## The code
 
-It's all in site/src, with each file's tests beside it.
+It's all in site/src, with each file's tests beside it. Tests share helpers.tests, readback.tests
+and globe/samples.tests.
 
 | Part | Files |
 |-|-|
-| The planet | sphere, field, terrain, lands, names, planet |
-| The hawks | flocks, airways, routes, migration, lookout, crossings |
-| Flattening and drawing | seam, sheet, projection, lens, scene, birds, poster, poster_files |
-| The page's state | atlas, camera, fieldwork |
+| The planet, in globe/ | sphere, field, terrain, lands, names, planet |
+| The hawks, in globe/ | flocks, airways, routes, migration, lookout, crossings |
+| Flattening and drawing | seam, sheet (with border and sheet_proofs), projection, lens, scene, birds, poster, poster_files |
+| The page's state | globe/atlas, camera, fieldwork |
 | Views | app, map_view, picture, sky_view, notebook, lookout_card, poster_dialog, and the `_page` files |
 
 It uses Stet's look, icons, tabs, toasts, dialog, data_table, gestures and zoomable's buttons. These
