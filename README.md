@@ -80,7 +80,7 @@ a lookout if it passes within 300 km, which is the circle that the map draws.
 
 **A planet's number always gives the same planet,** since links and saved finds rely on it.
 
-- Only tested: planet.tests pins the names, flocks, routes and crossings of eleven planets, and a
+- Only tested: planet.tests pins the names, flocks, routes and crossings of ten planets, and a
   page test loads saved finds. Browsers may round a sine differently, and that isn't tested.
 
 **A poster is centered on its lookout.**
