@@ -61,3 +61,12 @@ test "clicking about at random never breaks the page" {
   set_time_limit(120s)
   open_map().run_random_steps(40)
 }
+
+test "the globe can be chosen on a small phone that's held sideways" {
+  set_time_limit(120s)
+  tab = open_map()
+  tab.resize(640, 360)
+  expect not tab.bounding_box("Globe").overlaps(tab.bounding_box(css(".notebook")))
+  click_and_settle(tab, "Globe")
+  expect tab.attribute("Globe", "aria-pressed") == "true"
+}
