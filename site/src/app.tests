@@ -1,5 +1,7 @@
 import test_tabs { css, wait }
-import ./helpers { center_of, click_and_settle, open_map, path_of, strokes_in }
+import ./helpers {
+  center_of, click_and_settle, is_within, open_map, path_of, strokes_in, window_sizes,
+}
 
 with test_tabs
 
@@ -69,4 +71,21 @@ test "the globe can be chosen on a small phone that's held sideways" {
   expect not tab.bounding_box("Globe").overlaps(tab.bounding_box(css(".notebook")))
   click_and_settle(tab, "Globe")
   expect tab.attribute("Globe", "aria-pressed") == "true"
+}
+
+test "in a window of any size, each of the map's controls is in view and clear of the others" {
+  set_time_limit(120s)
+  tab = open_map()
+  for (width, height) in window_sizes {
+    tab.resize(width, height)
+    expect not tab.overflows_horizontally(css("html"))
+    expect not tab.overflows_horizontally(css(".notebook"))
+
+    stage = tab.bounding_box(css("main"))
+    controls = tab.bounding_boxes(css("main button"))
+    expect controls.size == 10
+    for i, control in controls {
+      expect is_within(control, stage) and not controls[..i].any(other => other.overlaps(control))
+    }
+  }
 }

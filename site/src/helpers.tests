@@ -1,5 +1,5 @@
 // What the page's tests share.
-import test_tabs { BrowserTab, css, open_tab, wait }
+import test_tabs { BoundingBox, BrowserTab, css, open_tab, wait }
 import vectors
 import ./lens { Frame, Lens }
 import ./projection { Position, Projection, Shape }
@@ -10,6 +10,19 @@ pub fn open_map(address: Str = "/") -> BrowserTab {
   tab = open_tab(address)
   tab.set_frame_rate(4)
   tab
+}
+
+// Phones either way up, tablets and desktops, with sizes on both sides of each change of layout.
+pub const window_sizes = [
+  (320, 568), (360, 640), (390, 800), (568, 320), (667, 375), (844, 390), (932, 430), (600, 900),
+  (820, 1180), (900, 720), (901, 720), (1024, 600), (1280, 719), (1280, 800), (1920, 1080),
+]
+
+pub fn is_within(inner: BoundingBox, outer: BoundingBox) -> Bool {
+  outer.x <= inner.x
+    and outer.y <= inner.y
+    and inner.x + inner.width <= outer.x + outer.width
+    and inner.y + inner.height <= outer.y + outer.height
 }
 
 // Clicks something that sets the map moving, and waits until it has stopped.
