@@ -44,7 +44,7 @@
 h1, h2, h3 { font-family: var(--font-heading); }
 h1 { margin: 0; font-size: 1.7rem; font-weight: 500; letter-spacing: 0; }
 
-.segmented { background: var(--muted); }
+.segmented { flex-wrap: wrap; background: var(--muted); }
 .segmented [aria-pressed="true"] { color: var(--night); background: var(--gold); }
 
 .caption { flex: 1 1 16rem; margin: 0; color: var(--muted-foreground); }
@@ -203,7 +203,8 @@ dialog.poster {
 @media (max-width: 900px) {
   .atlas > main > header, .atlas > main > footer { gap: 0.3rem 0.25rem; padding: 0.4rem 0.75rem; }
   h1 { font-size: 1.2rem; }
-  .segmented button { padding-inline: 0.45rem; font-size: 0.8rem; }
+  .segmented { flex: 0 1 22.5rem; }
+  .segmented button { flex: auto; padding-inline: 0.2rem; font-size: 0.8rem; }
   .caption { display: none; }
   .center { flex: 1; font-size: 0.85rem; }
   .notebook > header { padding-top: 0.6rem; }
