@@ -1,4 +1,4 @@
-import test_tabs { css, wait }
+import test_tabs { BrowserTab, css, wait }
 import ./helpers {
   center_of, click_and_settle, is_within, open_map, path_of, strokes_in, window_sizes,
 }
@@ -88,4 +88,17 @@ test "in a window of any size, each of the map's controls is in view and clear o
       expect is_within(control, stage) and not controls[..i].any(other => other.overlaps(control))
     }
   }
+}
+
+fn height_of_a_name(tab: BrowserTab) -> F64 {
+  tab.bounding_boxes(css(".land-label text"))[0].height
+}
+
+test "the lands' names can still be read when a phone is turned sideways" {
+  set_time_limit(120s)
+  tab = open_map()
+  tab.resize(390, 844)
+  upright = height_of_a_name(tab)
+  tab.resize(844, 390)
+  expect height_of_a_name(tab) > 0.7 * upright
 }
