@@ -102,3 +102,13 @@ test "the lands' names can still be read when a phone is turned sideways" {
   tab.resize(844, 390)
   expect height_of_a_name(tab) > 0.7 * upright
 }
+
+test "in a window of any size, a name is 7 px high, or on a tiny map a 45th of its side" {
+  set_time_limit(120s)
+  tab = open_map()
+  for (width, height) in window_sizes {
+    tab.resize(width, height)
+    map = tab.bounding_box(css(".surface"))
+    expect height_of_a_name(tab) >= min(7.0, min(map.width, map.height) / 45.0)
+  }
+}
