@@ -14,9 +14,11 @@ pub var frame = frame_for_window()
 pub live through = Lens(@shape, @turn, @frame, zoom: @zoom)
 pub live center = lens.center_of(@turn)
 
-// A phone gets a smaller frame, so that its labels and lines aren't shrunk along with the map.
+// A window that's narrow or short gets a smaller frame, so that its labels and lines aren't shrunk
+// along with the map.
 fn frame_for_window() -> Frame {
-  if Window.size().0 < 600 { return Frame { width: 480.0, height: 430.0 } }
+  (width, height) = Window.size()
+  if width < 1024 or height < 640 { return Frame { width: 480.0, height: 430.0 } }
   Frame { width: 1000.0, height: 720.0 }
 }
 

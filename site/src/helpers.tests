@@ -15,7 +15,8 @@ pub fn open_map(address: Str = "/") -> BrowserTab {
 // Phones either way up, tablets and desktops, with sizes on both sides of each change of layout.
 pub const window_sizes = [
   (320, 568), (360, 640), (390, 800), (568, 320), (667, 375), (844, 390), (932, 430), (600, 900),
-  (820, 1180), (900, 720), (901, 720), (1024, 600), (1280, 719), (1280, 800), (1920, 1080),
+  (820, 1180), (900, 720), (901, 720), (1024, 600), (1024, 640), (1280, 719), (1280, 800),
+  (1920, 1080),
 ]
 
 pub fn is_within(inner: BoundingBox, outer: BoundingBox) -> Bool {
