@@ -113,7 +113,7 @@ h1 { margin: 0; font-size: 1.7rem; font-weight: 500; letter-spacing: 0; }
 .notebook > footer { margin-top: auto; padding: 0.8rem 1.25rem; border-top: 1px solid var(--border); }
 .notebook > footer label { font-weight: 400; }
 
-#card { outline: 0; background: var(--paper); }
+#card { outline: 0; }
 
 #card > section {
   display: grid;
@@ -155,8 +155,12 @@ h1 { margin: 0; font-size: 1.7rem; font-weight: 500; letter-spacing: 0; }
 .journey .dry { background: #cdb67d; }
 .journey .wet { background: #3f8594; }
 
+/* Where there's room, the card stays in view and the leaf scrolls below it. */
+
 @media (min-width: 901px) and (min-height: 720px) {
-  #card { position: sticky; top: 0; z-index: 5; padding-bottom: 1px; }
+  .leaves { display: flex; flex-direction: column; }
+  .leaves > :not(.leaf) { flex: none; }
+  .leaf { margin-inline: -1.25rem; padding-inline: 1.25rem; grid-auto-rows: max-content; overflow-y: auto; outline-offset: -2px; }
 }
 
 .leaf tr { --row-background: var(--paper); }
