@@ -201,3 +201,10 @@ test "at a lookout that's no crossing, the preview and the SVG both follow the p
     expect_lettered(words, name => tab.attribute(css(".preview text:nth-of-type({i + 1})"), name))
   }
 }
+
+test "a notice that's shown over the dialog stays on one line" {
+  set_time_limit(120s)
+  tab = open_map()
+  open_poster(tab)
+  expect tab.bounding_box(css(".toast", showing: "You found")).height < 50.0
+}
