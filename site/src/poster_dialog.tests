@@ -208,3 +208,18 @@ test "a notice that's shown over the dialog stays on one line" {
   open_poster(tab)
   expect tab.bounding_box(css(".toast", showing: "You found")).height < 50.0
 }
+
+fn sizes_of(tab: BrowserTab, selector: Str) -> List<(F64, F64)> {
+  tab.bounding_boxes(css(selector)).map(box => (box.width.round(), box.height.round()))
+}
+
+test "the dialog's styles change the size of no part of a notice" {
+  set_time_limit(120s)
+  tab = open_map()
+  (width, height) = each((1280, 800), (390, 800))
+  tab.resize(width, height)
+  open_poster(tab)
+  over_dialog = sizes_of(tab, ".toast, .toast *")
+  tab.press("escape")
+  expect over_dialog == sizes_of(tab, ".toast, .toast *")
+}
