@@ -182,7 +182,7 @@ dialog.poster {
 
 .poster > * { margin: 0; }
 .poster .stack { width: 17rem; align-content: start; }
-.poster button { width: 100%; }
+.poster .stack button { width: 100%; }
 
 .preview {
   width: min(58dvh, 100vw - 5rem);
