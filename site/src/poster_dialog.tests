@@ -223,3 +223,14 @@ test "the dialog's styles change the size of no part of a notice" {
   tab.press("escape")
   expect over_dialog == sizes_of(tab, ".toast, .toast *")
 }
+
+test "a title is still there after the dialog has been closed to turn the dial" {
+  set_time_limit(120s)
+  tab = open_map()
+  open_poster(tab)
+  tab.type("Title", "Where Ann saw her first kite")
+  tab.press("escape")
+  tab.type("Cost of water", "12")
+  tab.click("Make a poster")
+  expect tab.value("Title") == "Where Ann saw her first kite"
+}
