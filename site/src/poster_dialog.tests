@@ -234,3 +234,48 @@ test "a title is still there after the dialog has been closed to turn the dial" 
   tab.click("Make a poster")
   expect tab.value("Title") == "Where Ann saw her first kite"
 }
+
+type Errand = close | follow_a_flock | leave_the_lookout | title_another | visit_a_planet
+
+// Each of these leaves the poster of the first crossing, and ends back at that lookout.
+fn run_errand(tab: BrowserTab, errand: Errand) {
+  tab.click("Close")
+  match errand {
+    :close => return
+    :follow_a_flock => {
+      tab.click(css("summary"))
+      tab.click("Barred kites")
+    }
+    :leave_the_lookout => tab.click("Leave this lookout")
+    :title_another => {
+      click_and_settle(tab, "Hint for crossing 2")
+      tab.press("enter")
+      tab.click("Make a poster")
+      expect tab.value("Title") == "Selene Strait"
+      tab.type("Title", "Another")
+      tab.click("Close")
+    }
+    :visit_a_planet => {
+      tab.click("New planet")
+      tab.back()
+    }
+  }
+
+  tab.click("Eskava Strait")
+}
+
+test "whatever she does in between, a lookout's poster is as she left it" {
+  set_time_limit(120s)
+  tab = open_map()
+  open_poster(tab)
+  tab.type("Title", "Mine")
+  tab.type("Drawn as", "globe")
+  as_left = tab.texts(css(".preview text"))
+  expect as_left.has("Mine") and as_left.any(text => text.contains("Globe projection"))
+
+  for errand in Errand.all {
+    run_errand(tab, errand)
+    tab.click("Make a poster")
+    expect tab.texts(css(".preview text")) == as_left
+  }
+}
