@@ -9,13 +9,18 @@ import ./picture { Layers }
 import ./poster { Design, Poster }
 import ./poster_files
 import ./projection { Projection }
+import ./globe/sphere
+
+// What she has typed at each lookout, by its planet and coordinates. This and her projection
+// outlast the dialog, which has to be closed to reach the dial.
+var titles = Map<(u32, Text), Text>()
+
+// On this projection, whatever flies straight at the lookout is drawn straight.
+var chosen = Projection.azimuthal
 
 pub view PosterDialog(post: Post, on.close) {
-  var typed_title: Text = post.name
-
-  // On this projection, whatever flies straight at the lookout is drawn straight.
-  var chosen = Projection.azimuthal
-
+  live address = (post.planet, sphere.coordinates(post.place))
+  live typed_title: Text = @titles.get(@address) else post.name
   live title: Text = if @typed_title.is_blank() { post.name } else { @typed_title.trim() }
   live design = Design {
     title: @title,
@@ -32,7 +37,14 @@ pub view PosterDialog(post: Post, on.close) {
       <h2>"Your poster"</h2>
       <p class="muted">"The planet is rolled so that your lookout is the center of the world."</p>
       <label>
-        "Title" <input autofocus maxlength="40" placeholder={post.name} value={edit @typed_title}/>
+        "Title"
+        <input
+          autofocus
+          maxlength="40"
+          placeholder={post.name}
+          value={@typed_title}
+          on.input={@titles[@address] = value}
+        />
       </label>
       <label>
         "Drawn as"

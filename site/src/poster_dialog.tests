@@ -4,7 +4,6 @@ import ./helpers { click_and_settle, number_in, open_map, path_of, strokes_in, s
 import ./lens { Frame, Lens }
 import ./globe/lookout
 import ./globe/planet
-import ./globe/sphere
 import ./projection { Position, Shape }
 import ./readback { expect_inked, expect_land, expect_sight, expect_streams }
 
