@@ -278,3 +278,21 @@ test "whatever she does in between, a lookout's poster is as she left it" {
     expect tab.texts(css(".preview text")) == as_left
   }
 }
+
+fn saved_png(tab: BrowserTab) -> List<u8> {
+  before = tab.downloads().size
+  tab.click("Save as PNG")
+  expect becomes_true(30s, () => tab.downloads().size > before)
+  tab.downloads()[before].body
+}
+
+test "two titles that look the same in the preview give the same PNG" {
+  set_time_limit(120s)
+  tab = open_map()
+  open_poster(tab)
+  tab.type("Title", "Ann and me")
+  (shown, plain) = (tab.texts(css(".preview text")), saved_png(tab))
+  tab.type("Title", "Ann      and  me")
+  is_same_picture = saved_png(tab) == plain
+  expect tab.texts(css(".preview text")) == shown and is_same_picture
+}
