@@ -25,12 +25,15 @@ pub table Lettering | color: Literal | slant: Literal | spacing: Literal | halo:
   place             | "#3d3422"      | "normal"       | "2px"            | "#f6edd3"
 }
 
+// SVG closes up a run of spaces and a canvas doesn't, so a poster never has one.
+pub type Wording = Text where it == it.words().list().join(" ")
+
 // The text is centered on `x`.
-pub data Words { text: Text, lettering: Lettering, size: Int, y: Int, x: Int = 0 }
+pub data Words { text: Wording, lettering: Lettering, size: Int, y: Int, x: Int = 0 }
 
 pub data Poster { layers: List<Layer>, words: List<Words> }
 
-pub data Design { title: Text, place: Point, projection: Projection, water_cost: WaterCost }
+pub data Design { title: Wording, place: Point, projection: Projection, water_cost: WaterCost }
 
 pub fn Design.lay_out(self, world: Planet, flights: [Flight]) -> Poster {
   tally = lookout.tally(@place, flights)
