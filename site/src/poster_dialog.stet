@@ -21,7 +21,12 @@ var chosen = Projection.azimuthal
 pub view PosterDialog(post: Post, on.close) {
   live address = (post.planet, sphere.coordinates(post.place))
   live typed_title: Text = @titles.get(@address) else post.name
-  live title: Text = if @typed_title.is_blank() { post.name } else { @typed_title.trim() }
+  live title: Text = if @typed_title.is_blank() {
+    post.name
+  } else {
+    @typed_title.words().list().join(" ")
+  }
+
   live design = Design {
     title: @title,
     place: post.place,
