@@ -1,6 +1,8 @@
 import test_tabs { BrowserTab, becomes_true, css, wait }
 import vectors
-import ./helpers { click_and_settle, number_in, open_map, path_of, strokes_in, strokes_of }
+import ./helpers {
+  click_and_settle, is_within, number_in, open_map, path_of, strokes_in, strokes_of,
+}
 import ./lens { Frame, Lens }
 import ./globe/lookout
 import ./globe/planet
@@ -295,4 +297,17 @@ test "two titles that look the same in the preview give the same PNG" {
   tab.type("Title", "Ann      and  me")
   is_same_picture = saved_png(tab) == plain
   expect tab.texts(css(".preview text")) == shown and is_same_picture
+}
+
+fn expect_title_fits(tab: BrowserTab, title: Str) {
+  tab.type("Title", title)
+  words = tab.bounding_box(css(".preview text", text: title))
+  expect is_within(words, tab.bounding_box(css(".preview .ink-gilt")))
+}
+
+test "a title of sixteen eagles stays inside the poster's border" {
+  set_time_limit(120s)
+  tab = open_map()
+  open_poster(tab)
+  expect_title_fits(tab, "🦅".repeat(16))
 }
