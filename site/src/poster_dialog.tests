@@ -311,3 +311,18 @@ test "a title of sixteen eagles stays inside the poster's border" {
   open_poster(tab)
   expect_title_fits(tab, "🦅".repeat(16))
 }
+
+// The field takes 40 units of UTF-16, and an emoji is two of them.
+test "a title of any length and alphabet stays inside the border, and a short one is large" {
+  set_time_limit(120s)
+  tab = open_map()
+  open_poster(tab)
+  for letter in ["i", "o", "W", "@", "Щ", "Ǆ", "鷹", "‱", "⟹", "﷽", "🦅"] {
+    for count in [13, if letter == "🦅" { 20 } else { 40 }] {
+      expect_title_fits(tab, letter.repeat(count))
+    }
+  }
+
+  expect_title_fits(tab, "Ann 🦅")
+  expect tab.attribute(css(".preview text", text: "Ann 🦅"), "font-size") == "66"
+}
