@@ -33,7 +33,14 @@ pub data Words { text: Wording, lettering: Lettering, size: Int, y: Int, x: Int 
 
 pub data Poster { layers: List<Layer>, words: List<Words> }
 
-pub data Design { title: Wording, place: Point, projection: Projection, water_cost: WaterCost }
+// `title_ems` is the title's width as a multiple of its size, or 0 if it hasn't been measured.
+pub data Design {
+  title: Wording,
+  title_ems: F64 = 0.0,
+  place: Point,
+  projection: Projection,
+  water_cost: WaterCost,
+}
 
 pub fn Design.lay_out(self, world: Planet, flights: [Flight]) -> Poster {
   tally = lookout.tally(@place, flights)
@@ -65,20 +72,23 @@ fn Design.heading(self, world: Planet) -> List<Words> {
   address = "{sphere.coordinates(@place)}, on the planet {world.name}"
   [
     Words { text: "THE HAWK’S WORLD MAP", lettering: :masthead, size: 15, y: -570 },
-    Words { text: @title, lettering: :plain, size: size_to_fit(@title), y: -500 },
+    Words { text: @title, lettering: :plain, size: size_to_fit(@title, @title_ems), y: -500 },
     Words { text: address, lettering: :aside, size: 19, y: -462 },
   ]
 }
 
-// Most small letters are under 0.6 of the size wide, and any other character is given all of it.
-fn size_to_fit(title: Str) -> Int {
+// An SVG may be opened with wider fonts than the title was measured in, so it gets no less room
+// than a guess: 0.6 of the size for most small letters, and all of it for any other character.
+fn size_to_fit(title: Str, measured_ems: F64) -> Int {
   narrow = title.bytes.count(byte => byte is 'a'..='l' | 'n'..='v' | ' ')
-  min(66, 9000 / max(title.char_count() * 10 - narrow * 4, 1))
+  guessed_ems = F64(title.char_count() * 10 - narrow * 4) / 10.0
+  (900.0 / max(guessed_ems, measured_ems)).to_int_clamped(1, 66)
 }
 
-expect size_to_fit("Eskava Strait") == 66
-expect size_to_fit("an".repeat(20)) == 37
-expect size_to_fit("鷹".repeat(40)) == 22
+expect size_to_fit("Eskava Strait", 0.0) == 66
+expect size_to_fit("an".repeat(20), 19.0) == 37
+expect size_to_fit("鷹".repeat(40), 40.0) == 22
+expect size_to_fit("🦅".repeat(20), 25.0) == 36
 
 fn land_names(world: Planet, through: Lens) -> List<Words> {
   scene.land_labels(world.lands, through).map(label => {

@@ -6,29 +6,34 @@ import widgets/toasts
 import ./globe/atlas
 import ./fieldwork { Post }
 import ./picture { Layers }
-import ./poster { Design, Poster }
+import ./poster { Design, Poster, Wording }
 import ./poster_files
 import ./projection { Projection }
 import ./globe/sphere
 
+// A title as it was typed, and how wide the poster will draw it.
+data Draft { typed: Text, ems: F64 = 0.0 }
+
+fn Draft.new(typed: Str) -> Draft {
+  Draft { typed, ems: poster_files.ems_of(wording_of(typed)) else 0.0 }
+}
+
+fn wording_of(typed: Str) -> Wording { typed.words().list().join(" ") }
+
 // What she has typed at each lookout, by its planet and coordinates. This and her projection
 // outlast the dialog, which has to be closed to reach the dial.
-var titles = Map<(u32, Text), Text>()
+var drafts = Map<(u32, Text), Draft>()
 
 // On this projection, whatever flies straight at the lookout is drawn straight.
 var chosen = Projection.azimuthal
 
 pub view PosterDialog(post: Post, on.close) {
   live address = (post.planet, sphere.coordinates(post.place))
-  live typed_title: Text = @titles.get(@address) else post.name
-  live title: Text = if @typed_title.is_blank() {
-    post.name
-  } else {
-    @typed_title.words().list().join(" ")
-  }
-
+  live draft = @drafts.get(@address) else Draft { typed: post.name }
+  live title: Text = if @draft.typed.is_blank() { post.name } else { wording_of(@draft.typed) }
   live design = Design {
     title: @title,
+    title_ems: @draft.ems,
     place: post.place,
     projection: @chosen,
     water_cost: atlas.water_cost,
@@ -47,8 +52,8 @@ pub view PosterDialog(post: Post, on.close) {
           autofocus
           maxlength="40"
           placeholder={post.name}
-          value={@typed_title}
-          on.input={@titles[@address] = value}
+          value={@draft.typed}
+          on.input={@drafts[@address] = Draft(value)}
         />
       </label>
       <label>

@@ -75,3 +75,11 @@ fn paint_text(pen: OffscreenCanvasRenderingContext2D, words: Words) {
   if style.halo != "none" { pen.stroke_text(words.text, words.x, words.y) }
   pen.fill_text(words.text, words.x, words.y)
 }
+
+// How wide some upright words are in this browser's fonts, as a multiple of their size. It uses a
+// plain canvas, so that a browser which can't make the PNG can still title an SVG.
+pub fn ems_of(text: Str) -> F64? {
+  pen = try document.create_element("canvas").get_context("2d")
+  pen.font = "100px {poster.typeface}"
+  pen.measure_text(text).width / 100.0
+}
