@@ -1,7 +1,7 @@
 import test_tabs { BrowserTab, becomes_true, css, wait }
 import vectors
 import ./helpers {
-  click_and_settle, is_within, number_in, open_map, path_of, strokes_in, strokes_of,
+  click_and_settle, is_within, number_in, open_map, path_of, strokes_in, strokes_of, window_sizes,
 }
 import ./lens { Frame, Lens }
 import ./globe/lookout
@@ -325,4 +325,15 @@ test "a title of any length and alphabet stays inside the border, and a short on
 
   expect_title_fits(tab, "Ann 🦅")
   expect tab.attribute(css(".preview text", text: "Ann 🦅"), "font-size") == "66"
+}
+
+test "in a window of any size, the preview has the poster's proportions" {
+  set_time_limit(120s)
+  tab = open_map()
+  open_poster(tab)
+  for (width, height) in window_sizes {
+    tab.resize(width, height)
+    preview = tab.bounding_box(css(".preview"))
+    expect (preview.height / preview.width).is_near(1.414, 0.01)
+  }
 }
