@@ -185,6 +185,7 @@ dialog.poster {
 .poster .stack button { width: 100%; }
 
 .preview {
+  align-self: start;
   width: min(58dvh, 100vw - 5rem);
   box-shadow: 0 6px 24px #0005;
   text-anchor: middle;
