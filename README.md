@@ -9,6 +9,28 @@ pages are experimental, and this one has been tried only in Chromium.
     stet test                        # needs Node 22.15 or later, and Chromium
     stet release                     # writes the site to site/dist
 
+## Questions for the owner
+
+The figures are from planets 0 to 1,499, which have 10,498 great crossings and 36,000 flocks.
+
+1. **May a few planets change, so that their crossings can be put right?** Mending these would move
+   or rename crossings, and some saved finds would be lost or point elsewhere. So they're left.
+   - At least 3 crossings aren't straits, since a bay beside a lake is taken for water between two
+     lands. On planet 845, Falene Narrows is a bay, and the real strait to its south can't be found.
+   - About a dozen are crossed by just one of the flocks that they count, and the others only pass
+     in sight. Planet 55's Oressa Narrows is one.
+   - No width is too great. 280 are over 1,500 km, such as planet 1's Halora Passage.
+2. **Should a flock fly its beeline when that's cheaper?** It keeps to the waypoints, so at a cost of
+   10, 49 routes are up to 3.5% dearer than the beeline on their card. Planet 1324's Night buzzards
+   fly both farther and over more water. At a cost of 1, nearly every route is up to 2% longer.
+   Mending this would change those planets' routes too.
+3. **Should her lookout be kept?** Only finds are saved. A reload clears the lookout, the dial and
+   her titles, and any click on the map moves the lookout, even a double click that's meant only to
+   center it. A crossing is easy to return to, and a place of her own isn't.
+4. **Should a click's reach be measured on the screen?** It's a distance on the ground, which is a
+   fingertip at the map's center. So on Mercator's map it's three times that at 70°, and a click
+   or a double click well clear of a crossing goes to it.
+
 ## Using it
 
 - **Drag** to roll the planet, under any of five projections. Scroll or pinch to zoom, and
@@ -18,7 +40,8 @@ pages are experimental, and this one has been tried only in Chromium.
   crossings to find, and the notebook gives hints. The browser remembers which you've found.
 - Under **Flocks**, compare a flock's route with a beeline, and straighten it out.
 - The **dial** sets how much hawks dread water, and every flock chooses its route again.
-- At a lookout, **Make a poster** saves the world centered there, as a PNG or an SVG.
+- At a lookout, **Make a poster** saves the world centered there, as a PNG or an SVG. Each lookout
+  keeps its title until the page is reloaded.
 - With the map focused, the arrows roll it, + and - zoom, and Enter posts a lookout at the center.
 
 A planet's number is in the address, as in `/?planet=7`, so a link leads to the same one.
@@ -38,6 +61,7 @@ its kilometers of land, plus its kilometers of water times the dial's figure.
 - Only tested: where the waypoints are, how much of a leg is water, the points along a leg, and that
   the page passes on the dial's figure and draws those streams. That any two homes are joined is
   checked on every call. A route is the best over the waypoints, not over every curve on the globe.
+  Water is sounded every 45 km, so a whole route's figure can be out by about 120 km.
 
 **Routes never change with the projection.**
 
@@ -75,29 +99,34 @@ a lookout if it passes within 300 km, which is the circle that the map draws.
 **The great crossings are at least 1,700 km apart,** going by the shores where their lookouts stand.
 
 - Proved (crossings): that, and that each has two or more flocks in sight, with the busiest first.
-- Only tested: that any are found, that each is a strait, that no busier one was passed over, that
-  they go by the routes at a cost of 10, and that their pins are drawn on them.
+- Only tested: that any are found, that they go by the routes at a cost of 10, and that their pins
+  are drawn on them. That each is a strait, and that no busier one was passed over, is tested on
+  hand-made ground, and is false of a few planets (question 1).
 
 **A planet's number always gives the same planet,** since links and saved finds rely on it.
 
 - Only tested: planet.tests pins the names, flocks, routes and crossings of ten planets, and a
-  page test loads saved finds. Browsers may round a sine differently, and that isn't tested.
+  page test loads saved finds. The page works out its own sines and powers, and not the browser's.
 
 **A poster is centered on its lookout.**
 
 - Proved (poster_files): a PNG is only given after each of the poster's words has been passed to the
   function that paints them.
+- Checked on every call (poster): no words have a run of spaces, which a PNG and an SVG would draw
+  differently.
 - Only tested: the rest. The SVG's land, names, routes and circle are read back onto the globe in
   every projection. The preview and the SVG are compared with the layout, and one PNG is decoded and
   sampled for the map's colors and for ink where each word should be. No test reads its letters.
+  Titles are measured in this browser's fonts, so a very wide font elsewhere could overrun an SVG.
 
-Everything else is only tested, including inventing planets, the areas and the gestures. Apart from
-the search's ending, the proofs are about calls that return, so they don't rule out a panic.
+Everything else is only tested, including inventing planets, the areas, the gestures and the layout,
+which is tried in windows of 16 sizes. Apart from the search's ending, the proofs are about calls
+that return, so they don't rule out a panic.
 
 ## Where the brief was silent
 
-- The great crossings are the busiest straits that two or more flocks use while the dial is at 10,
-  at least 1,700 km apart. Turning the dial changes their counts, and doesn't move them.
+- The great crossings are the busiest straits that have two or more flocks in sight while the dial
+  is at 10, at least 1,700 km apart. Turning the dial changes their counts, and doesn't move them.
 - A click near a crossing posts the lookout on that crossing's shore. Zoom in to post one close by.
 - A land's area includes its lakes. What a projection crops off doesn't count as drawn.
 

@@ -2,7 +2,7 @@ import test_tabs { css, open_blank_tab }
 import ./helpers { click_and_settle }
 import ./globe/samples { crossings_of_planet_2 }
 
-// The page runs as JavaScript, whose sines and powers aren't those that planet.tests runs with.
+// The page runs as JavaScript, and planet.tests doesn't.
 test "the page gives the same crossings, and knows the finds that were saved earlier"
     with test_tabs {
   set_time_limit(120s)

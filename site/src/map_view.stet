@@ -63,7 +63,8 @@ fn place_under(event: PointerEvent) -> sphere.Point? {
   camera.through.place_at(position_under(event.x, event.y, event))
 }
 
-// A click reaches about a fingertip on the screen, so zooming in places a lookout more exactly.
+// A click reaches about a fingertip at the map's center, so zooming in places a lookout more
+// exactly.
 fn post_near(place: sphere.Point) {
   fieldwork.post_near(place, min(12.0 / camera.through.scale * sphere.radius_km, 1000.0))
 }
