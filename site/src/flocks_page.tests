@@ -106,3 +106,22 @@ test "a flock is no longer followed on another planet" {
   tab.click("New planet")
   expect tab.count(css(".ink-followed")) == 0
 }
+
+test "planet 1324's Night buzzards fly their beeline, which is both shorter and drier" {
+  set_time_limit(120s)
+  tab = open_map("/?planet=1324")
+  tab.click("Flocks")
+  tab.click("Night buzzards")
+  expect tab.texts(css(".journey span")) == List.filled(2, Text("11,491 km, 948 over water"))
+  expect tab.texts(css("tbody td"))
+    .chunks(3)
+    .any(row => row[0] == "Night buzzards" and row[2] == "0 km")
+  expect strokes_of(tab, "followed") == strokes_of(tab, "beeline")
+}
+
+test "at a cost of 1, none of planet 2's flocks makes a detour" {
+  tab = open_map()
+  tab.type("Cost of water", "1")
+  tab.click("Flocks")
+  expect tab.texts(css("tbody td:last-child")) == List.filled(24, Text("0 km"))
+}
