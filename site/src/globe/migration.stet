@@ -2,6 +2,7 @@
 pub module
 
 import ./airways { Airways }
+import ./field { Field }
 import ./flocks { Flock }
 import ./routes { Leg, WaterCost }
 import ./sphere { Point }
@@ -47,6 +48,12 @@ pub spec fn Flight.is_cheapest(self, sky: Airways, water_cost: WaterCost) -> Boo
       routes.effort(@legs, water_cost) <= routes.effort(other, water_cost)
     }
   }
+}
+
+// What it costs a flock to fly straight from one home to the other.
+pub spec fn beeline_effort(flock: Flock, height: Field, water_cost: WaterCost) -> Int {
+  (land_km, water_km) = airways.measure(height, flock.summer.place, flock.winter.place)
+  land_km + water_km * water_cost
 }
 
 pub const track_step_km = 150.0

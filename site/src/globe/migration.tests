@@ -28,7 +28,7 @@ test "hawks that dread water gather at the strait, and those that don't fly stra
   both = [flock_along(-28.0, 100), flock_along(28.0, 20)]
   sky = chart_for(both, two_lands())
   for flight in fly(both, sky, 1) {
-    expect 6283 - 5 <= flight.km() <= 6283 + 60 and flight.water_km() > 3000
+    expect 6283 - 5 <= flight.km() <= 6283 and flight.water_km() > 3000
   }
 
   wary = fly(both, sky, 20)
@@ -69,10 +69,10 @@ test "on an invented planet, every flock flies south from its own land to its ow
       expect world.lands[lands.nearest_shore(outlines, home.place).0].name == home.land
     }
 
-    // However odd a detour looks, it's no dearer than flying straight, give or take the waypoints.
+    // However odd a detour looks, it's no dearer than flying straight.
     (land_km, water_km) = airways.measure(world.terrain.height, summer, winter)
     straight = Int(land_km) + Int(water_km) * 10
-    expect flight.km() + flight.water_km() * 9 < straight * 11 / 10
+    expect flight.km() + flight.water_km() * 9 <= straight
 
     // The water that's reported is the water under the line that's drawn.
     var wet = 0

@@ -48,5 +48,11 @@ pub fn Planet.flights(self, water_cost: WaterCost) -> List<Flight> {
       and flight.stops_at(@sky.waypoints)
   }
 
+  // No flock's route costs more than the beeline on its card.
+  claim every flight in result {
+    routes.effort(flight.legs, water_cost)
+      <= migration.beeline_effort(flight.flock, @terrain.height, water_cost)
+  }
+
   migration.fly(@flocks, @sky, water_cost)
 }
