@@ -20,14 +20,10 @@ The figures are from planets 0 to 1,499, which have 10,498 great crossings and 3
    - About a dozen are crossed by just one of the flocks that they count, and the others only pass
      in sight. Planet 55's Oressa Narrows is one.
    - No width is too great. 280 are over 1,500 km, such as planet 1's Halora Passage.
-2. **Should a flock fly its beeline when that's cheaper?** It keeps to the waypoints, so at a cost of
-   10, 49 routes are up to 3.5% dearer than the beeline on their card. Planet 1324's Night buzzards
-   fly both farther and over more water. At a cost of 1, nearly every route is up to 2% longer.
-   Mending this would change those planets' routes too.
-3. **Should her lookout be kept?** Only finds are saved. A reload clears the lookout, the dial and
+2. **Should her lookout be kept?** Only finds are saved. A reload clears the lookout, the dial and
    her titles, and any click on the map moves the lookout, even a double click that's meant only to
    center it. A crossing is easy to return to, and a place of her own isn't.
-4. **Should a click's reach be measured on the screen?** It's a distance on the ground, which is a
+3. **Should a click's reach be measured on the screen?** It's a distance on the ground, which is a
    fingertip at the map's center. So on Mercator's map it's three times that at 70°, and a click
    or a double click well clear of a crossing goes to it.
 
@@ -50,18 +46,23 @@ A planet's number is in the address, as in `/?planet=7`, so a link leads to the 
 
 **Routes are chosen on the globe, by distance and the cost of crossing water.** A route is a chain
 of straight legs between waypoints that are spread over the globe and along its shores. It costs
-its kilometers of land, plus its kilometers of water times the dial's figure.
+its kilometers of land, plus its kilometers of water times the dial's figure. A flock flies its own
+beeline in place of the cheapest chain whenever that costs less, and not on a tie. No flock can use
+another's beeline as a leg.
 
 - Proved (airways, routes, migration, planet): a planet's network has a leg each way between any
   two waypoints within 1,500 km, and no others, each measured on that planet's ground. Every flock
-  has one flight, which joins its two homes by those legs, and no other such route is cheaper at the
-  cost of water that's asked for. The search always ends, and finds a route if there is one.
+  has one flight. That's its beeline if every route between its homes by those legs is dearer at the
+  cost of water that's asked for, and otherwise it's the cheapest of those routes. The search always
+  ends, and finds a route if there is one.
+- Proved (planet): no flock's route costs more than its beeline, at any cost of water.
 - Proved (migration): the legs that were chosen, the stops that a lookout counts by and the track
   that's drawn are one route. Each leg that's flown has one stream, with just the hawks that fly it.
 - Only tested: where the waypoints are, how much of a leg is water, the points along a leg, and that
-  the page passes on the dial's figure and draws those streams. That any two homes are joined is
-  checked on every call. A route is the best over the waypoints, not over every curve on the globe.
-  Water is sounded every 45 km, so a whole route's figure can be out by about 120 km.
+  the page passes on the dial's figure, draws those streams and has those figures on a flock's card.
+  That any two homes are joined is checked on every call. A route is the best of the chains and the
+  beeline, not of every curve on the globe. Water is sounded every 45 km, so a whole route's figure
+  can be out by about 120 km.
 
 **Routes never change with the projection.**
 

@@ -39,14 +39,25 @@ pub spec fn Flight.stops_at(self, waypoints: [Point]) -> Bool {
   }
 }
 
-// The flight's legs join the waypoints at its flock's two homes, and no others do so more cheaply.
-pub spec fn Flight.is_cheapest(self, sky: Airways, water_cost: WaterCost) -> Bool {
+// The flight is its flock's beeline if that costs less than every route over the network. Otherwise
+// it's the cheapest of those routes.
+pub spec fn Flight.is_cheapest(self, sky: Airways, height: Field, water_cost: WaterCost) -> Bool {
   start = sky.waypoints.find(@flock.summer.place) else return false
   goal = sky.waypoints.find(@flock.winter.place) else return false
-  sky.network.is_route(@legs, start, goal) and every other: List<Leg> {
-    if sky.network.is_route(other, start, goal) {
-      routes.effort(@legs, water_cost) <= routes.effort(other, water_cost)
-    }
+  straight = beeline_effort(@flock, height, water_cost)
+  if costs_at_least(sky, start, goal, water_cost, straight + 1) {
+    (land_km, water_km) = airways.measure(height, @flock.summer.place, @flock.winter.place)
+    return @legs == [Leg { from: start, to: goal, land_km, water_km }]
+  }
+
+  sky.network.is_route(@legs, start, goal)
+    and costs_at_least(sky, start, goal, water_cost, routes.effort(@legs, water_cost))
+}
+
+// No route over the network between these waypoints costs less than `effort`.
+spec fn costs_at_least(sky: Airways, start: Int, goal: Int, water_cost: Int, effort: Int) -> Bool {
+  every route: List<Leg> {
+    if sky.network.is_route(route, start, goal) { routes.effort(route, water_cost) >= effort }
   }
 }
 
@@ -71,21 +82,27 @@ pub fn chart_for(all: [Flock], terrain: Terrain) -> Airways {
   airways.chart(terrain, all.flat_map(flock => [flock.summer.place, flock.winter.place]))
 }
 
-pub fn fly(all: [Flock], sky: Airways, water_cost: WaterCost) -> List<Flight> {
+pub fn fly(all: [Flock], sky: Airways, height: Field, water_cost: WaterCost) -> List<Flight> {
   claim result.size == all.size and every i, flight in result { identical(flight.flock, all[i]) }
-  claim every flight in result { flight.is_cheapest(sky, water_cost) }
+  claim every flight in result { flight.is_cheapest(sky, height, water_cost) }
   claim every flight in result { flight.stops_at(sky.waypoints) }
 
-  all.map(flock => flight_of(flock, sky, water_cost))
+  all.map(flock => flight_of(flock, sky, height, water_cost))
 }
 
-fn flight_of(flock: Flock, sky: Airways, water_cost: WaterCost) -> Flight {
+fn flight_of(flock: Flock, sky: Airways, height: Field, water_cost: WaterCost) -> Flight {
   claim identical(result.flock, flock)
-  claim result.is_cheapest(sky, water_cost)
+  claim result.is_cheapest(sky, height, water_cost)
   claim result.stops_at(sky.waypoints)
 
   (start, goal) = (sky.waypoint_at(flock.summer.place), sky.waypoint_at(flock.winter.place))
-  legs = sky.network.cheapest_route(start, goal, water_cost) else panic("the legs all join up")
+  charted = sky.network.cheapest_route(start, goal, water_cost) else panic("the legs all join up")
+
+  // The beeline stays out of the network, where other flocks could take it as a leg.
+  (land_km, water_km) = airways.measure(height, flock.summer.place, flock.winter.place)
+  beeline = Leg { from: start, to: goal, land_km, water_km }
+  is_cheaper = beeline.cost(water_cost) < charted.sum(leg => leg.cost(water_cost))
+  legs: List<Leg> = if is_cheaper { [beeline] } else { charted }
   stops = [sky.waypoints[start]] + legs.map(leg => sky.waypoints[leg.to])
   Flight { flock, legs, stops, track: track_through(stops) }
 }

@@ -27,7 +27,7 @@ pub fn invent(seed: u32) -> Planet {
   named = lands.find(ground, seed)
   hatched = flocks.hatch(named, seed)
   sky = migration.chart_for(hatched, ground)
-  usual = migration.fly(hatched, sky, migration.usual_water_cost)
+  usual = migration.fly(hatched, sky, ground.height, migration.usual_water_cost)
   Planet {
     seed,
     crossings: crossings.find(ground, usual, names.crossings(seed)),
@@ -44,7 +44,7 @@ pub fn Planet.flights(self, water_cost: WaterCost) -> List<Flight> {
   claim result.size == @flocks.size
   claim every i, flight in result {
     identical(flight.flock, @flocks[i])
-      and flight.is_cheapest(@sky, water_cost)
+      and flight.is_cheapest(@sky, @terrain.height, water_cost)
       and flight.stops_at(@sky.waypoints)
   }
 
@@ -54,5 +54,5 @@ pub fn Planet.flights(self, water_cost: WaterCost) -> List<Flight> {
       <= migration.beeline_effort(flight.flock, @terrain.height, water_cost)
   }
 
-  migration.fly(@flocks, @sky, water_cost)
+  migration.fly(@flocks, @sky, @terrain.height, water_cost)
 }

@@ -25,7 +25,7 @@ pub fn inside(center: Point, km: F64, point: Point) -> F64 {
   km - sphere.distance_km(center, point)
 }
 
-// A flight through these latitudes and longitudes.
+// A flight through these latitudes and longitudes. Its legs are too cheap for a beeline to beat.
 pub fn flight_through(degrees: [(F64, F64)], hawks: Hawks) -> Flight {
   stops = degrees.map(((north, east)) => sphere.at_degrees(north, east))
   summer = Home { land: "North", place: stops[0] }
@@ -36,7 +36,7 @@ pub fn flight_through(degrees: [(F64, F64)], hawks: Hawks) -> Flight {
   }
 
   flock = Flock { name: "Flock of {hawks}", hawks, summer, winter }
-  migration.fly([flock], Airways { waypoints: stops, network }, 1)[0]
+  migration.fly([flock], Airways { waypoints: stops, network }, Field.of(1, _ => 1.0), 1)[0]
 }
 
 // What the published page gave, which must never change. planet.tests says why.

@@ -43,8 +43,11 @@ test "the distance to any leg is right, from beside it or beyond its ends" (
   from = at_degrees(F64(leg.0) * 0.703125, F64(leg.1) * 1.40625)
   toward = at_degrees(F64(leg.2) * 0.703125, F64(leg.3) * 1.40625)
   direction = heading(from, toward)
-  to = travel(from, direction, min(distance_km(from, toward), 1500.0) / radius_km)
-  beside = travel(from, direction, (F64(along) * 10.0 - 500.0) / radius_km)
+
+  // A charted leg is short, and a beeline can go almost halfway round the globe.
+  (longest_km, stride_km) = each((1500.0, 10.0), (18_800.0, 78.0))
+  to = travel(from, direction, min(distance_km(from, toward), longest_km) / radius_km)
+  beside = travel(from, direction, (F64(along) * stride_km - 500.0) / radius_km)
   point = circle(beside, F64(aside) * 2.0, 256)[bearing]
   nearest = arc(from, to, 2.0).map(step => distance_km(point, step)).min() else 0.0
   expect distance_to_arc_km(point, from, to).is_near(nearest, 1.01)
