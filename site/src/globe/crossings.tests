@@ -69,3 +69,11 @@ test "a planet has some crossings to find, each on a shore, far apart and with i
     }
   }
 }
+
+test "planet 845's fifth crossing is the strait, and not the bay to its north" {
+  world = planet.invent(845)
+  shore = world.crossings[4].shore
+  expect sphere.distance_km(shore, at_degrees(17.2, 35.1)) < 50.0
+  seen = lookout.tally(shore, world.flights(10))
+  expect seen.hawks == 87_195 and seen.flights.size == 7
+}
