@@ -1,3 +1,4 @@
+import random
 import ./field { Field }
 import ./samples { flight_through, inside, terrain_of }
 import ./planet
@@ -55,13 +56,54 @@ test "crossings 1,730 km apart are both great, and at 1,670 km only the busier i
   expect sphere.distance_km(found[0].shore, at_degrees(1.5, east)) < 25.0
 }
 
-test "a planet has some crossings to find, each on a shore, far apart and with its own name" {
+// Two places are on different lands just if some coast has one of them inside it and one outside.
+// Then the line between them crosses that coast an odd number of times.
+fn joins_two_lands(crossing: Crossing, terrain: Terrain) -> Bool {
+  (a, b) = (ashore(crossing.shore, terrain), ashore(crossing.far_shore, terrain))
+  terrain.coasts.any(coast => {
+    var is_parted = false
+    for i, corner in coast {
+      if arcs_cross(a, b, corner, coast[(i + 1) % coast.size]) { is_parted = not is_parted }
+    }
+
+    is_parted
+  })
+}
+
+// A shore can be exactly on the coast, so this goes a meter uphill.
+fn ashore(shore: Point, terrain: Terrain) -> Point {
+  expect terrain.height.at(shore) > 0.0
+  sphere.circle(shore, 0.001, 16).max_by(point => terrain.height.at(point)) else shore
+}
+
+fn arcs_cross(a: Point, b: Point, c: Point, d: Point) -> Bool {
+  sides = [a.cross(b).dot(c), -a.cross(b).dot(d), c.cross(d).dot(b), -c.cross(d).dot(a)]
+  sides.all(side => side > 0.0) or sides.all(side => side < 0.0)
+}
+
+test "among any bays, lakes and islands, a crossing has a different land on each shore" (
+  seed: u32,
+) {
   set_time_limit(120s)
-  world = planet.invent(u32(each(0..24)) * 4001)
+
+  // The homes are dry, and between them each node has a height of its own.
+  var rng = random.new(seed)
+  terrain =
+    terrain_of(Field.of(24, point => if point.z.abs() > 0.4 { 1.0 } else { rng.float() - 0.5 }))
+  for i in 0..12 {
+    east = F64(i) * 30.0
+    found = find(terrain, [south_along(east, 10), south_along(east, 20)], ["A", "B", "C"])
+    expect found.all(crossing => joins_two_lands(crossing, terrain))
+  }
+}
+
+test "a planet has some crossings to find, each between two lands, far apart and with its own name" {
+  set_time_limit(120s)
+  world = planet.invent(u32(each(List.filled_by(24, i => i * 4001) + [845])))
   expect 3 <= world.crossings.size <= 7
   for i, crossing in world.crossings {
     way = sphere.arc(crossing.shore, crossing.far_shore, 5.0)
-    expect world.terrain.height.at(crossing.shore) > 0.0
+    expect joins_two_lands(crossing, world.terrain)
     expect way.any(point => world.terrain.height.at(point) <= 0.0)
     for other in world.crossings[..i] {
       expect sphere.distance_km(other.shore, crossing.shore) >= 1700.0
