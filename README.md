@@ -11,19 +11,10 @@ pages are experimental, and this one has been tried only in Chromium.
 
 ## Questions for the owner
 
-The figures are from planets 0 to 1,499, which have 10,498 great crossings and 36,000 flocks.
-
-1. **May a few planets change, so that their crossings can be put right?** Mending these would move
-   or rename crossings, and some saved finds would be lost or point elsewhere. So they're left.
-   - At least 3 crossings aren't straits, since a bay beside a lake is taken for water between two
-     lands. On planet 845, Falene Narrows is a bay, and the real strait to its south can't be found.
-   - About a dozen are crossed by just one of the flocks that they count, and the others only pass
-     in sight. Planet 55's Oressa Narrows is one.
-   - No width is too great. 280 are over 1,500 km, such as planet 1's Halora Passage.
-2. **Should her lookout be kept?** Only finds are saved. A reload clears the lookout, the dial and
+1. **Should her lookout be kept?** Only finds are saved. A reload clears the lookout, the dial and
    her titles, and any click on the map moves the lookout, even a double click that's meant only to
    center it. A crossing is easy to return to, and a place of her own isn't.
-3. **Should a click's reach be measured on the screen?** It's a distance on the ground, which is a
+2. **Should a click's reach be measured on the screen?** It's a distance on the ground, which is a
    fingertip at the map's center. So on Mercator's map it's three times that at 70°, and a click
    or a double click well clear of a crossing goes to it.
 
@@ -97,12 +88,18 @@ a lookout if it passes within 300 km, which is the circle that the map draws.
   circle is drawn at 300 km, and that the card, the flag, the checklist and the poster show that
   count.
 
+**Every great crossing has a different land on each shore.** An island is a land, however small.
+
+- Proved (field, crossings, planet): the ground is a mesh of heights, and no walk over its dry nodes
+  leads from the node at one shore to the node at the other.
+- Only tested: which node a shore belongs to, and which nodes are neighbors. Both are compared with
+  the coasts that are drawn, on rough ground and on 25 planets.
+
 **The great crossings are at least 1,700 km apart,** going by the shores where their lookouts stand.
 
 - Proved (crossings): that, and that each has two or more flocks in sight, with the busiest first.
-- Only tested: that any are found, that they go by the routes at a cost of 10, and that their pins
-  are drawn on them. That each is a strait, and that no busier one was passed over, is tested on
-  hand-made ground, and is false of a few planets (question 1).
+- Only tested: that any are found, that they go by the routes flown at a cost of 10, and that their
+  pins are drawn on them. That no busier one was passed over is tested on hand-made ground.
 
 **A planet's number always gives the same planet,** since links and saved finds rely on it.
 
@@ -128,6 +125,10 @@ that return, so they don't rule out a panic.
 
 - The great crossings are the busiest straits that have two or more flocks in sight while the dial
   is at 10, at least 1,700 km apart. Turning the dial changes their counts, and doesn't move them.
+  Two flocks in sight are enough, even if only one crosses, and no width is too great.
+- A short hop to or from an islet is passed over if both its ends are nearest to the same coast.
+  Counting those would move a true crossing on about one planet in 1,200, such as 660 and 1114.
+- A find is saved by its name, and one whose name isn't on its planet is ignored.
 - A click near a crossing posts the lookout on that crossing's shore. Zoom in to post one close by.
 - A land's area includes its lakes. What a projection crops off doesn't count as drawn.
 

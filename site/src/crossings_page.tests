@@ -22,3 +22,19 @@ test "the page gives the same crossings, and knows the finds that were saved ear
     expect tab.texts(css(".center span")) == [card[1]]
   }
 }
+
+// Planet 845 still has a Falene Narrows, and planet 82 has a Yarava Strait but no Yarava Narrows.
+test "a saved find opens by its name, and is ignored if its planet has no such name"
+    with test_tabs {
+  set_time_limit(120s)
+  tab = open_blank_tab()
+  tab.store(
+    :local,
+    "finds",
+    `[{"planet":845,"crossing":"Falene Narrows"},{"planet":82,"crossing":"Yarava Narrows"}]`,
+  )
+  tab.visit("/?planet=845")
+  expect tab.is_visible("1 of 7") and tab.texts(css(".found button")) == ["Falene Narrows"]
+  tab.visit("/?planet=82")
+  expect tab.is_visible("0 of 7") and tab.count(css(".pin")) == 0
+}

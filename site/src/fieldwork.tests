@@ -4,6 +4,7 @@ import ./helpers { center_of, click_and_settle, click_at, lens_on, number_in, op
 import ./globe/migration { Flight }
 import ./globe/planet
 import ./lens
+import ./projection { Position }
 
 with test_tabs
 
@@ -49,6 +50,21 @@ test "a click beside a strait finds it, and its count is its flocks in every pro
   tab.type("Cost of water", "1")
   expect_count(tab, crossing.shore, world.flights(1))
   expect tab.texts(css(".found .number")) == [count_of(tab)] and count_of(tab) != before
+}
+
+fn opening_position(north: F64, east: F64) -> Position {
+  lens_on(:mercator, lens.front).position_of(sphere.at_degrees(north, east))
+    else panic("it's in view")
+}
+
+test "on planet 845, a click on the bay finds nothing, and one on the strait finds it" {
+  set_time_limit(120s)
+  tab = open_map("/?planet=845")
+  click_at(tab, opening_position(31.8, 33.9))
+  expect tab.texts(css(".lookout h3")) == ["Your lookout"] and tab.is_visible("0 of 7")
+  wait(1s)
+  click_at(tab, opening_position(17.2, 35.1))
+  expect tab.texts(css(".found .rank")) == ["5"] and count_of(tab) == "87,195"
 }
 
 test "a lookout on the open sea counts nothing, and one off the map isn't posted" {

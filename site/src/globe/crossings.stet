@@ -23,6 +23,9 @@ pub fn find(terrain: Terrain, flights: [Flight], names: [Text]) -> List<Crossing
     }
   }
 
+  // Each has a different land on each shore.
+  claim every crossing in result { terrain.height.parts(crossing.shore, crossing.far_shore) }
+
   claim every crossing in result { lookout.tally(crossing.shore, flights).flights.size >= 2 }
   claim every i in 1..result.size {
     hawks_at(result[i - 1], flights) >= hawks_at(result[i], flights)
@@ -32,7 +35,7 @@ pub fn find(terrain: Terrain, flights: [Flight], names: [Text]) -> List<Crossing
   claim result.size <= names.size
   claim every i in 0..result.size { result[i].name.starts_with(names[i]) }
 
-  hops = flights.flat_map(flight => hops_between_lands(terrain, flight))
+  hops = flights.flat_map(flight => hops_between_coasts(terrain, flight))
   counted = hops.map(hop => (hop, lookout.tally(hop.shore, flights)))
   ranked = counted.sorted_by(((_, tally)) => -tally.hawks)
   var found = List<Crossing>()
@@ -45,6 +48,9 @@ pub fn find(terrain: Terrain, flights: [Flight], names: [Text]) -> List<Crossing
     is_apart = found.all(other => sphere.distance_km(other.shore, hop.shore) >= least_apart_km)
     if not is_apart { continue }
     name = names.get(found.size) else break
+
+    // This walks a whole land, so it comes after the cheaper tests.
+    if terrain.height.joins(hop.shore, hop.far_shore) { continue }
     kind = kind_of(sphere.distance_km(hop.shore, hop.far_shore))
     found.push(Crossing { name: "{name} {kind}", shore: hop.shore, far_shore: hop.far_shore })
   }
@@ -62,8 +68,9 @@ fn kind_of(km: F64) -> Str {
 
 data Hop { shore: Point, far_shore: Point }
 
-// Cutting across a bay doesn't count, since it comes back to the same coast.
-fn hops_between_lands(terrain: Terrain, flight: Flight) -> List<Hop> {
+// These are the candidates. Going by the nearest coast leaves out most bays, and a very few straits
+// beside islets. Letting those in would move crossings that people have found (planet.tests).
+fn hops_between_coasts(terrain: Terrain, flight: Flight) -> List<Hop> {
   var hops = List<Hop>(), last_dry = flight.stops[0], is_at_sea = false
   for i in 1..flight.stops.size {
     for point in sphere.arc(flight.stops[i - 1], flight.stops[i], sounding_km) {

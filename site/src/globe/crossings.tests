@@ -81,15 +81,41 @@ fn arcs_cross(a: Point, b: Point, c: Point, d: Point) -> Bool {
   sides.all(side => side > 0.0) or sides.all(side => side < 0.0)
 }
 
+// The homes are dry, and between them each node has a height of its own.
+fn rough_ground(seed: u32) -> Terrain {
+  var rng = random.new(seed)
+  terrain_of(Field.of(24, point => if point.z.abs() > 0.4 { 1.0 } else { rng.float() - 0.5 }))
+}
+
+test "two dry places are joined just if no coast parts them" (seed: u32) {
+  set_time_limit(120s)
+  terrain = rough_ground(seed)
+  dry = List
+    .filled_by(120, i => at_degrees(F64(i % 3) * 1.3 - 1.1, F64(i) * 3.0))
+    .filter(point => terrain.height.at(point) > 0.0)
+  for i in 1..dry.size {
+    pair = Crossing { name: "", shore: dry[i - 1], far_shore: dry[i] }
+    expect terrain.height.joins(pair.shore, pair.far_shore) != joins_two_lands(pair, terrain)
+  }
+}
+
+test "an islet of one node is a land" {
+  islet = at_degrees(0.0, 0.0)
+  terrain = terrain_of(
+    Field.of(
+      80,
+      point => max(inside(at_degrees(30.0, 0.0), 2800.0, point), inside(islet, 15.0, point)),
+    )
+  )
+  flights = [10, 20].map(hawks => flight_through([(30.0, 0.0), (0.0, 0.0)], hawks))
+  expect find(terrain, flights, ["A", "B"]).map(crossing => crossing.name) == ["A Strait"]
+}
+
 test "among any bays, lakes and islands, a crossing has a different land on each shore" (
   seed: u32,
 ) {
   set_time_limit(120s)
-
-  // The homes are dry, and between them each node has a height of its own.
-  var rng = random.new(seed)
-  terrain =
-    terrain_of(Field.of(24, point => if point.z.abs() > 0.4 { 1.0 } else { rng.float() - 0.5 }))
+  terrain = rough_ground(seed)
   for i in 0..12 {
     east = F64(i) * 30.0
     found = find(terrain, [south_along(east, 10), south_along(east, 20)], ["A", "B", "C"])

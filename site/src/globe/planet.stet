@@ -22,6 +22,9 @@ pub type Planet {
   // Hawks choose their routes over the ground that's drawn.
   claim @sky.is_charted_on(@terrain.height)
 
+  // Every great crossing has a different land on each shore.
+  claim every crossing in @crossings { @terrain.height.parts(crossing.shore, crossing.far_shore) }
+
 pub fn invent(seed: u32) -> Planet {
   ground = terrain.invent(seed)
   named = lands.find(ground, seed)

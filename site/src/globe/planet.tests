@@ -36,6 +36,29 @@ test "so does the planet with the largest number" {
   ]
 }
 
+test "planet 845 keeps the crossings that were straits" {
+  var others = crossings_of(invent(845))
+  _ = others.remove(4)
+  expect others == [
+    "Wenria Strait, 28.4°N 173.9°E, 110,207",
+    "Galosk Strait, 25.5°S 155.4°E, 107,902",
+    "Brevan Strait, 20.6°S 15.8°E, 104,566",
+    "Eskmere Narrows, 56.6°N 20.5°W, 101,868",
+    "Vesava Narrows, 29.9°N 13.2°W, 82,562",
+    "Isica Strait, 65.6°N 32.4°E, 66,895",
+  ]
+}
+
+test "a crossing stays if it's very wide, if one flock crosses it, or if an islet lies beside it" {
+  (seed, expected) = each(
+    (1, "Halora Passage, 12.4°S 114.8°E, 44,586"),
+    (55, "Oressa Narrows, 33.5°N 19.2°W, 54,470"),
+    (660, "Halith Passage, 21.9°S 100.4°E, 71,553"),
+    (1114, "Jorith Passage, 30.8°N 130.1°E, 35,807"),
+  )
+  expect crossings_of(invent(u32(seed))).has(expected)
+}
+
 // All that a viewer can read about a planet, boiled down to one number.
 fn fingerprint(world: Planet) -> Int {
   land_lines = world.lands.map(land => "{land.name} {(land.area_km2 / 1e6).to_fixed(1)}")
