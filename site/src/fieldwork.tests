@@ -96,6 +96,25 @@ fn find_by_hint(tab: BrowserTab, number: Int) {
   tab.press("enter")
 }
 
+fn double_click_at(tab: BrowserTab, position: Position) {
+  point_at(tab, position)
+  tab.double_click(css(".surface"))
+  wait(1500ms)
+}
+
+test "a double click on the sea centers it, and keeps the lookout and the followed flock" {
+  set_time_limit(120s)
+  tab = open_map()
+  click_at(tab, opening_position(23.0, -117.7))
+  tab.click("Flocks")
+  click_and_settle(tab, "Long-tailed harriers")
+  double_click_at(tab, opening_position(-21.6, -83.1))
+  expect center_of(tab) == "21.6°S 83.1°W"
+  expect tab.texts(css("#card h3")) == ["Long-tailed harriers"]
+  tab.click("Stop following")
+  expect tab.texts(css("#card h3")) == ["Eskava Strait"] and count_of(tab) == "133,886"
+}
+
 test "hints and the keyboard lead to every crossing" {
   set_time_limit(120s)
   tab = open_map()
