@@ -1,6 +1,8 @@
 import test_tabs { BrowserTab, css, wait }
 import vectors
-import ./helpers { center_of, click_and_settle, click_at, lens_on, number_in, open_map, point_at }
+import ./helpers {
+  center_of, click_and_settle, click_at, lens_on, number_in, open_map, point_at, touch_at,
+}
 import ./globe/migration { Flight }
 import ./globe/planet
 import ./lens
@@ -113,6 +115,45 @@ test "a double click on the sea centers it, and keeps the lookout and the follow
   expect tab.texts(css("#card h3")) == ["Long-tailed harriers"]
   tab.click("Stop following")
   expect tab.texts(css("#card h3")) == ["Eskava Strait"] and count_of(tab) == "133,886"
+}
+
+// The card, and the count at the lookout even while a flock's card is in its place.
+fn fieldwork_of(tab: BrowserTab) -> List<Text> {
+  tab.texts(css("#card hgroup")) + tab.texts(css(".flag text"))
+}
+
+test "whatever she was doing, a double click or tap anywhere only centers that place" {
+  set_time_limit(120s)
+  tab = open_map()
+  tab.click("Pause")
+  if each(false, true) { click_at(tab, opening_position(30.0, -125.0)) }
+  tab.click("Flocks")
+  if each(false, true) { tab.click("Tawny kites") }
+  wait(1s)
+
+  // These are the open sea, two places beside crossings, and dry land.
+  before = fieldwork_of(tab)
+  var center = lens.front
+  for i, (north, east) in [(-21.6, -83.1), (23.0, -120.0), (-15.8, -113.0), (35.0, -110.0)] {
+    place = sphere.at_degrees(north, east)
+    position = lens_on(:mercator, center).position_of(place) else panic("it's in view")
+    for _ in 0..2 {
+      if i % 2 == 0 { click_at(tab, position) } else { touch_at(tab, position) }
+    }
+
+    wait(1500ms)
+    expect center_of(tab) == sphere.coordinates(place) and fieldwork_of(tab) == before
+    center = place
+  }
+
+  // The pointer slips over the map's edge between the two clicks, one way and then the other.
+  edge = opening_position(0.0, 180.0)
+  for slip in [vectors.vec2(1.5, 0.0), vectors.vec2(-1.5, 0.0)] {
+    click_at(tab, edge - slip)
+    click_at(tab, edge + slip)
+    wait(1500ms)
+    expect fieldwork_of(tab) == before
+  }
 }
 
 test "hints and the keyboard lead to every crossing" {

@@ -53,11 +53,21 @@ pub fn number_in(text: Str) -> F64 {
 
 pub fn center_of(tab: BrowserTab) -> Text { tab.texts(css(".center span")).join("") }
 
-// Moves the mouse to a position in the picture, whose frame is 1000 by 720.
-pub fn point_at(tab: BrowserTab, position: Position) {
+// The map's pixel for a position in the picture, whose frame is 1000 by 720.
+fn pixel_at(tab: BrowserTab, position: Position) -> Position {
   box = tab.bounding_box(css(".surface"))
-  offset = position * min(box.width / 1000.0, box.height / 720.0)
-  tab.point_at(css(".surface"), box.width / 2.0 + offset.x, box.height / 2.0 + offset.y)
+  vectors.vec2(box.width, box.height) / 2.0 + position * min(box.width / 1000.0, box.height / 720.0)
+}
+
+pub fn point_at(tab: BrowserTab, position: Position) {
+  pixel = pixel_at(tab, position)
+  tab.point_at(css(".surface"), pixel.x, pixel.y)
+}
+
+pub fn touch_at(tab: BrowserTab, position: Position) {
+  pixel = pixel_at(tab, position)
+  tab.finger_down(css(".surface"), pixel.x, pixel.y)
+  tab.finger_up()
 }
 
 pub fn click_at(tab: BrowserTab, position: Position) {
