@@ -11,10 +11,7 @@ pages are experimental, and this one has been tried only in Chromium.
 
 ## Questions for the owner
 
-1. **Should her lookout be kept?** Only finds are saved. A reload clears the lookout, the dial and
-   her titles, and any click on the map moves the lookout, even a double click that's meant only to
-   center it. A crossing is easy to return to, and a place of her own isn't.
-2. **Should a click's reach be measured on the screen?** It's a distance on the ground, which is a
+1. **Should a click's reach be measured on the screen?** It's a distance on the ground, which is a
    fingertip at the map's center. So on Mercator's map it's three times that at 70°, and a click
    or a double click well clear of a crossing goes to it.
 
@@ -130,6 +127,9 @@ that return, so they don't rule out a panic.
   Counting those would move a true crossing on about one planet in 1,200, such as 660 and 1114.
 - A find is saved by its name, and one whose name isn't on its planet is ignored.
 - A click near a crossing posts the lookout on that crossing's shore. Zoom in to post one close by.
+- A double click or tap centers the place under the pointer, even beside a crossing, and leaves the
+  lookout and the followed flock as they were. A crossing that its first click found stays found.
+- Only finds are saved. A reload clears the lookout, the dial and her titles.
 - A land's area includes its lakes. What a projection crops off doesn't count as drawn.
 
 ## The code

@@ -80,3 +80,13 @@ pub fn follow(flock: Flock) {
 }
 
 pub fn stop_following() { @chosen_flock = none }
+
+// Her lookout and the flock that she's following, kept so that they can be put back.
+pub type Watch { post: Post?, flock: Flock? }
+
+pub live watch = Watch { post: @last_post, flock: @chosen_flock }
+
+pub fn resume(earlier: Watch) {
+  @last_post = earlier.post
+  @chosen_flock = earlier.flock
+}

@@ -79,7 +79,7 @@ test "a lookout on the open sea counts nothing, and one off the map isn't posted
   expect tab.is_visible("Where do the hawks cross?") and tab.count(css(".flag")) == 0
 }
 
-test "a drag posts no lookout, and a double click centers the map on one" {
+test "neither a drag nor a double click posts a lookout" {
   tab = open_map()
   point_at(tab, vectors.vec2(0.0, 0.0))
   tab.pointer_down()
@@ -87,10 +87,8 @@ test "a drag posts no lookout, and a double click centers the map on one" {
   tab.pointer_up()
   expect tab.is_visible("Where do the hawks cross?")
 
-  point_at(tab, vectors.vec2(100.0, 250.0))
-  tab.double_click(css(".surface"))
-  wait(1500ms)
-  expect tab.texts(css(".lookout hgroup p")) == [center_of(tab)]
+  double_click_at(tab, vectors.vec2(100.0, 250.0))
+  expect center_of(tab) == "72.7°S 17.3°E" and tab.is_visible("Where do the hawks cross?")
 }
 
 fn find_by_hint(tab: BrowserTab, number: Int) {

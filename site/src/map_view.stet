@@ -16,6 +16,7 @@ const key_step = 10.0.to_radians()
 pub view WorldMap() {
   var pointers = gestures.Pointers.new()
   var taps = gestures.Taps.new()
+  var before_tap = fieldwork.watch
 
   fn move(event: PointerEvent) {
     motion = @pointers.move(event) else return
@@ -24,9 +25,15 @@ pub view WorldMap() {
     camera.zoom_by(motion.scale)
   }
 
+  // A single tap doesn't wait to see whether another follows, so a double tap has to undo it.
   fn tap(event: PointerEvent) {
-    post_near(place_under(event) else return)
-    if @taps.is_double(event) and fieldwork.post is some(post) { camera.center_on(post.place) }
+    if @taps.is_double(event) {
+      fieldwork.resume(@before_tap)
+      camera.center_on(place_under(event) else return)
+    } else {
+      @before_tap = fieldwork.watch
+      post_near(place_under(event) else return)
+    }
   }
 
   <div class="map">
