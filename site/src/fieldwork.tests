@@ -154,6 +154,30 @@ test "whatever she was doing, a double click or tap anywhere only centers that p
   }
 }
 
+test "a double click still counts if its first click brings up a notice under the pointer" {
+  set_time_limit(120s)
+  tab = open_map()
+
+  // The notice's words will be at one of these, and its button at the other.
+  corner = vectors.vec2(each(-300.0, -124.0), 346.0)
+  point_at(tab, opening_position(23.0, -117.7))
+  tab.pointer_down()
+  point_at(tab, corner)
+  tab.pointer_up()
+
+  for _ in 0..2 {
+    wait(200ms)
+    tab.pointer_down()
+    tab.pointer_up()
+  }
+
+  wait(1500ms)
+  expect center_of(tab) == "23.0°N 117.7°W" and tab.is_visible("Where do the hawks cross?")
+  expect tab.is_visible("You found Eskava Strait.")
+  click_and_settle(tab, "Dismiss")
+  expect not tab.is_visible("You found Eskava Strait.")
+}
+
 test "hints and the keyboard lead to every crossing" {
   set_time_limit(120s)
   tab = open_map()
