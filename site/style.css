@@ -148,6 +148,7 @@ h1 { margin: 0; font-size: 1.7rem; font-weight: 500; letter-spacing: 0; }
 .legend .route { width: 1.6rem; height: 4px; border-radius: 2px; background: #b5441d; }
 
 .toasts { --toasts-inset: auto auto 4rem 1.5rem; }
+.atlas:has(> main > .just-tapped) :is(.toasts, .toasts *) { pointer-events: none; }
 
 .journey { display: grid; grid-template-columns: auto 1fr; gap: 0.15rem 0.5rem; font-size: 0.8rem; }
 .journey > span:nth-child(2) { text-align: right; }

@@ -32,11 +32,19 @@ pub view WorldMap() {
       camera.center_on(place_under(event) else return)
     } else {
       @before_tap = fieldwork.watch
+      await_second_tap()
       post_near(place_under(event) else return)
     }
   }
 
-  <div class="map">
+  // Meanwhile, style.css keeps any notice that the first tap brought up from taking the second.
+  action await_second_tap() {
+    restart if running
+
+    await sleep(500ms)
+  }
+
+  <div class="map" class.just-tapped={await_second_tap.running}>
     <div
       id="map"
       class="surface"
