@@ -69,6 +69,23 @@ test "on planet 845, a click on the bay finds nothing, and one on the strait fin
   expect tab.texts(css(".found .rank")) == ["5"] and count_of(tab) == "87,195"
 }
 
+test "a click 8 pixels from a strait finds it and one 30 away doesn't, however far north it is" {
+  set_time_limit(120s)
+  tab = open_map()
+  tab.resize(1440, 900)
+  box = tab.bounding_box(css(".surface"))
+  west = vectors.vec2(-1.0 / min(box.width / 1000.0, box.height / 720.0), 0.0)
+  (name, shore, clear) = each(
+    ("Rosica Strait", opening_position(70.8, -155.8), "70.8°N 168.1°W"),
+    ("Eskava Strait", opening_position(23.0, -117.7), "23.0°N 130.0°W"),
+  )
+  click_at(tab, shore + west * 30.0)
+  expect tab.texts(css("#card hgroup")) == ["Your lookout {clear}"] and tab.is_visible("0 of 7")
+  wait(1s)
+  click_at(tab, shore + west * 8.0)
+  expect tab.is_visible("You found {name}.")
+}
+
 test "a lookout on the open sea counts nothing, and one off the map isn't posted" {
   tab = open_map()
   click_at(tab, vectors.vec2(470.0, 0.0))
