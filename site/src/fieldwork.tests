@@ -6,7 +6,7 @@ import ./helpers {
 import ./globe/migration { Flight }
 import ./globe/planet
 import ./lens
-import ./projection { Position }
+import ./projection { Position, Projection }
 
 with test_tabs
 
@@ -84,6 +84,30 @@ test "a click 8 pixels from a strait finds it and one 30 away doesn't, however f
   wait(1s)
   click_at(tab, shore + west * 8.0)
   expect tab.is_visible("You found {name}.")
+}
+
+test "in every projection, a click reaches 12 units from any crossing's water, and no farther" {
+  set_time_limit(120s)
+  projection = each(Projection.all)
+  through = lens_on(projection, lens.front)
+  tab = open_map()
+  tab.click("Pause")
+  click_and_settle(tab, projection.title)
+  var clicks = 0
+  for crossing in planet.invent(2).crossings {
+    shore = through.position_of(crossing.shore) else continue
+    far_shore = through.position_of(crossing.far_shore) else continue
+    for (units, expected) in [(12.7, "Your lookout"), (11.5, crossing.name[..])] {
+      position = shore + (shore - far_shore).normalize_or_zero() * units
+      if through.place_at(position) is none { continue }
+      click_at(tab, position)
+      expect tab.texts(css("#card h3")) == [Text(expected)]
+      clicks += 1
+      wait(10s)
+    }
+  }
+
+  expect clicks >= 6
 }
 
 test "a lookout on the open sea counts nothing, and one off the map isn't posted" {
