@@ -9,12 +9,6 @@ pages are experimental, and this one has been tried only in Chromium.
     stet test                        # needs Node 22.15 or later, and Chromium
     stet release                     # writes the site to site/dist
 
-## Questions for the owner
-
-1. **Should a click's reach be measured on the screen?** It's a distance on the ground, which is a
-   fingertip at the map's center. So on Mercator's map it's three times that at 70°, and a click
-   or a double click well clear of a crossing goes to it.
-
 ## Using it
 
 - **Drag** to roll the planet, under any of five projections. Scroll or pinch to zoom, and
@@ -98,6 +92,16 @@ a lookout if it passes within 300 km, which is the circle that the map draws.
 - Only tested: that any are found, that they go by the routes flown at a cost of 10, and that their
   pins are drawn on them. That no busier one was passed over is tested on hand-made ground.
 
+**A click's reach is measured on the screen.** It's 12 of the picture's units, whose frame is 1,000
+wide, or 480 in a small window. That's the same everywhere, in every projection and at every zoom.
+It's measured from a crossing's water, which is the line from shore to shore as it's drawn. Water
+that's cropped off, behind the globe or outside the window is out of reach.
+
+- Proved (reach): a click finds a crossing just if one is within 12 units, and none is nearer than
+  the one that it finds.
+- Only tested: the distance itself and which water is drawn, which the claim shares with the code,
+  and that the page passes on the pointer's position and the window's size.
+
 **A planet's number always gives the same planet,** since links and saved finds rely on it.
 
 - Only tested: planet.tests pins the names, flocks, routes and crossings of ten planets, and a
@@ -127,6 +131,7 @@ that return, so they don't rule out a panic.
   Counting those would move a true crossing on about one planet in 1,200, such as 660 and 1114.
 - A find is saved by its name, and one whose name isn't on its planet is ignored.
 - A click near a crossing posts the lookout on that crossing's shore. Zoom in to post one close by.
+  A click outside the map's outline does nothing, even beside a crossing.
 - A double click or tap centers the place under the pointer, even beside a crossing, and leaves the
   lookout and the followed flock as they were. A crossing that its first click found stays found.
 - Only finds are saved. A reload clears the lookout, the dial and her titles.
@@ -141,7 +146,7 @@ and globe/samples.tests.
 |-|-|
 | The planet, in globe/ | sphere, field, terrain, lands, names, planet |
 | The hawks, in globe/ | flocks, airways, routes, migration, lookout, crossings |
-| Flattening and drawing | seam, sheet (with border and sheet_proofs), projection, lens, scene, birds, poster, poster_files |
+| Flattening and drawing | seam, sheet (with border and sheet_proofs), projection, lens, reach, scene, birds, poster, poster_files |
 | The page's state | globe/atlas, camera, fieldwork |
 | Views | app, map_view, picture, sky_view, notebook, lookout_card, poster_dialog, and the `_page` files |
 

@@ -8,6 +8,7 @@ import ./globe/crossings { Crossing }
 import ./globe/flocks { Flock }
 import ./globe/lookout { Tally }
 import ./globe/migration { Flight }
+import ./reach { Click }
 import ./globe/sphere { Point }
 
 data Find { planet: u32, crossing: Text }
@@ -36,9 +37,9 @@ pub live tally = match @post {
 live in_sight = @tally.flights.map(i => atlas.flights[i])
 pub live streams_in_sight = migration.streams(@in_sight)
 
-// Posts the lookout, at a crossing if there's one within `reach_km`.
-pub fn post_near(place: Point, reach_km: F64) {
-  if crossings.near(atlas.world.crossings, place, reach_km) is some(crossing) {
+// Posts the lookout, at a crossing if the click reaches one and otherwise at `place`.
+pub fn post_near(place: Point, click: Click) {
+  if click.nearest(atlas.world.crossings) is some(crossing) {
     post_at(crossing)
   } else {
     move_post("Your lookout", place)

@@ -242,6 +242,22 @@ test "zooming in lets a lookout be posted close to a crossing" {
   expect tab.texts(css(".lookout h3")) == ["Eskava Strait"]
 }
 
+test "a crossing that's just below the window is out of reach, and one just inside it isn't" {
+  set_time_limit(120s)
+  tab = open_map()
+  click_and_settle(tab, "Hint for crossing 1")
+  for _ in 0..8 { tab.press("+") }
+
+  // The frame ends at 360 and the window at 377.7, and the water runs south from the shore.
+  (shore, expected) = each((381.0, "Your lookout"), (376.0, "Eskava Strait"))
+  point_at(tab, vectors.vec2(0.0, 0.0))
+  tab.pointer_down()
+  point_at(tab, vectors.vec2(0.0, shore))
+  tab.pointer_up()
+  click_at(tab, vectors.vec2(0.0, shore - 6.0))
+  expect tab.texts(css("#card h3")) == [Text(expected)]
+}
+
 test "a find counts once, outlasts a reload, and stays on its own planet" {
   set_time_limit(120s)
   tab = open_map()

@@ -45,9 +45,22 @@ pub data Frame { width: F64, height: F64 }
 pub fn Frame.view_box(self) -> Text { "{-@width / 2.0} {-@height / 2.0} {@width} {@height}" }
 
 // The picture is drawn as large as fits in its element, and in the middle of it.
+fn Frame.pixels_a_unit(self, element: Frame) -> F64 {
+  min(element.width / @width, element.height / @height)
+}
+
 pub fn Frame.position_under(self, x: F64, y: F64, element: Frame) -> Position {
-  pixels_a_unit = min(element.width / @width, element.height / @height)
-  vectors.vec2(x - element.width / 2.0, y - element.height / 2.0) / pixels_a_unit
+  vectors.vec2(x - element.width / 2.0, y - element.height / 2.0) / @pixels_a_unit(element)
+}
+
+// A zoomed map spills out of its frame, as far as the element's edges.
+pub fn Frame.shown_in(self, element: Frame) -> Frame {
+  pixels = @pixels_a_unit(element)
+  Frame { width: element.width / pixels, height: element.height / pixels }
+}
+
+pub fn Frame.has(self, position: Position) -> Bool {
+  position.x.abs() <= @width / 2.0 and position.y.abs() <= @height / 2.0
 }
 
 // `scale` is the length of the globe's radius at the center of the picture.
@@ -98,6 +111,19 @@ pub fn Lens.apparent_km2(self, ring: Ring) -> F64 {
   }
 
   max(doubled, 0.0) / 2.0 * sphere.radius_km * sphere.radius_km
+}
+
+// The straight steps that a line is drawn as, without those that this map doesn't show.
+pub fn Lens.steps(self, line: [Point]) -> List<(Position, Position)> {
+  var steps = List<(Position, Position)>()
+  for piece in sheet.lay_line(line, @onto_sheet) {
+    for i in 1..piece.size {
+      if not (@shape.shows(piece[i - 1]) or @shape.shows(piece[i])) { continue }
+      steps.push((@shape.project(piece[i - 1]) * @scale, @shape.project(piece[i]) * @scale))
+    }
+  }
+
+  steps
 }
 
 // These return SVG path data.

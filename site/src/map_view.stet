@@ -7,6 +7,7 @@ import ./fieldwork
 import ./lens { Frame }
 import ./picture { Picture }
 import ./projection { Position }
+import ./reach { Click }
 import ./sky_view { Sky }
 import ./globe/sphere
 
@@ -33,7 +34,7 @@ pub view WorldMap() {
     } else {
       @before_tap = fieldwork.watch
       await_second_tap()
-      post_near(place_under(event) else return)
+      post_under(event)
     }
   }
 
@@ -56,7 +57,7 @@ pub view WorldMap() {
       on.pointerup={if @pointers.lift(event) { tap(event) }}
       on.pointercancel={@pointers.cancel(event)}
       on.wheel.prevent={camera.zoom_by(gestures.wheel(event, always_zooms: true).scale)}
-      on.keydown.enter={post_near(camera.center)}
+      on.keydown.enter={post_at_center()}
       on.keydown={press_key(event)}
     >
       <Picture/>
@@ -70,18 +71,26 @@ pub view WorldMap() {
   </div>
 }
 
+fn element_of(event: PointerEvent) -> Frame { Frame { width: event.width, height: event.height } }
+
 fn position_under(x: F64, y: F64, event: PointerEvent) -> Position {
-  camera.frame.position_under(x, y, Frame { width: event.width, height: event.height })
+  camera.frame.position_under(x, y, element_of(event))
 }
 
 fn place_under(event: PointerEvent) -> sphere.Point? {
   camera.through.place_at(position_under(event.x, event.y, event))
 }
 
-// A click reaches about a fingertip at the map's center, so zooming in places a lookout more
-// exactly.
-fn post_near(place: sphere.Point) {
-  fieldwork.post_near(place, min(12.0 / camera.through.scale * sphere.radius_km, 1000.0))
+fn post_under(event: PointerEvent) {
+  place = place_under(event) else return
+  position = position_under(event.x, event.y, event)
+  window = camera.frame.shown_in(element_of(event))
+  fieldwork.post_near(place, Click { position, through: camera.through, window })
+}
+
+fn post_at_center() {
+  click = Click { position: Position.zero(), through: camera.through, window: camera.frame }
+  fieldwork.post_near(camera.center, click)
 }
 
 fn press_key(event: KeyEvent) {

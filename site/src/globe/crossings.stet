@@ -85,13 +85,3 @@ fn hops_between_coasts(terrain: Terrain, flight: Flight) -> List<Hop> {
 }
 
 fn coast_at(terrain: Terrain, point: Point) -> Int { lands.nearest_shore(terrain.coasts, point).0 }
-
-// The crossing that's nearest to a place, if its water is within `reach_km`.
-pub fn near(all: [Crossing], place: Point, reach_km: F64) -> Crossing? {
-  nearest = try all.min_by(crossing => crossing.km_from(place))
-  if nearest.km_from(place) <= reach_km { nearest } else { none }
-}
-
-fn Crossing.km_from(self, place: Point) -> F64 {
-  sphere.distance_to_arc_km(place, @shore, @far_shore)
-}

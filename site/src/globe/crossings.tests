@@ -28,12 +28,6 @@ test "each strait is found once, busiest first, and a lake isn't one" {
   found = find(two_straits(), flights, ["A", "B", "C"])
   expect found.map(crossing => crossing.name) == ["A Passage", "B Strait"]
   expect sphere.distance_km(found[1].shore, at_degrees(1.35, 0.0)) < 25.0
-
-  expect near(found, at_degrees(-2.0, 123.0), 400.0)?.name == "A Passage"
-  expect near(found, at_degrees(-2.0, 125.0), 400.0) is none
-
-  // With both in reach, it's the nearer and not the busier.
-  expect near(found, at_degrees(0.0, 50.0), 9000.0)?.name == "B Strait"
 }
 
 expect find(two_straits(), [south_along(0.0, 10)], ["A"]).is_empty()
