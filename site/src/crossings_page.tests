@@ -1,5 +1,5 @@
 import test_tabs { css, open_blank_tab }
-import ./helpers { click_and_settle }
+import ./helpers { click_and_settle, open_map }
 import ./globe/samples { crossings_of_planet_2 }
 
 // The page runs as JavaScript, and planet.tests doesn't.
@@ -37,4 +37,14 @@ test "a saved find opens by its name, and is ignored if its planet has no such n
   expect tab.is_visible("1 of 7") and tab.texts(css(".found button")) == ["Falene Narrows"]
   tab.visit("/?planet=82")
   expect tab.is_visible("0 of 7") and tab.count(css(".pin")) == 0
+}
+
+const advice = "Look at the very center of the map."
+
+test "a hint goes once its crossing is found" with test_tabs {
+  tab = open_map()
+  click_and_settle(tab, "Hint for crossing 1")
+  expect tab.is_visible(advice)
+  tab.press("enter")
+  expect tab.is_visible("You found Eskava Strait.") and not tab.is_visible(advice)
 }
