@@ -1,4 +1,4 @@
-import test_tabs { css, open_blank_tab }
+import test_tabs { css, open_blank_tab, wait }
 import ./helpers { click_and_settle, open_map }
 import ./globe/samples { crossings_of_planet_2 }
 
@@ -47,4 +47,33 @@ test "a hint goes once its crossing is found" with test_tabs {
   expect tab.is_visible(advice)
   tab.press("enter")
   expect tab.is_visible("You found Eskava Strait.") and not tab.is_visible(advice)
+}
+
+type Ending = find_it | find_another | new_planet | back | time
+
+test "hints last until any find, any change of planet or their time is up" with test_tabs {
+  set_time_limit(120s)
+  tab = open_map()
+  ending = each(Ending.all)
+  if ending == :back { click_and_settle(tab, "New planet") }
+
+  // A lookout that finds nothing leaves the hint up.
+  click_and_settle(tab, "Hint for crossing 2")
+  for key in ["left", "left", "enter"] { tab.press(key) }
+  expect tab.is_visible("Your lookout") and tab.is_visible(advice)
+
+  click_and_settle(tab, "Hint for crossing 1")
+  match ending {
+    :find_it => tab.press("enter")
+    :find_another => {
+      // The map hasn't yet begun to leave the first crossing.
+      tab.click("Hint for crossing 3")
+      tab.press("enter")
+    }
+    :new_planet => tab.click("New planet")
+    :back => tab.back()
+    :time => wait(4s)
+  }
+
+  expect not tab.is_visible(advice)
 }
