@@ -134,6 +134,7 @@ that return, so they don't rule out a panic.
   A click outside the map's outline does nothing, even beside a crossing.
 - A double click or tap centers the place under the pointer, even beside a crossing, and leaves the
   lookout and the followed flock as they were. A crossing that its first click found stays found.
+- A hint goes after five seconds, or as soon as she finds a new crossing or changes planet.
 - Only finds are saved. A reload clears the lookout, the dial and her titles.
 - A land's area includes its lakes. What a projection crops off doesn't count as drawn.
 

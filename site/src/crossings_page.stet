@@ -1,5 +1,4 @@
 // The notebook's checklist of crossings.
-import widgets/toasts
 import ./globe/atlas
 import ./camera
 import ./globe/crossings { Crossing }
@@ -55,5 +54,5 @@ fn visit(crossing: Crossing) {
 fn hint(crossing: Crossing) {
   camera.center_on(crossing.shore)
   Window.focus("map")
-  toasts.show("Look at the very center of the map.")
+  fieldwork.show_hint()
 }

@@ -22,6 +22,19 @@ pub fn has_found(crossing: Crossing) -> Bool {
 
 pub live found = atlas.world.crossings.filter(crossing => has_found(crossing))
 
+// Only a toast that has a button can be taken down early, which stopping this action does.
+pub action show_hint() {
+  restart if running
+
+  _ = await toasts.show_with_button("Look at the very center of the map.", "OK", duration: 5s)
+}
+
+task drop_hint_on_leaving {
+  restart on atlas.seed
+
+  show_hint.stop()
+}
+
 pub data Post { planet: u32, name: Text, place: Point }
 
 var last_post: Post? = none
@@ -50,6 +63,7 @@ pub fn post_at(crossing: Crossing) {
   move_post(crossing.name, crossing.shore)
   if has_found(crossing) { return }
 
+  show_hint.stop()
   find = Find { planet: atlas.seed, crossing: crossing.name }
   @finds.change(all => all.push(find))
   is_last = @found.size == atlas.world.crossings.size
