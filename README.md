@@ -83,8 +83,8 @@ a lookout if it passes within 300 km, which is the circle that the map draws.
 
 - Proved (field, crossings, planet): the ground is a mesh of heights, and no walk over its dry nodes
   leads from the node at one shore to the node at the other.
-- Only tested: which node a shore belongs to, and which nodes are neighbors. Both are compared with
-  the coasts that are drawn, on rough ground and on 25 planets.
+- Only tested: that both shores are dry, which node a shore belongs to, and which nodes are
+  neighbors. Tests compare the answer with the coasts, on rough ground and on 25 planets.
 
 **The great crossings are at least 1,700 km apart,** going by the shores where their lookouts stand.
 
@@ -134,6 +134,7 @@ that return, so they don't rule out a panic.
   A click outside the map's outline does nothing, even beside a crossing.
 - A double click or tap centers the place under the pointer, even beside a crossing, and leaves the
   lookout and the followed flock as they were. A crossing that its first click found stays found.
+  Its two clicks have to come within about 0.3 seconds.
 - A hint goes after five seconds, or as soon as she finds a new crossing or changes planet.
 - Only finds are saved. A reload clears the lookout, the dial and her titles.
 - A land's area includes its lakes. What a projection crops off doesn't count as drawn.
