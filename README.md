@@ -16,10 +16,15 @@ pages are experimental, and this one has been tried only in Chromium.
   its true area it's drawn at, going by the scale at the center.
 - **Click** to post a lookout and count the hawks that pass. A planet has up to seven great
   crossings to find, and the notebook gives hints. The browser remembers which you've found.
+- **Keep** up to 12 lookouts on each planet, and rename them with the pencil. Each gets a diamond
+  pin on the map, and the browser remembers them.
+- Under **Lookouts**, see what they count together, what only one of them sees, and which flocks
+  they all miss.
+- **Copy link** shares a lookout, with its name, its planet, the dial and the projection.
 - Under **Flocks**, compare a flock's route with a beeline, and straighten it out.
 - The **dial** sets how much hawks dread water, and every flock chooses its route again.
 - At a lookout, **Make a poster** saves the world centered there, as a PNG or an SVG. Each lookout
-  keeps its title until the page is reloaded.
+  keeps its title until the page is reloaded. Plate carrée and Equal Earth get a landscape sheet.
 - With the map focused, the arrows roll it, + and - zoom, and Enter posts a lookout at the center.
 
 A planet's number is in the address, as in `/?planet=7`, so a link leads to the same one.
@@ -79,6 +84,15 @@ a lookout if it passes within 300 km, which is the circle that the map draws.
   circle is drawn at 300 km, and that the card, the flag, the checklist and the poster show that
   count.
 
+**The census counts each flock that any kept lookout sees exactly once.** With the unseen flocks, it
+adds up to all the planet's hawks. "Only here" is the hawks that no other kept lookout sees.
+
+**Only Keep, Remove and renaming change what she has kept, and no planet has more than 12, or one
+place twice.**
+
+**A lookout that's reopened from its row, its pin or its link sees the flocks that it saw before,**
+even after a reload, and at every setting of the dial.
+
 **Every great crossing has a different land on each shore.** An island is a land, however small.
 
 - Proved (field, crossings, planet): the ground is a mesh of heights, and no walk over its dry nodes
@@ -94,8 +108,9 @@ a lookout if it passes within 300 km, which is the circle that the map draws.
 
 **A click's reach is measured on the screen.** It's 12 of the picture's units, whose frame is 1,000
 wide, or 480 in a small window. That's the same everywhere, in every projection and at every zoom.
-It's measured from a crossing's water, which is the line from shore to shore as it's drawn. Water
-that's cropped off, behind the globe or outside the window is out of reach.
+It's measured from the middle of a kept lookout's pin, or from a crossing's water, which is the line
+from shore to shore as it's drawn. What's cropped off, behind the globe or outside the window is out
+of reach. The nearest wins, and a tie goes to a crossing and then to the earliest kept.
 
 - Proved (reach): a click finds a crossing just if one is within 12 units, and none is nearer than
   the one that it finds.
@@ -136,7 +151,15 @@ that return, so they don't rule out a panic.
   lookout and the followed flock as they were. A crossing that its first click found stays found.
   Its two clicks have to come within about 0.3 seconds.
 - A hint goes after five seconds, or as soon as she finds a new crossing or changes planet.
-- Only finds are saved. A reload clears the lookout, the dial and her titles.
+- Only finds and kept lookouts are saved. A reload clears the posted lookout, the dial and her
+  titles.
+- Two lookouts are at one place only if they're at exactly the same point, and not just because
+  their cards round to the same coordinates.
+- A removed lookout's name stays on its card until she posts again, so Keep undoes a slip.
+- A title that she has typed for a poster outlasts a renaming.
+- A lookout's link stays in the address, so a reload or Back opens it again. It's also damaged if
+  it has only some of its parts, if its planet can't be read, or if its name is blank or too long.
+- Birds fly beneath the pins and the flag too, since those are drawn over the lands' names.
 - A land's area includes its lakes. What a projection crops off doesn't count as drawn.
 
 ## The code
