@@ -7,6 +7,7 @@ import ./projection { Projection, Shape }
 import ./globe/routes { WaterCost }
 import ./scene { Layer }
 import ./globe/sphere { Point }
+import ./wording { Wording }
 
 // The sheet has the proportions of A3 paper, and positions on it are measured from the lookout.
 pub const width = 1000
@@ -24,9 +25,6 @@ pub table Lettering | color: Literal | slant: Literal | spacing: Literal | halo:
   aside             | "#a9c0c2"      | "italic"       | "0px"            | "none"
   place             | "#3d3422"      | "normal"       | "2px"            | "#f6edd3"
 }
-
-// SVG closes up a run of spaces and a canvas doesn't, so a poster never has one.
-pub type Wording = Text where it == it.words().list().join(" ")
 
 // The text is centered on `x`.
 pub data Words { text: Wording, lettering: Lettering, size: Int, y: Int, x: Int = 0 }

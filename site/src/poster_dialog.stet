@@ -6,19 +6,18 @@ import widgets/toasts
 import ./globe/atlas
 import ./fieldwork { Post }
 import ./picture { Layers }
-import ./poster { Design, Poster, Wording }
+import ./poster { Design, Poster }
 import ./poster_files
 import ./projection { Projection }
 import ./globe/sphere
+import ./wording
 
 // A title as it was typed, and how wide the poster will draw it.
 data Draft { typed: Text, ems: F64 = 0.0 }
 
 fn Draft.new(typed: Str) -> Draft {
-  Draft { typed, ems: poster_files.ems_of(wording_of(typed)) else 0.0 }
+  Draft { typed, ems: poster_files.ems_of(wording.tidy(typed)) else 0.0 }
 }
-
-fn wording_of(typed: Str) -> Wording { typed.words().list().join(" ") }
 
 // What she has typed at each lookout, by its planet and coordinates. This and her projection
 // outlast the dialog, which has to be closed to reach the dial.
@@ -30,7 +29,7 @@ var chosen = Projection.azimuthal
 pub view PosterDialog(post: Post, on.close) {
   live address = (post.planet, sphere.coordinates(post.place))
   live draft = @drafts.get(@address) else Draft { typed: post.name }
-  live title: Text = if @draft.typed.is_blank() { post.name } else { wording_of(@draft.typed) }
+  live title: Text = if @draft.typed.is_blank() { post.name } else { wording.tidy(@draft.typed) }
   live design = Design {
     title: @title,
     title_ems: @draft.ems,
@@ -50,7 +49,7 @@ pub view PosterDialog(post: Post, on.close) {
         "Title"
         <input
           autofocus
-          maxlength="40"
+          maxlength={wording.longest}
           placeholder={post.name}
           value={@draft.typed}
           on.input={@drafts[@address] = Draft(value)}

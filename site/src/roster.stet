@@ -1,0 +1,62 @@
+// The lookouts that are kept on one planet.
+import json { Json }
+import ./globe/sphere { Point }
+import ./wording { Name }
+
+pub const capacity = 12
+
+// The place is saved to its last digit, since a flock may pass at the very edge of sight.
+pub data Kept { name: Name, place: Point }
+pub Kept is Json
+
+// They're in the order that they were kept. The 12 is README.md's, and is written out so that a
+// change to `capacity` is refused.
+pub type Roster { pub readonly lookouts: List<Kept> }
+  claim @lookouts.size <= 12
+  // allow(slow-guard): there are at most 12.
+  claim every later in 0..@lookouts.size {
+    every earlier in 0..later { @lookouts[earlier].place != @lookouts[later].place }
+  }
+
+pub Roster is Json
+
+pub fn Roster.new() -> Roster { Roster { lookouts: [] } }
+
+pub fn Roster.is_full(self) -> Bool { @lookouts.size == capacity }
+
+pub fn Roster.has(self, place: Point) -> Bool { @lookouts.any(kept => kept.place == place) }
+
+pub fn Roster.name_at(self, place: Point) -> Name? {
+  @lookouts.first_where(kept => kept.place == place)?.name
+}
+
+pub fn Roster.keep(edit self, lookout: Kept) {
+  // It's added at the end just if there's room and its place is new. Nothing else changes.
+  spec is_new = every kept in old @lookouts { kept.place != lookout.place }
+  claim if is_new and old @lookouts.size < 12 {
+    identical(@lookouts, old @lookouts + [lookout])
+  } else {
+    identical(self, old self)
+  }
+
+  if not @is_full() and not @has(lookout.place) { @lookouts.push(lookout) }
+}
+
+pub fn Roster.remove(edit self, place: Point) {
+  // All the others stay, with their names and in their order.
+  claim identical(@lookouts, old @lookouts.filter(kept => kept.place != place))
+
+  @lookouts.retain(kept => kept.place != place)
+}
+
+pub fn Roster.rename(edit self, place: Point, name: Name) {
+  // No lookout comes, goes or moves, and only the one at that place gets the name.
+  claim @lookouts.size == old @lookouts.size
+  claim every i, before in old @lookouts {
+    identical(@lookouts[i].place, before.place)
+      and @lookouts[i].name == if before.place == place { name } else { before.name }
+  }
+
+  at = @lookouts.find_where(kept => kept.place == place) else return
+  @lookouts[at].name = name
+}
