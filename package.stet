@@ -9,6 +9,9 @@ limits site
   only site/src/globe/ may use site/src/globe/planet.stet, site/src/globe/migration.fly
   only site/src/notebook may use site/src/globe/atlas.set_water_cost
 
+  // Only the buttons on a lookout's card can change what she has kept.
+  only site/src/lookout_card may use site/src/keeping.keep, site/src/keeping.remove
+
 // Nothing in this folder can import the rest of the page, so routes can't depend on the camera.
 folder site/src/globe trusted
 

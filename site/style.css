@@ -129,6 +129,7 @@ h1 { margin: 0; font-size: 1.7rem; font-weight: 500; letter-spacing: 0; }
 
 #card header { display: flex; align-items: start; justify-content: space-between; }
 #card :is(p, h3) { margin: 0; }
+#card .reply { order: 1; width: 100%; }
 .notebook h3 { font-size: 1.25rem; font-weight: 500; }
 .count strong { font: 500 2.1rem/1 var(--font-heading); color: var(--primary-text); }
 

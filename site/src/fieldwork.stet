@@ -6,10 +6,13 @@ import widgets/toasts
 import ./globe/atlas
 import ./globe/crossings { Crossing }
 import ./globe/flocks { Flock }
+import ./keeping
 import ./globe/lookout { Tally }
 import ./globe/migration { Flight }
 import ./reach { Click }
+import ./roster { Kept }
 import ./globe/sphere { Point }
+import ./wording { Name }
 
 data Find { planet: u32, crossing: Text }
 Find is Json
@@ -35,12 +38,24 @@ task drop_hint_on_leaving {
   show_hint.stop()
 }
 
-pub data Post { planet: u32, name: Text, place: Point }
+pub data Post { planet: u32, name: Name, place: Point }
+
+const unnamed = "Your lookout"
+
+pub fn Post.to_keep(self) -> Kept {
+  Kept { name: if @name == unnamed { sphere.coordinates(@place) } else { @name }, place: @place }
+}
 
 var last_post: Post? = none
 
-// A lookout stays behind on its own planet.
-pub live post = if @last_post?.planet == atlas.seed { @last_post } else { none }
+// A lookout stays behind on its own planet. One that's kept has her name, however she came to it.
+pub live post: Post? = match @last_post {
+  some(last) if last.planet == atlas.seed => Post {
+    ..last,
+    name: keeping.kept.name_at(last.place) else last.name,
+  }
+  else => none
+}
 
 pub live tally = match @post {
   some(here) => lookout.tally(here.place, atlas.flights)
@@ -55,7 +70,7 @@ pub fn post_near(place: Point, click: Click) {
   if click.nearest(atlas.world.crossings) is some(crossing) {
     post_at(crossing)
   } else {
-    move_post("Your lookout", place)
+    move_post(unnamed, place)
   }
 }
 
@@ -76,6 +91,9 @@ fn move_post(name: Str, place: Point) {
   stop_following()
   Window.scroll_into_view("card")
 }
+
+// Lets the posted lookout go on under her name for it, even once it's no longer kept.
+pub fn hold_name() { @last_post = @post }
 
 pub fn leave_post() { @last_post = none }
 

@@ -6,8 +6,8 @@ import ./projection { Position, Projection, Shape }
 import ./globe/sphere { Point }
 
 // Every frame redraws the whole map, so the tests ask for few of them.
-pub fn open_map(address: Str = "/") -> BrowserTab {
-  tab = open_tab(address)
+pub fn open_map(address: Str = "/", browser: Str = "tab") -> BrowserTab {
+  tab = open_tab(address, browser: browser)
   tab.set_frame_rate(4)
   tab
 }
@@ -88,4 +88,26 @@ pub fn strokes_of(tab: BrowserTab, ink: Str) -> List<List<Position>> {
 // The lens that the page starts with, or has once it has been centered on a place.
 pub fn lens_on(projection: Projection, center: Point) -> Lens {
   Lens(Shape(projection), lens.facing(center), Frame { width: 1000.0, height: 720.0 })
+}
+
+// The lookout's name, its count, and whether its card offers Keep or Remove.
+pub fn card_of(tab: BrowserTab) -> Text {
+  tab.texts(css(".lookout :is(h3, .count strong, .keep)")).join(", ")
+}
+
+pub fn keep_crossings(tab: BrowserTab, numbers: [Int]) {
+  for number in numbers {
+    click_and_settle(tab, "Hint for crossing {number}")
+    tab.press("enter")
+    tab.click("Keep")
+  }
+}
+
+// From the opening map, they're on the equator, every 30 degrees from 0°E.
+pub fn keep_twelve(tab: BrowserTab) {
+  for _ in 0..12 {
+    tab.press_in(css(".surface"), "enter")
+    for _ in 0..3 { tab.press("right") }
+    tab.click("Keep")
+  }
 }

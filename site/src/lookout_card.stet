@@ -3,8 +3,10 @@ import icons { Icon }
 import ./globe/atlas
 import ./camera
 import ./fieldwork { Post }
+import ./keeping
 import ./globe/lookout
 import ./poster_dialog { PosterDialog }
+import ./roster
 import ./globe/sphere
 
 pub view LookoutCard() {
@@ -75,4 +77,32 @@ view Count(post: Post) {
       <Icon name={icons.locate_fixed}/>"Center here"
     </button>
   </div>
+  <div class="row" key={sphere.exact_text(post.place)}>
+    <KeepButton post={post}/>
+  </div>
+}
+
+view KeepButton(post: Post) {
+  var was_refused = false
+  live is_kept = keeping.kept.has(post.place)
+
+  fn keep() {
+    keeping.keep(post.to_keep())
+    @was_refused = not @is_kept
+  }
+
+  // Her name stays on the card, so that Keep undoes a slip.
+  fn remove() {
+    fieldwork.hold_name()
+    keeping.remove(post.place)
+  }
+
+  <button class="keep" on.click={if @is_kept { remove() } else { keep() }}>
+    if @is_kept { <Icon name={icons.pin_off}/>"Remove" } else { <Icon name={icons.pin}/>"Keep" }
+  </button>
+  if @was_refused and keeping.kept.is_full() and not @is_kept {
+    <p class="reply danger" role="alert">
+      "You can keep only {roster.capacity} lookouts on a planet. Remove one to make room."
+    </p>
+  }
 }

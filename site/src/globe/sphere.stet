@@ -79,6 +79,9 @@ pub fn spread(count: Int) -> List<Point> {
   })
 }
 
+// Unlike their coordinates, this tells any two points apart.
+pub fn exact_text(point: Point) -> Text { "{point.x}_{point.y}_{point.z}" }
+
 // Such as "36.1°N 5.4°W".
 pub fn coordinates(point: Point) -> Text {
   "{degrees_text(latitude(point), "N", "S")} {degrees_text(longitude(point), "E", "W")}"

@@ -1,0 +1,20 @@
+// The lookouts that the viewer has kept, which the browser remembers.
+import storage
+import ./globe/atlas
+import ./roster { Kept, Roster }
+import ./globe/sphere { Point }
+
+// Each change is made to the newest that's saved, which may be another tab's.
+live by_planet = storage.slot("lookouts", Map<u32, Roster>())
+
+pub live kept = @by_planet.value.get(atlas.seed) else Roster()
+
+pub fn keep(lookout: Kept) {
+  planet = atlas.seed
+  @by_planet.change(all => all.get_or_insert(planet, Roster()).keep(lookout))
+}
+
+pub fn remove(place: Point) {
+  planet = atlas.seed
+  @by_planet.change(all => all.get_or_insert(planet, Roster()).remove(place))
+}

@@ -1,0 +1,79 @@
+import test_tabs { BrowserTab, css, role, wait }
+import ./helpers { card_of, click_and_settle, keep_crossings, keep_twelve, open_map }
+
+with test_tabs
+
+fn saved(tab: BrowserTab) -> Text? { tab.stored(:local, "lookouts") }
+
+test "Keep becomes Remove, outlasts a reload, and removing leaves the lookout posted" {
+  set_time_limit(120s)
+  tab = open_map()
+  keep_crossings(tab, [1])
+  expect tab.is_focused("Remove") and tab.count("Keep") == 0
+  tab.reload()
+  tab.click("Eskava Strait")
+  tab.click("Remove")
+  expect card_of(tab) == "Eskava Strait, 133,886, Keep" and tab.is_visible("1 of 7")
+  tab.reload()
+  tab.click("Eskava Strait")
+  expect card_of(tab) == "Eskava Strait, 133,886, Keep"
+}
+
+test "a lookout with no name is kept under its coordinates, on its own planet alone" {
+  set_time_limit(120s)
+  tab = open_map()
+  tab.press_in(css(".surface"), "enter")
+  expect card_of(tab) == "Your lookout, 0, Keep"
+  tab.click("Keep")
+  expect card_of(tab) == "0.0°N 0.0°E, 0, Remove"
+  tab.visit("/?planet=7")
+  tab.press_in(css(".surface"), "enter")
+  expect tab.is_visible("Your lookout") and tab.is_visible("Keep")
+}
+
+const refusal = "You can keep only 12 lookouts on a planet. Remove one to make room."
+
+test "a thirteenth is refused until she removes one, and another planet has its own room" {
+  set_time_limit(120s)
+  tab = open_map()
+  keep_twelve(tab)
+  twelve = saved(tab)
+  keep_crossings(tab, [1])
+  expect tab.is_visible(refusal) and card_of(tab) == "Eskava Strait, 133,886, Keep"
+  expect saved(tab) == twelve
+
+  other = open_map("/?planet=7")
+  keep_crossings(other, [1])
+  expect card_of(other) == "Orvan Passage, 123,528, Remove"
+
+  tab.reload()
+  tab.press_in(css(".surface"), "enter")
+  tab.click("Remove")
+  tab.click("Eskava Strait")
+  tab.click("Keep")
+  expect card_of(tab) == "Eskava Strait, 133,886, Remove" and not tab.is_visible(refusal)
+}
+
+test "two tabs add to the same lookouts, and each sees what the other removes" {
+  set_time_limit(120s)
+  (first, second) = (open_map(), open_map())
+  keep_crossings(first, [1])
+  keep_crossings(second, [2])
+  second.click("Eskava Strait")
+  second.click("Remove")
+  wait(1s)
+  expect card_of(first) == "Eskava Strait, 133,886, Keep"
+  first.click("Selene Strait")
+  expect card_of(first) == "Selene Strait, 133,886, Remove"
+}
+
+test "a tab that hasn't heard of another's twelve neither loses them nor adds a thirteenth" {
+  set_time_limit(120s)
+  (other, tab) = (open_map(browser: "other"), open_map())
+  keep_twelve(other)
+  click_and_settle(tab, "Hint for crossing 1")
+  tab.press("enter")
+  tab.store(:local, "lookouts", saved(other), is_heard: false)
+  tab.click("Keep")
+  expect tab.is_visible(refusal) and saved(tab) == saved(other)
+}
