@@ -10,7 +10,7 @@ limits site
   only site/src/notebook may use site/src/globe/atlas.set_water_cost
 
   // Only the buttons on a lookout's card can change what she has kept.
-  only site/src/lookout_card may use site/src/keeping.keep, site/src/keeping.remove
+  only site/src/lookout_card may use site/src/keeping.keep, site/src/keeping.remove, site/src/keeping.rename
 
 // Nothing in this folder can import the rest of the page, so routes can't depend on the camera.
 folder site/src/globe trusted

@@ -117,6 +117,7 @@ h1 { margin: 0; font-size: 1.7rem; font-weight: 500; letter-spacing: 0; }
 
 #card > section {
   display: grid;
+  grid-template-columns: minmax(0, 1fr);
   align-content: space-between;
   gap: 0.5rem;
   min-height: 12.5rem;
@@ -129,6 +130,8 @@ h1 { margin: 0; font-size: 1.7rem; font-weight: 500; letter-spacing: 0; }
 
 #card header { display: flex; align-items: start; justify-content: space-between; }
 #card :is(p, h3) { margin: 0; }
+#card hgroup { flex: 1; min-width: 0; overflow-wrap: anywhere; }
+#card .rename { display: grid; grid-template-columns: minmax(0, 1fr) auto auto; align-items: start; gap: 0.4rem; min-height: 2.85rem; }
 #card .reply { order: 1; width: 100%; }
 .notebook h3 { font-size: 1.25rem; font-weight: 500; }
 .count strong { font: 500 2.1rem/1 var(--font-heading); color: var(--primary-text); }

@@ -111,3 +111,9 @@ pub fn keep_twelve(tab: BrowserTab) {
     tab.click("Keep")
   }
 }
+
+pub fn rename_to(tab: BrowserTab, name: Str) {
+  tab.click("Rename")
+  tab.type("Name", name)
+  tab.press("enter")
+}

@@ -3,6 +3,7 @@ import storage
 import ./globe/atlas
 import ./roster { Kept, Roster }
 import ./globe/sphere { Point }
+import ./wording { Name }
 
 // Each change is made to the newest that's saved, which may be another tab's.
 live by_planet = storage.slot("lookouts", Map<u32, Roster>())
@@ -17,4 +18,9 @@ pub fn keep(lookout: Kept) {
 pub fn remove(place: Point) {
   planet = atlas.seed
   @by_planet.change(all => all.get_or_insert(planet, Roster()).remove(place))
+}
+
+pub fn rename(place: Point, name: Name) {
+  planet = atlas.seed
+  @by_planet.change(all => all.get_or_insert(planet, Roster()).rename(place, name))
 }

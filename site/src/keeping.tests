@@ -1,5 +1,5 @@
-import test_tabs { BrowserTab, css, role, wait }
-import ./helpers { card_of, click_and_settle, keep_crossings, keep_twelve, open_map }
+import test_tabs { BrowserTab, css, wait }
+import ./helpers { card_of, click_and_settle, keep_crossings, keep_twelve, open_map, rename_to }
 
 with test_tabs
 
@@ -76,4 +76,55 @@ test "a tab that hasn't heard of another's twelve neither loses them nor adds a 
   tab.store(:local, "lookouts", saved(other), is_heard: false)
   tab.click("Keep")
   expect tab.is_visible(refusal) and saved(tab) == saved(other)
+}
+
+test "her name heads the card and titles the poster, and the checklist keeps its own" {
+  set_time_limit(120s)
+  tab = open_map()
+  keep_crossings(tab, [1])
+  for typed in ["  Kettle   & Co. #1 ", "   "] {
+    rename_to(tab, typed)
+    expect card_of(tab) == "Kettle & Co. #1, 133,886, Remove" and tab.is_focused("Rename")
+  }
+
+  tab.click("Make a poster")
+  expect tab.value("Title") == "Kettle & Co. #1"
+  expect tab.texts(css(".preview text")).has("Kettle & Co. #1")
+  tab.reload()
+  expect tab.texts(css(".found button")) == ["Eskava Strait"]
+  tab.click("Eskava Strait")
+  expect card_of(tab) == "Kettle & Co. #1, 133,886, Remove"
+}
+
+test "a name stops at 40 letters, and typing replaces the old one" {
+  set_time_limit(120s)
+  tab = open_map()
+  keep_crossings(tab, [1])
+  rename_to(tab, "a".repeat(41))
+  expect tab.texts(css("#card h3")) == ["a".repeat(40)]
+  for key in ["enter", "b", "enter"] { tab.press(key) }
+  expect tab.texts(css("#card h3")) == ["b"]
+}
+
+type Interruption = escape | cancel | post_elsewhere | remove_and_keep
+
+test "a name that she doesn't save goes to no lookout" {
+  set_time_limit(120s)
+  tab = open_map()
+  keep_crossings(tab, [1, 2])
+  rename_to(tab, "Home")
+  before = saved(tab)
+  for interruption in Interruption.all {
+    tab.click("Selene Strait")
+    tab.click("Rename")
+    tab.type("Name", "Half a na")
+    match interruption {
+      :escape => tab.press("escape")
+      :cancel => tab.click("Cancel")
+      :post_elsewhere => tab.click("Eskava Strait")
+      :remove_and_keep => for label in ["Remove", "Keep"] { tab.click(label) }
+    }
+
+    expect tab.count("Name") == 0 and saved(tab) == before
+  }
 }

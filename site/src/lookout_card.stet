@@ -1,4 +1,5 @@
 // The card at the top of the notebook, which gives the lookout's count.
+import browser
 import icons { Icon }
 import ./globe/atlas
 import ./camera
@@ -8,6 +9,7 @@ import ./globe/lookout
 import ./poster_dialog { PosterDialog }
 import ./roster
 import ./globe/sphere
+import ./wording
 
 pub view LookoutCard() {
   <section class="lookout" aria-label="Lookout">
@@ -32,19 +34,8 @@ view Count(post: Post) {
   var is_making_poster = false
   live tally = fieldwork.tally
 
-  <header>
-    <hgroup>
-      <h3>{post.name}</h3>
-      <p class="muted">{sphere.coordinates(post.place)}</p>
-    </hgroup>
-    <button
-      class="ghost icon small"
-      aria-label="Leave this lookout"
-      on.click={fieldwork.leave_post()}
-    >
-      <Icon name={icons.x}/>
-    </button>
-  </header>
+  // A name that's half typed is dropped if the lookout moves or is removed.
+  <Heading post={post} key={(sphere.exact_text(post.place), keeping.kept.has(post.place))}/>
   <p class="count" role="status">
     <strong>{@tally.hawks.with_commas()}</strong> " hawks pass each autumn"
   </p>
@@ -80,6 +71,71 @@ view Count(post: Post) {
   <div class="row" key={sphere.exact_text(post.place)}>
     <KeepButton post={post}/>
   </div>
+}
+
+view Heading(post: Post) {
+  var is_renaming = false
+
+  fn stop_renaming() {
+    @is_renaming = false
+    Window.focus("rename")
+  }
+
+  if @is_renaming {
+    <NameForm post={post} on.close={stop_renaming()}/>
+  } else {
+    <header>
+      <hgroup>
+        <h3>{post.name}</h3>
+        <p class="muted">{sphere.coordinates(post.place)}</p>
+      </hgroup>
+      if keeping.kept.has(post.place) {
+        <button
+          id="rename"
+          class="ghost icon small"
+          aria-label="Rename"
+          on.click={@is_renaming = true}
+        >
+          <Icon name={icons.pencil}/>
+        </button>
+      }
+      <button
+        class="ghost icon small"
+        aria-label="Leave this lookout"
+        on.click={fieldwork.leave_post()}
+      >
+        <Icon name={icons.x}/>
+      </button>
+    </header>
+  }
+}
+
+view NameForm(post: Post, on.close) {
+  var typed: Text = post.name
+
+  fn save() {
+    if wording.name_from(@typed) is some(name) { keeping.rename(post.place, name) }
+    on.close()
+  }
+
+  <form class="rename" on.submit={save()} on.keydown.escape={on.close()}>
+    <input
+      autofocus
+      aria-label="Name"
+      maxlength={wording.longest}
+      value={edit @typed}
+      on.focus={select_all(event)}
+    />
+    <button class="icon" aria-label="Save name"><Icon name={icons.check}/></button>
+    <button type="button" class="ghost icon" aria-label="Cancel" on.click={on.close()}>
+      <Icon name={icons.x}/>
+    </button>
+  </form>
+}
+
+fn select_all(event: BasicEvent) {
+  target = browser.event_of(event.handle)?.target else return
+  if target.as<HTMLInputElement>() is some(field) { field.select() }
 }
 
 view KeepButton(post: Post) {

@@ -12,33 +12,33 @@ import ./projection { Projection }
 import ./globe/sphere
 import ./wording
 
-// A title as it was typed, and how wide the poster will draw it.
-data Draft { typed: Text, ems: F64 = 0.0 }
-
-fn Draft.new(typed: Str) -> Draft {
-  Draft { typed, ems: poster_files.ems_of(wording.tidy(typed)) else 0.0 }
-}
-
 // What she has typed at each lookout, by its planet and coordinates. This and her projection
 // outlast the dialog, which has to be closed to reach the dial.
-var drafts = Map<(u32, Text), Draft>()
+var drafts = Map<(u32, Text), Text>()
 
 // On this projection, whatever flies straight at the lookout is drawn straight.
 var chosen = Projection.azimuthal
 
 pub view PosterDialog(post: Post, on.close) {
+  var title_ems = 0.0
   live address = (post.planet, sphere.coordinates(post.place))
-  live draft = @drafts.get(@address) else Draft { typed: post.name }
-  live title: Text = if @draft.typed.is_blank() { post.name } else { wording.tidy(@draft.typed) }
+  live draft = @drafts.get(@address) else post.name
+  live title: Text = if @draft.is_blank() { post.name } else { wording.tidy(@draft) }
   live design = Design {
     title: @title,
-    title_ems: @draft.ems,
+    title_ems: @title_ems,
     place: post.place,
     projection: @chosen,
     water_cost: atlas.water_cost,
   }
 
   live sheet = @design.lay_out(atlas.world, atlas.flights)
+
+  task measure_title {
+    restart on @title
+
+    @title_ems = poster_files.ems_of(@title) else 0.0
+  }
 
   <dialog.Dialog class="poster light" aria-label="Poster" on.close={on.close()}>
     <Preview sheet={@sheet}/>
@@ -51,8 +51,8 @@ pub view PosterDialog(post: Post, on.close) {
           autofocus
           maxlength={wording.longest}
           placeholder={post.name}
-          value={@draft.typed}
-          on.input={@drafts[@address] = Draft(value)}
+          value={@draft}
+          on.input={@drafts[@address] = value}
         />
       </label>
       <label>

@@ -1,7 +1,8 @@
 import test_tabs { BrowserTab, becomes_true, css, wait }
 import vectors
 import ./helpers {
-  click_and_settle, is_within, number_in, open_map, path_of, strokes_in, strokes_of, window_sizes,
+  click_and_settle, keep_crossings, rename_to, is_within, number_in, open_map, path_of, strokes_in,
+  strokes_of, window_sizes,
 }
 import ./lens { Frame, Lens }
 import ./globe/lookout
@@ -310,6 +311,18 @@ test "a title of sixteen eagles stays inside the poster's border" {
   tab = open_map()
   open_poster(tab)
   expect_title_fits(tab, "🦅".repeat(16))
+}
+
+test "her name for a lookout fits too, as the starting title and in place of a blank one" {
+  set_time_limit(120s)
+  name = "﷽".repeat(40)
+  tab = open_map()
+  keep_crossings(tab, [1])
+  rename_to(tab, name)
+  tab.click("Make a poster")
+  if each(false, true) { tab.type("Title", " ") }
+  words = tab.bounding_box(css(".preview text", text: name))
+  expect is_within(words, tab.bounding_box(css(".preview .ink-gilt")))
 }
 
 // The field takes 40 units of UTF-16, and an emoji is two of them.
