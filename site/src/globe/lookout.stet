@@ -43,13 +43,13 @@ pub fn tally(place: Point, flights: [Flight]) -> Tally {
 }
 
 // The 300 km is README.md's, and is written out so that a change to `sight_km` is refused.
-spec fn passes(flight: Flight, place: Point) -> Bool {
+pub spec fn passes(flight: Flight, place: Point) -> Bool {
   any i in 1..flight.stops.size {
     sphere.distance_to_arc_km(place, flight.stops[i - 1], flight.stops[i]) <= 300.0
   }
 }
 
-fn is_seen(flight: Flight, place: Point) -> Bool {
+pub fn is_seen(flight: Flight, place: Point) -> Bool {
   claim result == passes(flight, place)
 
   for i in 1..flight.stops.size {
