@@ -136,11 +136,15 @@ h1 { margin: 0; font-size: 1.7rem; font-weight: 500; letter-spacing: 0; }
 .notebook h3 { font-size: 1.25rem; font-weight: 500; }
 .count strong { font: 500 2.1rem/1 var(--font-heading); color: var(--primary-text); }
 
-.sum, .crossings { margin: 0; padding: 0; list-style: none; }
+.sum, .unseen, .crossings { margin: 0; padding: 0; list-style: none; }
 .sum { max-height: 11rem; overflow-y: auto; }
-.sum li, .crossings li { display: flex; align-items: center; gap: 0.7rem; margin: 0; }
-.sum li > :last-child, .crossings li > :last-child { margin-left: auto; }
+:is(.sum, .unseen, .crossings) li { display: flex; align-items: center; gap: 0.7rem; margin: 0; }
+:is(.sum, .unseen, .crossings) li > :last-child { margin-left: auto; }
 .crossings li { height: 2.35rem; border-top: 1px solid var(--border); }
+
+.comparison .link { height: auto; white-space: normal; overflow-wrap: anywhere; text-align: start; }
+.leaf h4 { margin: 0 0 -0.5rem; }
+.unseen li { min-height: 2rem; }
 
 .rank { display: grid; place-items: center; width: 1.45rem; height: 1.45rem; border: 1px dashed var(--muted-foreground); border-radius: 50%; font-size: 0.75rem; }
 .found .rank { border: 0; color: var(--gold); background: var(--night); font-weight: 700; }

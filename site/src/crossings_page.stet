@@ -46,7 +46,7 @@ view Legend() {
 }
 
 fn visit(crossing: Crossing) {
-  fieldwork.post_at(crossing)
+  fieldwork.post_at(crossing.shore)
   camera.center_on(crossing.shore)
 }
 

@@ -67,15 +67,19 @@ pub live streams_in_sight = migration.streams(@in_sight)
 
 // Posts the lookout, at a crossing if the click reaches one and otherwise at `place`.
 pub fn post_near(place: Point, click: Click) {
-  if click.nearest(atlas.world.crossings) is some(crossing) {
-    post_at(crossing)
-  } else {
-    move_post(unnamed, place)
-  }
+  post_at(click.nearest(atlas.world.crossings)?.shore else place)
 }
 
-pub fn post_at(crossing: Crossing) {
-  move_post(crossing.name, crossing.shore)
+// A lookout that's on a crossing's very shore finds it.
+pub fn post_at(place: Point) {
+  crossing = atlas.world.crossings.first_where(other => other.shore == place)
+  @last_post = Post { planet: atlas.seed, name: crossing?.name else unnamed, place }
+  stop_following()
+  Window.scroll_into_view("card")
+  record_find(crossing else return)
+}
+
+fn record_find(crossing: Crossing) {
   if has_found(crossing) { return }
 
   show_hint.stop()
@@ -84,12 +88,6 @@ pub fn post_at(crossing: Crossing) {
   is_last = @found.size == atlas.world.crossings.size
   ending = if is_last { ", and that’s every crossing on {atlas.world.name}!" } else { "." }
   toasts.show("You found {crossing.name}{ending}", kind: :success)
-}
-
-fn move_post(name: Str, place: Point) {
-  @last_post = Post { planet: atlas.seed, name, place }
-  stop_following()
-  Window.scroll_into_view("card")
 }
 
 // Lets the posted lookout go on under her name for it, even once it's no longer kept.

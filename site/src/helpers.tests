@@ -1,9 +1,12 @@
 // What the page's tests share.
-import test_tabs { BoundingBox, BrowserTab, css, open_tab, wait }
+import json
+import test_tabs { BoundingBox, BrowserTab, css, open_tab, role, wait }
 import vectors
 import ./lens { Frame, Lens }
 import ./projection { Position, Projection, Shape }
+import ./roster { Kept, Roster }
 import ./globe/sphere { Point }
+import ./wording { Name }
 
 // Every frame redraws the whole map, so the tests ask for few of them.
 pub fn open_map(address: Str = "/", browser: Str = "tab") -> BrowserTab {
@@ -116,4 +119,17 @@ pub fn rename_to(tab: BrowserTab, name: Str) {
   tab.click("Rename")
   tab.type("Name", name)
   tab.press("enter")
+}
+
+// Turns to the Lookouts page. Each row is a name, a count and the hawks that are only there.
+pub fn rows_of(tab: BrowserTab) -> List<Text> {
+  tab.click(role(:tab, "Lookouts"))
+  tab.texts(css("tbody tr"))
+}
+
+// Saves lookouts on planet 2, as another tab would.
+pub fn store_lookouts(tab: BrowserTab, places: [Point], name: Name = "Mine") {
+  var kept = Roster()
+  for place in places { kept.keep(Kept { name, place }) }
+  tab.store(:local, "lookouts", "[[2,{json.encode(kept)}]]")
 }

@@ -9,6 +9,7 @@ import ./wording { Name }
 live by_planet = storage.slot("lookouts", Map<u32, Roster>())
 
 pub live kept = @by_planet.value.get(atlas.seed) else Roster()
+pub live places = @kept.lookouts.map(lookout => lookout.place)
 
 pub fn keep(lookout: Kept) {
   planet = atlas.seed

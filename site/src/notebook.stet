@@ -9,11 +9,13 @@ import ./flocks_page { FlockCard, FlocksPage }
 import ./lands_page { LandsPage }
 import ./lens
 import ./lookout_card { LookoutCard }
+import ./lookouts_page { LookoutsPage }
 
 table Leaf  | title: Str {
   crossings | "Crossings"
   flocks    | "Flocks"
   lands     | "Lands"
+  lookouts  | "Lookouts"
 }
 
 pub view Notebook() {
@@ -51,6 +53,7 @@ pub view Notebook() {
           :crossings => <CrossingsPage/>
           :flocks => <FlocksPage/>
           :lands => <LandsPage/>
+          :lookouts => <LookoutsPage/>
         }
       </tabs.Panel>
     </div>
