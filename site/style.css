@@ -7,6 +7,7 @@
   --night: #12262d;
   --paper: #f8f2e3;
   --gold: #f2c063;
+  --violet: #8a5cc7;
   background: var(--night);
 }
 
@@ -83,6 +84,7 @@ h1 { margin: 0; font-size: 1.7rem; font-weight: 500; letter-spacing: 0; }
 
 .pin, .flag { font: 700 10px var(--font-sans); text-anchor: middle; fill: var(--gold); }
 .pin circle { fill: var(--night); stroke: var(--gold); }
+.kept { fill: var(--violet); stroke: #fffaf0; stroke-width: 1.2; }
 .flag { font-size: 12px; }
 .flag path { fill: var(--night); stroke: var(--night); stroke-width: 1.5; }
 
@@ -149,10 +151,11 @@ h1 { margin: 0; font-size: 1.7rem; font-weight: 500; letter-spacing: 0; }
 .rank { display: grid; place-items: center; width: 1.45rem; height: 1.45rem; border: 1px dashed var(--muted-foreground); border-radius: 50%; font-size: 0.75rem; }
 .found .rank { border: 0; color: var(--gold); background: var(--night); font-weight: 700; }
 
-.legend { display: grid; grid-template-columns: auto auto; grid-auto-flow: column; grid-template-rows: auto auto; gap: 0.2rem 1rem; margin: 0; padding: 0; list-style: none; font-size: 0.8rem; color: var(--muted-foreground); }
+.legend { display: grid; grid-template-columns: auto auto; grid-auto-flow: column; grid-template-rows: repeat(3, auto); gap: 0.2rem 1rem; margin: 0; padding: 0; list-style: none; font-size: 0.8rem; color: var(--muted-foreground); }
 .legend li { display: flex; align-items: center; gap: 0.4rem; margin: 0; }
 .legend :is(.summer, .winter) { width: 0.6rem; height: 0.6rem; border: 2px solid #7a2a10; border-radius: 50%; }
 .legend .winter { background: #7a2a10; }
+.legend .diamond { width: 0.6rem; height: 0.6rem; rotate: 45deg; background: var(--violet); }
 .legend .route { width: 1.6rem; height: 4px; border-radius: 2px; background: #b5441d; }
 
 .toasts { --toasts-inset: auto auto 4rem 1.5rem; }

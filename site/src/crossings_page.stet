@@ -40,6 +40,7 @@ view Legend() {
   <ul class="legend" aria-label="Map key">
     <li><i class="summer"></i>"Summer home"</li>
     <li><i class="winter"></i>"Winter home"</li>
+    <li><i class="diamond"></i>"Kept lookout"</li>
     <li><i class="route"></i>"Wider for more hawks"</li>
     <li><b>"×2.0"</b>"Drawn at twice its area"</li>
   </ul>

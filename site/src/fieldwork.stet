@@ -65,9 +65,10 @@ pub live tally = match @post {
 live in_sight = @tally.flights.map(i => atlas.flights[i])
 pub live streams_in_sight = migration.streams(@in_sight)
 
-// Posts the lookout, at a crossing if the click reaches one and otherwise at `place`.
+// Posts the lookout, at a crossing or a pin if the click reaches one and otherwise at `place`.
 pub fn post_near(place: Point, click: Click) {
-  post_at(click.nearest(atlas.world.crossings)?.shore else place)
+  marks = reach.marks(atlas.world.crossings, keeping.places)
+  post_at(if click.nearest(marks) is some(found) { marks[found].place() } else { place })
 }
 
 // A lookout that's on a crossing's very shore finds it.

@@ -1,7 +1,8 @@
 import test_tabs { BrowserTab, css, wait }
 import vectors
 import ./helpers {
-  center_of, click_and_settle, click_at, lens_on, number_in, open_map, point_at, touch_at,
+  card_of, center_of, click_and_settle, click_at, keep_crossings, lens_on, number_in, open_map,
+  point_at, rename_to, rows_of, store_lookouts, touch_at,
 }
 import ./globe/migration { Flight }
 import ./globe/planet
@@ -279,4 +280,49 @@ test "two tabs add to the same finds" {
   find_by_hint(second, 2)
   wait(1s)
   expect first.is_visible("2 of 7") and second.is_visible("2 of 7")
+}
+
+test "a click 8 pixels from a pin posts that lookout, and one 30 away posts another" {
+  set_time_limit(120s)
+  tab = open_map()
+  tab.resize(1440, 900)
+  tab.press_in(css(".surface"), "enter")
+  tab.click("Keep")
+  expect rows_of(tab) == ["0.0°N 0.0°E 0 0"]
+  tab.type("Cost of water", "1")
+  tab.click(css("summary"))
+  expect rows_of(tab) == ["0.0°N 0.0°E 7,164 7,164"]
+  expect tab.texts(css(".sum .name")) == ["Ochre harriers"]
+  tab.click("Leave this lookout")
+
+  box = tab.bounding_box(css(".surface"))
+  west = vectors.vec2(-1.0 / min(box.width / 1000.0, box.height / 720.0), 0.0)
+  click_at(tab, west * 8.0)
+  expect card_of(tab) == "0.0°N 0.0°E, 7,164, Remove"
+  wait(1s)
+  click_at(tab, west * 30.0)
+  expect tab.texts(css("#card h3")) == ["Your lookout"] and tab.is_visible("Keep")
+}
+
+test "a click on a kept crossing's pin or its water opens it under her name" {
+  set_time_limit(120s)
+  crossing = planet.invent(2).crossings[0]
+  tab = open_map()
+  keep_crossings(tab, [1])
+  rename_to(tab, "Home")
+  for place in [crossing.shore, crossing.far_shore] {
+    tab.reload()
+    click_at(tab, lens_on(:mercator, lens.front).position_of(place) else panic("it's in view"))
+    expect card_of(tab) == "Home, 133,886, Remove"
+  }
+}
+
+test "a double click beside a pin only centers the place under the pointer" {
+  set_time_limit(120s)
+  tab = open_map()
+  store_lookouts(tab, [sphere.at_degrees(-20.0, -83.0)])
+  double_click_at(tab, opening_position(-21.6, -83.1))
+  expect center_of(tab) == "21.6°S 83.1°W" and tab.is_visible("Where do the hawks cross?")
+  tab.press_in(css(".surface"), "enter")
+  expect tab.texts(css("#card hgroup")) == ["Mine 20.0°S 83.0°W"]
 }

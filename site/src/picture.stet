@@ -2,6 +2,7 @@
 import ./globe/atlas
 import ./camera
 import ./fieldwork
+import ./keeping
 import ./scene { Label, Layer }
 import ./globe/sphere { Point }
 
@@ -53,9 +54,14 @@ view LandLabels() {
 }
 
 view Lookouts() {
+  // A diamond is large enough for its corners to show round a crossing's pin.
+  for i, place in keeping.places key i {
+    label = label_at(place, "", "") else continue
+    <path class="kept" transform={label.transform()} d="M0 -12L12 0L0 12L-12 0Z"/>
+  }
   for i, crossing in atlas.world.crossings if fieldwork.has_found(crossing) {
     label = label_at(crossing.shore, "{i + 1}", "") else continue
-    if fieldwork.post?.name == crossing.name { continue }
+    if fieldwork.post?.place == crossing.shore { continue }
     <g class="pin" transform={label.transform()}>
       <circle r="8"/>
       <text y="3.5">{label.name}</text>

@@ -1,6 +1,9 @@
 import test_tabs { BrowserTab, css }
 import vectors
-import ./helpers { click_and_settle, lens_on, number_in, open_map, position_in, strokes_of }
+import ./helpers {
+  click_and_settle, keep_crossings, lens_on, number_in, open_map, position_in, rename_to,
+  store_lookouts, strokes_of,
+}
 import ./globe/migration
 import ./lens { Frame, Lens }
 import ./globe/planet
@@ -45,6 +48,29 @@ test "each pin is on its crossing, and the flag and a circle of 300 km are on th
       expect_sight(area, edge, through, crossings[2].shore)
     }
   }
+}
+
+test "each kept lookout has its own kind of pin, which is in the key and stays on its planet" {
+  set_time_limit(120s)
+  places = sphere.spread(12)
+  tab = open_map()
+  store_lookouts(tab, places)
+  expect tab.is_visible("Kept lookout") and tab.count(css(".pin")) == 0
+  for projection in Projection.all {
+    click_and_settle(tab, projection.title)
+    expect_markers(tab, "kept", places, lens_on(projection, lens.front))
+  }
+
+  tab.visit("/?planet=7")
+  expect tab.count(css(".kept")) == 0
+}
+
+test "the flag takes the place of its own crossing's number, whatever she has named it" {
+  set_time_limit(120s)
+  tab = open_map()
+  keep_crossings(tab, [2, 1])
+  rename_to(tab, "Selene Strait")
+  expect tab.texts(css(".pin")) == ["2"] and tab.count(css(".kept")) == 2
 }
 
 test "each land's name is written on that land, with how swollen it is" {

@@ -1,7 +1,7 @@
 import test_tabs { BrowserTab, becomes_true, css, wait }
 import vectors
 import ./helpers {
-  click_and_settle, keep_crossings, rename_to, is_within, number_in, open_map, path_of, strokes_in,
+  click_and_settle, is_within, keep_crossings, number_in, open_map, path_of, rename_to, strokes_in,
   strokes_of, window_sizes,
 }
 import ./lens { Frame, Lens }
