@@ -5,7 +5,7 @@ import extra/zoomable/buttons
 import ./camera
 import ./fieldwork
 import ./lens { Frame }
-import ./picture { Picture }
+import ./picture { Labels, Picture }
 import ./projection { Position }
 import ./reach { Click }
 import ./sky_view { Sky }
@@ -62,6 +62,7 @@ pub view WorldMap() {
     >
       <Picture/>
       <Sky/>
+      <Labels/>
     </div>
     <buttons.Buttons
       can_zoom_in={camera.zoom < camera.closest_zoom}

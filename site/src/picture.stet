@@ -10,6 +10,12 @@ pub view Picture() {
   <svg viewBox={camera.frame.view_box()} aria-hidden="true">
     <Layers layers={scene.ground(atlas.world.terrain, camera.through)}/>
     <Routes/>
+  </svg>
+}
+
+// The names and pins are a picture of their own, so that the birds can fly beneath them.
+pub view Labels() {
+  <svg class="labels" viewBox={camera.frame.view_box()} aria-hidden="true">
     <LandLabels/>
     <Lookouts/>
     <path class="crosshair" d="M-9 0h5M9 0h-5M0 -9v5M0 9v-5"/>

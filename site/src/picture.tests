@@ -140,7 +140,7 @@ test "the picture is centered in its frame, and each layer has its ink and its w
     + scene.flyways(migration.streams(world.flights(10)), :stream, through)
     + scene.homes(world.flocks, through)
   tab = open_map("/?planet=2")
-  for picture in ["svg:not(.sky)", "svg.sky"] {
+  for picture in ["svg:not(.sky, .labels)", "svg.sky", "svg.labels"] {
     expect tab.attribute(css(".surface {picture}"), "viewBox") == "-500 -360 1000 720"
   }
 

@@ -37,3 +37,9 @@ test "a bird heads for its winter home" {
   (beak, tail) = (bird[0], bird[bird.size / 2])
   expect beak.x == 0.0 and tail.x == 0.0 and beak.y > tail.y
 }
+
+test "the birds are drawn over the ground and the routes, and beneath every land's name" {
+  tab = open_map()
+  expect tab.count(css("svg:has(.ink-land):has(.ink-stream) ~ .sky .birds")) == 1
+  expect tab.count(css(".sky ~ svg .land-label")) == tab.count(css(".land-label")) > 0
+}
