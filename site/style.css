@@ -205,6 +205,9 @@ dialog.poster {
   stroke-linejoin: round;
 }
 
+/* It grows to the upright sheet's size on its side, as far as that leaves room for the controls. */
+.preview.landscape { width: min(clamp(58dvh, 100vw - 24rem, 82dvh), 100vw - 5rem); }
+
 .preview text { stroke-width: 3; paint-order: stroke; }
 
 /* On a narrow screen the notebook goes below the map, and scrolls by itself. */

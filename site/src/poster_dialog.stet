@@ -72,11 +72,13 @@ pub view PosterDialog(post: Post, on.close) {
 }
 
 view Preview(sheet: Poster) {
+  paper = sheet.paper
+
   <svg
-    class="preview"
+    class="preview {paper.name}"
     role="img"
     aria-label="A preview of the poster"
-    viewBox="{poster.left} {poster.top} {poster.width} {poster.height}"
+    viewBox="{paper.left()} {paper.top} {paper.width} {paper.height}"
     font-family={poster.typeface}
   >
     <Layers layers={sheet.layers}/>

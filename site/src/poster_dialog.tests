@@ -91,7 +91,8 @@ test "the land, the names, the routes and the homes are all rolled to put the lo
   for choice in Projection.all {
     tab.type("Drawn as", choice.name)
     svg = saved_svg(tab)
-    through = Lens(Shape(choice), lens.facing(place), Frame { width: 910.0, height: 890.0 })
+    width = if choice is :plate_carree | :equal_earth { 1170.0 } else { 910.0 }
+    through = Lens(Shape(choice), lens.facing(place), Frame { width, height: 890.0 })
     expect_land(strokes_on(svg, "land"), through, world.terrain)
     expect_streams(strokes_on(svg, "faint_stream"), through, flights)
     expect_streams(strokes_on(svg, "stream"), through, seen)
@@ -344,9 +345,55 @@ test "in a window of any size, the preview has the poster's proportions" {
   set_time_limit(120s)
   tab = open_map()
   open_poster(tab)
+  (projection, proportion) = each(("azimuthal", 1.414), ("equal_earth", 0.707))
+  tab.type("Drawn as", projection)
   for (width, height) in window_sizes {
     tab.resize(width, height)
     preview = tab.bounding_box(css(".preview"))
-    expect (preview.height / preview.width).is_near(1.414, 0.01)
+    expect (preview.height / preview.width).is_near(proportion, 0.01)
+  }
+}
+
+test "a wide map spans four fifths of a landscape sheet, whose words are all clear of it" {
+  set_time_limit(120s)
+  tab = open_map()
+  open_poster(tab)
+  for projection in ["plate_carree", "equal_earth"] {
+    tab.type("Drawn as", projection)
+    file = tags_in(saved_svg(tab), "svg")[0]
+    expect attribute_in(file, "width") == "1414" and attribute_in(file, "height") == "1000"
+    expect attribute_in(file, "viewBox") == "-707 -467 1414 1000"
+    expect tab.attribute(css(".preview"), "viewBox") == "-707 -467 1414 1000"
+
+    map = tab.bounding_box(css(".preview .ink-sea"))
+    expect map.width >= 0.8 * tab.bounding_box(css(".preview")).width
+    expect tab.texts(css(".preview text")).has("133,886 hawks")
+
+    // Only the lands' names have an outline. The rest are six flocks and six other lines.
+    boxes = tab.bounding_boxes(css(".preview text[stroke=none]"))
+    expect boxes.size == 12
+    for i, box in boxes {
+      expect is_within(box, tab.bounding_box(css(".preview .ink-gilt"))) and not box.overlaps(map)
+      expect not boxes[..i].any(other => other.overlaps(box))
+    }
+  }
+}
+
+test "either sheet has room for all 24 flocks, between the count and the small print" {
+  world = planet.invent(2)
+  flight = world.flights(10)[0]
+  design = Design {
+    title: "All",
+    place: flight.stops[0],
+    projection: each(Projection.all),
+    water_cost: 10,
+  }
+
+  sheet = design.lay_out(world, List.filled(24, flight))
+  lines = sheet.words[sheet.words.size - 26..]
+  for words in lines[1..25] {
+    expect words.text.starts_with(flight.flock.name)
+      and lines[0].y + 20 < words.y < lines[25].y - 20
+    expect words.x.abs() + 112 <= sheet.paper.width / 2 - 24
   }
 }

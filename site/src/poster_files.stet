@@ -7,9 +7,10 @@ import ./scene { Layer }
 pub fn svg(sheet: Poster) -> Text {
   (paths, texts) =
     (sheet.layers.map(layer => svg_path(layer)), sheet.words.map(words => svg_text(words)))
+  paper = sheet.paper
   picture: Html = """
-    <svg xmlns="http://www.w3.org/2000/svg" width="{poster.width}" height="{poster.height}"
-      viewBox="{poster.left} {poster.top} {poster.width} {poster.height}"
+    <svg xmlns="http://www.w3.org/2000/svg" width="{paper.width}" height="{paper.height}"
+      viewBox="{paper.left()} {paper.top} {paper.width} {paper.height}"
       font-family="{poster.typeface}" text-anchor="middle" stroke-linecap="round"
       stroke-linejoin="round">{paths}{texts}</svg>
     """
@@ -42,10 +43,11 @@ pub fn png(sheet: Poster) -> Blob? {
     every wanted in sheet.words { paint_text(words: wanted) returned _ }
   }
 
-  canvas = OffscreenCanvas(poster.width * png_scale, poster.height * png_scale)
+  paper = sheet.paper
+  canvas = OffscreenCanvas(paper.width * png_scale, paper.height * png_scale)
   pen = try canvas.get_context("2d")
   pen.scale(png_scale, png_scale)
-  pen.translate(-poster.left, -poster.top)
+  pen.translate(-paper.left(), -paper.top)
   pen.line_cap = :round
   pen.line_join = :round
   pen.text_align = :center

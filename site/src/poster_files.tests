@@ -4,7 +4,7 @@ import vectors
 import ./helpers { click_and_settle, open_map, strokes_in }
 import ./globe/planet
 import ./poster { Design }
-import ./projection { Position }
+import ./projection { Position, Projection }
 import ./readback { distance_to, is_painted }
 
 // Red, green and blue, from 0 to 255.
@@ -16,9 +16,9 @@ fn color_of(hex: Str) -> Color {
 }
 
 // A decoded PNG. Each row is a byte that names its filter, and then four bytes for each pixel.
-data Bitmap { bytes: List<u8>, row_size: Int }
+data Bitmap { bytes: List<u8>, row_size: Int, lookout: Position }
 
-fn Bitmap.new(png: [u8]) -> Bitmap {
+fn Bitmap.new(png: [u8], lookout: Position) -> Bitmap {
   expect png[24] == 8 and png[25] == 6 and png[28] == 0
   var packed = List<u8>(), at = 8
   while png.be32(at) is some(size) {
@@ -38,7 +38,7 @@ fn Bitmap.new(png: [u8]) -> Bitmap {
     }
   }
 
-  Bitmap { bytes, row_size }
+  Bitmap { bytes, row_size, lookout }
 }
 
 // PNG's five filters.
@@ -56,9 +56,9 @@ fn predict(filter: u8, left: u8, above: u8, corner: u8) -> u8 {
   }
 }
 
-// The lookout is 500 units from the sheet's left and 650 from its top, and a unit is 3 pixels.
+// The lookout is measured from the sheet's top left corner, and a unit is 3 pixels.
 fn Bitmap.color_at(self, position: Position) -> Color {
-  (x, y) = (((position.x + 500.0) * 3.0).floor(), ((position.y + 650.0) * 3.0).floor())
+  (x, y) = (((position.x + @lookout.x) * 3.0).floor(), ((position.y + @lookout.y) * 3.0).floor())
   at = y.to_int_clamped() * @row_size + 1 + 4 * x.to_int_clamped()
   vectors.vec3(F64(@bytes[at]), F64(@bytes[at + 1]), F64(@bytes[at + 2]))
 }
@@ -128,13 +128,20 @@ test "the PNG has the poster's map in its colors, and all of its words" with tes
   click_and_settle(tab, "Hint for crossing 1")
   tab.press("enter")
   tab.click("Make a poster")
+  (projection, width, height, lookout) = each(
+    (Projection.azimuthal, 3000, 4242, vectors.vec2(500.0, 650.0)),
+    (Projection.plate_carree, 4242, 3000, vectors.vec2(707.0, 467.0)),
+  )
+  tab.type("Drawn as", projection.name)
   tab.click("Save as PNG")
   expect becomes_true(30s, () => not tab.downloads().is_empty())
-  picture = Bitmap(tab.downloads()[0].body)
+  file = tab.downloads()[0].body
+  expect file.be32(16) == u32(width) and file.be32(20) == u32(height)
+  picture = Bitmap(file, lookout)
 
   world = planet.invent(2)
   place = world.crossings[0].shore
-  design = Design { title: "Eskava Strait", place, projection: :azimuthal, water_cost: 10 }
+  design = Design { title: "Eskava Strait", place, projection, water_cost: 10 }
   sheet = design.lay_out(world, world.flights(10))
   expect ["Eskava Strait", "133,886 hawks"].all(
     text => sheet.words.any(words => words.text == text)
