@@ -4,10 +4,10 @@ stet 56 sha384:658c0ceddce032c2ec93ad0d6c2df790ca35b82e3f3ce2910de0543e517042ed5
 limits site
   may connect to self
 
-  // The page's only routes are those that globe/atlas works out, and only the notebook's dial can
-  // change the cost that they're chosen by.
+  // The page's only routes are those that globe/atlas works out, and only the notebook's dial or a
+  // link's can change the cost that they're chosen by.
   only site/src/globe/ may use site/src/globe/planet.stet, site/src/globe/migration.fly
-  only site/src/notebook may use site/src/globe/atlas.set_water_cost
+  only site/src/notebook, site/src/sharing may use site/src/globe/atlas.set_water_cost
 
   // Only the buttons on a lookout's card can change what she has kept.
   only site/src/lookout_card may use site/src/keeping.keep, site/src/keeping.remove, site/src/keeping.rename

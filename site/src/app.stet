@@ -4,8 +4,15 @@ import ./camera
 import ./map_view { WorldMap }
 import ./notebook { Notebook }
 import ./projection { Projection }
+import ./sharing
 import ./sky_view { PauseButton }
 import ./globe/sphere
+
+task follow_address {
+  restart on sharing.query
+
+  sharing.open_link()
+}
 
 view Page() {
   <div class="atlas">

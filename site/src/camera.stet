@@ -70,6 +70,15 @@ action reshape() {
   }
 }
 
+// Unlike the other moves, this one takes no time.
+pub fn cut_to(next: Projection, place: Point) {
+  glide_to.stop()
+  reshape.stop()
+  @projection = next
+  @shape = Shape(next)
+  @turn = lens.facing(place)
+}
+
 pub fn prefers_stillness() -> Bool { Window.matches_media("(prefers-reduced-motion: reduce)") }
 
 const tween_ms = 900.0

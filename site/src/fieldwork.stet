@@ -72,9 +72,9 @@ pub fn post_near(place: Point, click: Click) {
 }
 
 // A lookout that's on a crossing's very shore finds it.
-pub fn post_at(place: Point) {
+pub fn post_at(place: Point, name: Name? = none) {
   crossing = atlas.world.crossings.first_where(other => other.shore == place)
-  @last_post = Post { planet: atlas.seed, name: crossing?.name else unnamed, place }
+  @last_post = Post { planet: atlas.seed, name: name else (crossing?.name else unnamed), place }
   stop_following()
   Window.scroll_into_view("card")
   record_find(crossing else return)

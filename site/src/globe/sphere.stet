@@ -80,7 +80,18 @@ pub fn spread(count: Int) -> List<Point> {
 }
 
 // Unlike their coordinates, this tells any two points apart.
-pub fn exact_text(point: Point) -> Text { "{point.x}_{point.y}_{point.z}" }
+pub fn exact_text(point: Point) -> Text {
+  // A negative zero prints with no sign, which would turn 180°W into 180°E.
+  parts = [point.x, point.y, point.z].map(n => if n.bits() == 1 << 63 { "-0" } else { "{n}" })
+  parts.join("_")
+}
+
+// This is none for a point that's farther off the globe than rounding could have put it.
+pub fn from_exact_text(text: Str) -> Point? {
+  [x, y, z] = text.split('_').list() else return none
+  point = vectors.vec3(try x.to_float(), try y.to_float(), try z.to_float())
+  if point.length().is_near(1.0, 1e-9) { point } else { none }
+}
 
 // Such as "36.1°N 5.4°W".
 pub fn coordinates(point: Point) -> Text {

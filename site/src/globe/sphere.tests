@@ -65,3 +65,18 @@ test "no place is far from a spread of points" (north: i8, east: i8) {
   place = at_degrees(F64(north) * 0.7, F64(east) * 1.4)
   expect spread(500).any(point => distance_km(place, point) < 750.0)
 }
+
+test "a point's exact text reads back to its last bit" {
+  odd: List<Point> = [vectors.vec3(-1.0, -0.0, 0.0), vectors.vec3(5e-324, 6e-17, 1.0)]
+  for point in spread(2000) + odd {
+    back = from_exact_text(exact_text(point)) else panic("it's on the globe")
+    expect [back.x, back.y, back.z].map(n => n.bits())
+      == [point.x, point.y, point.z].map(n => n.bits())
+  }
+}
+
+test "a text that isn't a point of the globe isn't read" {
+  for text in ["", "1_0", "1_0_0_0", "0_0_0", "1.001_0_0", "nan_0_0", "1e300_1e300_0", "1_0_"] {
+    expect from_exact_text(text) is none
+  }
+}

@@ -1,0 +1,31 @@
+// Opens the lookout that the page's address links to.
+import router
+import widgets/toasts
+import ./globe/atlas
+import ./camera
+import ./fieldwork
+import ./link { Query }
+
+pub live query = Query {
+  planet: router.query("planet"),
+  lookout: router.query("lookout"),
+  name: router.query("name"),
+  dial: router.query("dial"),
+  projection: router.query("projection"),
+}
+
+pub fn open_link() {
+  if @query.is_plain() { return }
+  shared = @query.link() else {
+    toasts.show(
+      "This link is damaged, so its lookout can’t be shown.",
+      kind: :warning,
+      duration: 10s,
+    )
+    return
+  }
+
+  atlas.set_water_cost(shared.water_cost)
+  camera.cut_to(shared.projection, shared.place)
+  fieldwork.post_at(shared.place, name: shared.name)
+}

@@ -1,0 +1,80 @@
+import test_tabs { BrowserTab, css, wait }
+import ./helpers {
+  card_of, center_of, click_and_settle, keep_crossings, open_map, path_of, rename_to, rows_of,
+  strokes_in,
+}
+
+with test_tabs
+
+// Links that people have sent have to go on working.
+const eskava = "-0.4273959955534929_-0.8154307693285048_0.3903912440323956"
+const kettle = "/?planet=2&lookout={eskava}&name=Kettle%20%26%20Co.%20%231&dial=3&projection=globe"
+
+const notice = "This link is damaged, so its lookout can’t be shown."
+
+fn setting_of(tab: BrowserTab) -> Text {
+  titles = tab.texts(css(".caption b, .notebook h2")).join(" ")
+  "{titles} at {center_of(tab)}, dial {tab.value("Cost of water")}"
+}
+
+test "a link opens its planet, dial, projection and lookout, and finds a crossing but keeps nothing" {
+  set_time_limit(120s)
+  tab = open_map(kettle)
+  for _ in 0..2 {
+    expect setting_of(tab) == "Globe. Norava at 23.0°N 117.7°W, dial 3"
+    expect strokes_in(path_of(tab, ".ink-sea"))[0].all(point => point.length() < 353.0)
+    expect card_of(tab) == "Kettle & Co. #1, 138,379, Keep" and tab.is_visible("In 5 flocks")
+    expect tab.is_visible("1 of 7") and not tab.is_visible(notice)
+    expect tab.stored(:local, "lookouts") is none
+    tab.reload()
+  }
+
+  tab.click("Keep")
+  expect rows_of(tab) == ["Kettle & Co. #1 138,379 138,379"]
+}
+
+test "a visitor who has kept that very place sees her own name" {
+  set_time_limit(120s)
+  tab = open_map()
+  keep_crossings(tab, [1])
+  rename_to(tab, "Home")
+  tab.visit(kettle)
+  expect card_of(tab) == "Home, 138,379, Remove" and rows_of(tab) == ["Home 138,379 138,379"]
+}
+
+test "a damaged link opens the planet as a plain one would, and says so" {
+  set_time_limit(120s)
+  (part, damage) = each(
+    ("dial=3", "dial=21"),
+    ("dial=3", "dial=0"),
+    ("dial=3", "dial=3.5"),
+    ("&dial=3", ""),
+    ("=globe", "=glo"),
+    ("&projection=globe", ""),
+    ("planet=2", "planet=mars"),
+    ("lookout=", "lookout=x"),
+    ("lookout=-0.", "lookout=-1."),
+    ("&lookout=", "&other="),
+    ("name=", "name=%20&other="),
+    ("Kettle", "KettleKettleKettleKettleKettle12"),
+  )
+  tab = open_map(kettle.replace(part, damage))
+  expect setting_of(tab) == "Mercator. Norava at 0.0°N 0.0°E, dial 10" and tab.is_visible(notice)
+  expect tab.is_visible("Where do the hawks cross?") and tab.stored_keys(:local).is_empty()
+}
+
+test "a plain link has no lookout and no notice" {
+  tab = open_map(each("/?planet=7", "/?planet=7&from=mail"))
+  expect setting_of(tab) == "Mercator. Selmere at 0.0°N 0.0°E, dial 10"
+  expect tab.is_visible("Where do the hawks cross?") and not tab.is_visible(notice)
+}
+
+test "New planet leaves a link's lookout behind, and Back returns to it" {
+  set_time_limit(120s)
+  tab = open_map(kettle)
+  click_and_settle(tab, "New planet")
+  expect tab.is_visible("Where do the hawks cross?") and not tab.is_visible(notice)
+  expect not tab.address().has('&')
+  tab.back()
+  expect card_of(tab) == "Kettle & Co. #1, 138,379, Keep" and center_of(tab) == "23.0°N 117.7°W"
+}
