@@ -1,6 +1,7 @@
 // The card at the top of the notebook, which gives the lookout's count.
 import browser
 import icons { Icon }
+import widgets/toasts
 import ./globe/atlas
 import ./camera
 import ./fieldwork { Post }
@@ -8,6 +9,7 @@ import ./keeping
 import ./globe/lookout
 import ./poster_dialog { PosterDialog }
 import ./roster
+import ./sharing
 import ./globe/sphere
 import ./wording
 
@@ -70,6 +72,7 @@ view Count(post: Post) {
   </div>
   <div class="row" key={sphere.exact_text(post.place)}>
     <KeepButton post={post}/>
+    <CopyButton link={sharing.link_to(post)}/>
   </div>
 }
 
@@ -160,5 +163,24 @@ view KeepButton(post: Post) {
     <p class="reply danger" role="alert">
       "You can keep only {roster.capacity} lookouts on a planet. Remove one to make room."
     </p>
+  }
+}
+
+view CopyButton(link: Text) {
+  var was_refused = false
+
+  action copy_link() {
+    skip if running
+
+    @was_refused = not await Clipboard.write(link)
+    if @was_refused { Window.focus("link") } else { toasts.show("Link copied.", kind: :success) }
+  }
+
+  <button on.click={copy_link()}><Icon name={icons.link}/>"Copy link"</button>
+  if @was_refused {
+    <label class="reply">
+      "This browser wouldn’t copy the link, so here it is."
+      <input id="link" readonly value={link} on.focus={select_all(event)}/>
+    </label>
   }
 }

@@ -1,10 +1,25 @@
-// Opens the lookout that the page's address links to.
+// Makes a link to a lookout, and opens the one that's in the page's address.
+import browser
 import router
 import widgets/toasts
 import ./globe/atlas
 import ./camera
-import ./fieldwork
-import ./link { Query }
+import ./fieldwork { Post }
+import ./link { Link, Query }
+
+var origin = window.origin
+
+pub fn link_to(post: Post) -> Text {
+  shared = Link {
+    planet: post.planet,
+    place: post.place,
+    name: post.name,
+    water_cost: atlas.water_cost,
+    projection: camera.projection,
+  }
+
+  "{@origin}{shared.address()}"
+}
 
 pub live query = Query {
   planet: router.query("planet"),

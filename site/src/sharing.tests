@@ -1,8 +1,12 @@
 import test_tabs { BrowserTab, css, wait }
 import ./helpers {
-  card_of, center_of, click_and_settle, keep_crossings, open_map, path_of, rename_to, rows_of,
-  strokes_in,
+  card_of, center_of, click_and_settle, click_at, keep_crossings, lens_on, open_map, path_of,
+  rename_to, rows_of, store_lookouts, strokes_in,
 }
+import ./lens
+import ./globe/lookout
+import ./globe/planet
+import ./globe/sphere { Point }
 
 with test_tabs
 
@@ -77,4 +81,85 @@ test "New planet leaves a link's lookout behind, and Back returns to it" {
   expect not tab.address().has('&')
   tab.back()
   expect card_of(tab) == "Kettle & Co. #1, 138,379, Keep" and center_of(tab) == "23.0°N 117.7°W"
+}
+
+// The link's path and query.
+fn copy_link(tab: BrowserTab) -> Text {
+  tab.click("Copy link")
+  (site, some(rest)) = (tab.copied() else "").cut('?') else panic("that's no link")
+  expect site.starts_with("http") and site.ends_with("/")
+  "/?{rest}"
+}
+
+test "a copied link has her name for the lookout, the dial and the projection" {
+  set_time_limit(120s)
+  tab = open_map()
+  keep_crossings(tab, [1])
+  rename_to(tab, "  Kettle   & Co. #1 ")
+  tab.type("Cost of water", "3")
+  tab.click("Globe")
+  expect copy_link(tab) == kettle and tab.is_visible("Link copied.")
+}
+
+test "a visitor sees the same card, for a lookout that's posted mid-glide or has any name" {
+  set_time_limit(120s)
+  (tab, visitor) = (open_map("/?planet=7"), open_map(browser: "visitor"))
+  tab.click("Hint for crossing 1")
+  wait(600ms)
+  tab.press("enter")
+  visitor.visit(copy_link(tab))
+  expect visitor.is_visible("Your lookout")
+    and visitor.texts(css("#card")) == tab.texts(css("#card"))
+
+  tab.click("Keep")
+  for name in ["1+1 = 100%25?", "a&dial=21#x", "<b>鷹🦅</b>", ".."] {
+    rename_to(tab, name)
+    visitor.visit(copy_link(tab))
+    expect visitor.texts(css("#card h3")) == [Text(name)]
+  }
+}
+
+// Two places that are a rounding error apart, of which only the first sees all of Eskava's flocks.
+fn edge_of_sight() -> List<Point> {
+  world = planet.invent(2)
+  flights = world.flights(10)
+  var inside = -117.7, outside = -125.0
+  for _ in 0..60 {
+    middle = (inside + outside) / 2.0
+    sees_all = lookout.tally(sphere.at_degrees(23.0, middle), flights).hawks == 133_886
+    if sees_all { inside = middle } else { outside = middle }
+  }
+
+  [sphere.at_degrees(23.0, inside), sphere.at_degrees(23.0, outside)]
+}
+
+type Way = row | pin | link
+
+test "at the very edge of sight, a lookout that's reopened in any way sees what it saw" {
+  set_time_limit(240s)
+  (world, place) = (planet.invent(2), edge_of_sight()[each(0, 1)])
+  tab = open_map()
+  store_lookouts(tab, [place])
+  for way in Way.all {
+    match way {
+      :row => {
+        tab.click("Lookouts")
+        tab.click("Mine")
+
+        // From here on, what's saved is the page's own writing.
+        rename_to(tab, "Edge")
+      }
+      :pin => {
+        tab.reload()
+        click_at(tab, lens_on(:mercator, lens.front).position_of(place) else panic("it's in view"))
+      }
+      :link => tab.visit(copy_link(tab))
+    }
+
+    for cost in 1..=20 {
+      tab.type("Cost of water", "{cost}")
+      hawks = lookout.tally(place, world.flights(cost)).hawks
+      expect card_of(tab) == "Edge, {hawks.with_commas()}, Remove"
+    }
+  }
 }
