@@ -40,6 +40,8 @@ pub fn Census.new(places: [Point], flights: [Flight]) -> Census {
   for i, flight in flights {
     invariant unseen.all_distinct(row => row) and every row in unseen { row < i }
     invariant every row in 0..i { unseen.has(row) == not is_seen(flights[row], places) }
+    invariant seen_hawks + unseen.sum(row => flights[row].flock.hawks)
+      == flights[..i].sum(done => done.flock.hawks)
 
     if places.any(place => lookout.is_seen(flight, place)) {
       seen_hawks += flight.flock.hawks
@@ -89,6 +91,7 @@ spec fn hawks_only_at(here: Int, places: [Point], flights: [Flight]) -> Int {
 }
 
 fn row_for(here: Size, places: [Point], flights: [Flight]) -> Row {
+  claim result.lookout == here and result.hawks == lookout.tally(places[here], flights).hawks
   claim result.only_here == hawks_only_at(here, places, flights)
 
   var only_here = 0
