@@ -55,7 +55,7 @@ another's beeline as a leg.
 
 - Checked by the compiler (package.stet): the planet, its routes and the dial's figure are all in
   site/src/globe, which can't import the camera, a projection or a view. No other code may invent a
-  planet or make a flight, and only the notebook may set the dial.
+  planet or make a flight, and only the notebook and the code that opens a link may set the dial.
 - Only tested: that the map and the poster draw each route in its place. Tests read the routes of
   three planets back onto the globe, under all five projections, and two of them rolled and zoomed.
 
@@ -87,11 +87,28 @@ a lookout if it passes within 300 km, which is the circle that the map draws.
 **The census counts each flock that any kept lookout sees exactly once.** With the unseen flocks, it
 adds up to all the planet's hawks. "Only here" is the hawks that no other kept lookout sees.
 
+- Proved (census): all of that, for any places and flights. The unseen flocks are listed once each,
+  largest first. Each lookout has one row, with its own count, busiest first and with ties in order.
+- Only tested: the distance from a lookout to a leg, as above, and that the page passes on just this
+  planet's kept lookouts, in the order kept, and shows those figures.
+
 **Only Keep, Remove and renaming change what she has kept, and no planet has more than 12, or one
 place twice.**
 
+- Proved (roster): a planet's list never has more than 12, or one place twice. Keeping adds a
+  lookout at the end just if there's room and its place is new. Removing and renaming change only
+  the lookout at that place.
+- Checked by the compiler (package.stet): the saved lists are private to keeping.stet, and only the
+  lookout's card may call its three functions that change them.
+- Only tested: that the card calls those from just its buttons, that they change this planet's list
+  alone, and that lists outlast a reload and are shared by tabs. Browsers have no lock on this
+  storage, so if two tabs save within a few milliseconds, one change may be lost.
+
 **A lookout that's reopened from its row, its pin or its link sees the flocks that it saw before,**
 even after a reload, and at every setting of the dial.
+
+- Only tested: a place is saved and linked to its last digit. Two places that are a rounding error
+  apart, on either side of the edge of sight, are reopened in all three ways at all 20 settings.
 
 **Every great crossing has a different land on each shore.** An island is a land, however small.
 
@@ -112,10 +129,11 @@ It's measured from the middle of a kept lookout's pin, or from a crossing's wate
 from shore to shore as it's drawn. What's cropped off, behind the globe or outside the window is out
 of reach. The nearest wins, and a tie goes to a crossing and then to the earliest kept.
 
-- Proved (reach): a click finds a crossing just if one is within 12 units, and none is nearer than
-  the one that it finds.
-- Only tested: the distance itself and which water is drawn, which the claim shares with the code,
-  and that the page passes on the pointer's position and the window's size.
+- Proved (reach): a click finds a crossing or a pin just if one is within 12 units. None is nearer
+  than the one that it finds, and none that's listed earlier is as near.
+- Only tested: the distance itself and what's drawn, which the claim shares with the code, that
+  crossings are listed before pins, and that the page passes on the pointer's position and the
+  window's size.
 
 **A planet's number always gives the same planet,** since links and saved finds rely on it.
 
@@ -170,9 +188,10 @@ and globe/samples.tests.
 | Part | Files |
 |-|-|
 | The planet, in globe/ | sphere, field, terrain, lands, names, planet |
-| The hawks, in globe/ | flocks, airways, routes, migration, lookout, crossings |
+| The hawks, in globe/ | flocks, airways, routes, migration, lookout, census, crossings |
 | Flattening and drawing | seam, sheet (with border and sheet_proofs), projection, lens, reach, scene, birds, poster, poster_files |
-| The page's state | globe/atlas, camera, fieldwork |
+| Her lookouts | wording, roster, link |
+| The page's state | globe/atlas, camera, fieldwork, keeping, sharing |
 | Views | app, map_view, picture, sky_view, notebook, lookout_card, poster_dialog, and the `_page` files |
 
 It uses Stet's look, icons, tabs, toasts, dialog, data_table, gestures and zoomable's buttons. These
@@ -181,5 +200,5 @@ parts were left:
 - **Zoomable** slides a fixed picture, and here a drag has to turn the globe and draw it again.
 - **Combobox**, because no list has more than 24 rows, and crossings are to be found on the map.
 - **Shortcuts**, because the only keys are the map's own, which gestures reads.
-- **data_table** for the checklist of crossings and a lookout's flocks, which are short lists in a
-  fixed order.
+- **data_table** for the checklist of crossings, a lookout's flocks and the unseen flocks, which are
+  short lists in a fixed order.
