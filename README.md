@@ -190,7 +190,7 @@ and globe/samples.tests.
 | The planet, in globe/ | sphere, field, terrain, lands, names, planet |
 | The hawks, in globe/ | flocks, airways, routes, migration, lookout, census, crossings |
 | Flattening and drawing | seam, sheet (with border and sheet_proofs), projection, lens, reach, scene, birds, poster, poster_files |
-| Her lookouts | wording, roster, link |
+| Her lookouts | wording, roster, link, copying |
 | The page's state | globe/atlas, camera, fieldwork, keeping, sharing |
 | Views | app, map_view, picture, sky_view, notebook, lookout_card, poster_dialog, and the `_page` files |
 

@@ -1,12 +1,15 @@
 import icons { Icon }
 import widgets/toasts
 import ./camera
+import ./copying { BrowserCopier, Copier }
 import ./map_view { WorldMap }
 import ./notebook { Notebook }
 import ./projection { Projection }
 import ./sharing
 import ./sky_view { PauseButton }
 import ./globe/sphere
+
+with Copier = BrowserCopier {}
 
 task follow_address {
   restart on sharing.query

@@ -4,6 +4,7 @@ import icons { Icon }
 import widgets/toasts
 import ./globe/atlas
 import ./camera
+import ./copying { Copier }
 import ./fieldwork { Post }
 import ./keeping
 import ./globe/lookout
@@ -172,7 +173,7 @@ view CopyButton(link: Text) {
   action copy_link() {
     skip if running
 
-    @was_refused = not await Clipboard.write(link)
+    @was_refused = (await Copier.write(link)) is not :copied
     if @was_refused { Window.focus("link") } else { toasts.show("Link copied.", kind: :success) }
   }
 

@@ -1,4 +1,5 @@
 import test_tabs { BrowserTab, css, wait }
+import ./copying { Copier }
 import ./helpers {
   card_of, center_of, click_and_settle, click_at, keep_crossings, lens_on, open_map, path_of,
   rename_to, rows_of, store_lookouts, strokes_in,
@@ -162,4 +163,24 @@ test "at the very edge of sight, a lookout that's reopened in any way sees what 
       expect card_of(tab) == "Edge, {hawks.with_commas()}, Remove"
     }
   }
+}
+
+type RefusingCopier {}
+
+RefusingCopier is Copier {
+  fn write(self, _text: Str) -> Copier.write { :refused }
+}
+
+test "if the browser won't copy, the link is shown, and is never out of date"
+    with Copier = RefusingCopier {} {
+  set_time_limit(120s)
+  tab = open_map(kettle)
+  tab.resize(320, 568)
+  tab.press_in("Copy link", "enter")
+  expect tab.is_focused(css("#link")) and tab.value(css("#link")).ends_with(kettle)
+  expect not tab.is_visible("Link copied.") and not tab.overflows_horizontally(css(".lookout"))
+  tab.type("Cost of water", "4")
+  expect tab.value(css("#link")).ends_with(kettle.replace("dial=3", "dial=4"))
+  for key in ["left", "left", "enter"] { tab.press_in(css(".surface"), key) }
+  expect tab.count(css("#link")) == 0
 }
