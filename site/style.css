@@ -144,7 +144,8 @@ h1 { margin: 0; font-size: 1.7rem; font-weight: 500; letter-spacing: 0; }
 :is(.sum, .unseen, .crossings) li > :last-child { margin-left: auto; }
 .crossings li { height: 2.35rem; border-top: 1px solid var(--border); }
 
-.comparison .link { height: auto; white-space: normal; overflow-wrap: anywhere; text-align: start; }
+.comparison .wrap { min-width: 0; }
+.comparison .link { color: var(--primary-text); text-decoration: underline; height: auto; white-space: normal; overflow-wrap: anywhere; text-align: start; }
 .leaf h4 { margin: 0 0 -0.5rem; }
 .unseen li { min-height: 2rem; }
 
@@ -172,7 +173,7 @@ h1 { margin: 0; font-size: 1.7rem; font-weight: 500; letter-spacing: 0; }
 @media (min-width: 901px) and (min-height: 720px) {
   .leaves { display: flex; flex-direction: column; }
   .leaves > :not(.leaf) { flex: none; }
-  .leaf { margin-inline: -1.25rem; padding-inline: 1.25rem; grid-auto-rows: max-content; overflow-y: auto; outline-offset: -2px; }
+  .leaf { min-height: 5rem; margin-inline: -1.25rem; padding-inline: 1.25rem; grid-auto-rows: max-content; overflow-y: auto; outline-offset: -2px; }
 }
 
 .leaf tr { --row-background: var(--paper); }
@@ -228,6 +229,7 @@ dialog.poster {
   .caption { display: none; }
   .center { flex: 1; font-size: 0.85rem; }
   .notebook > header { padding-top: 0.6rem; }
+  .leaves [role="tablist"] { gap: 0.75rem; }
 }
 
 @media (max-width: 900px) and (orientation: landscape) {

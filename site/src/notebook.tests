@@ -1,5 +1,6 @@
-import test_tabs { BrowserTab, css, wait }
-import ./helpers { click_and_settle, open_map }
+import test_tabs { BrowserTab, css, open_blank_tab, wait }
+import ./helpers { card_of, click_and_settle, open_map, store_lookouts }
+import ./globe/sphere
 
 with test_tabs
 
@@ -28,12 +29,13 @@ test "whatever Tab or Shift+Tab comes to in the notebook can be seen" {
   tab.click("Pause")
   click_and_settle(tab, "Hint for crossing 1")
   tab.press("enter")
+  tab.click("Keep")
   tab.click(css("summary"))
   wait(10s)
 
   (width, height) = each((1280, 720), (1280, 600), (390, 800))
   tab.resize(width, height)
-  for leaf in ["Crossings", "Flocks", "Lands"] {
+  for leaf in ["Crossings", "Flocks", "Lands", "Lookouts"] {
     tab.click(leaf)
     tab.focus("New planet")
     for (key, end) in [("tab", "Cost of water"), ("shift+tab", "New planet")] {
@@ -43,4 +45,53 @@ test "whatever Tab or Shift+Tab comes to in the notebook can be seen" {
       }
     }
   }
+}
+
+test "twelve lookouts with the widest names fit a phone, where a tap on a row posts one" {
+  set_time_limit(120s)
+  name = "W".repeat(40)
+  tab = open_blank_tab()
+  tab.add_touch_screen()
+  store_lookouts(tab, sphere.spread(12), name: name)
+  tab.visit("/")
+  tab.set_frame_rate(4)
+  tab.tap("Lookouts")
+  for (width, height) in [(320, 568), (390, 800), (568, 320)] {
+    tab.resize(width, height)
+    tab.tap(css("tbody tr:nth-child(12)"))
+    expect tab.texts(css("#card h3")) == [name]
+    expect not tab.overflows_horizontally(css("html, .notebook, .lookout, [role=tablist]"))
+
+    // A table's box juts into the leaf's margins by design, so it's the table that's measured.
+    expect tab.bounding_box(css("table")).width <= tab.bounding_box(css(".leaf")).width
+    tab.tap("Leave this lookout")
+  }
+}
+
+fn tab_to(tab: BrowserTab, label: Str, key: Str = "tab") {
+  for _ in 0..20 {
+    if not tab.is_focused(label) { tab.press(key) }
+  }
+
+  expect tab.is_focused(label)
+}
+
+test "the keyboard alone keeps, renames, chooses and removes a lookout" {
+  set_time_limit(120s)
+  tab = open_map()
+  tab.press_in(css(".surface"), "enter")
+  tab_to(tab, "Keep")
+  tab.press("enter")
+  tab_to(tab, "Rename", key: "shift+tab")
+  for key in ["enter", "x", "enter", "tab", "enter"] { tab.press(key) }
+  expect tab.is_visible("Where do the hawks cross?")
+
+  tab_to(tab, "Crossings")
+  tab.press("end")
+  tab_to(tab, "x")
+  tab.press("enter")
+  expect card_of(tab) == "x, 0, Remove"
+  tab_to(tab, "Remove", key: "shift+tab")
+  tab.press("enter")
+  expect card_of(tab) == "x, 0, Keep" and tab.count(css("tbody tr")) == 0
 }

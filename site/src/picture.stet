@@ -60,10 +60,12 @@ view LandLabels() {
 }
 
 view Lookouts() {
-  // A diamond is large enough for its corners to show round a crossing's pin.
   for i, place in keeping.places key i {
     label = label_at(place, "", "") else continue
-    <path class="kept" transform={label.transform()} d="M0 -12L12 0L0 12L-12 0Z"/>
+
+    // A crossing's diamond is larger, so that it shows round the crossing's own pin.
+    size = if atlas.world.crossings.any(crossing => crossing.shore == place) { 16 } else { 11 }
+    <path class="kept" transform={label.transform()} d="M0 -{size}L{size} 0L0 {size}L-{size} 0Z"/>
   }
   for i, crossing in atlas.world.crossings if fieldwork.has_found(crossing) {
     label = label_at(crossing.shore, "{i + 1}", "") else continue
