@@ -29,6 +29,29 @@ pages are experimental, and this one has been tried only in Chromium.
 
 A planet's number is in the address, as in `/?planet=7`, so a link leads to the same one.
 
+## Links
+
+A lookout's link gives its place as the card does, so it can be read and typed:
+
+    /?planet=2&at=23.0N117.7W
+    /?planet=2&at=23.0N117.7W&name=Kettle&dial=3&projection=globe
+
+- `at` also takes small letters and whole degrees, as in `30n122w`. A latitude goes up to 90 and a
+  longitude up to 180, with no sign. The parts may come in any order.
+- The dial is left out when it's 10, and the projection when it's Mercator. The name is left out
+  when it's "Your lookout", or the own name of the great crossing that the lookout stands on.
+- It opens the great crossing whose card shows those coordinates. Failing that, it opens the
+  visitor's earliest kept lookout whose card shows them, or else a new lookout just there.
+- A link is damaged if it has no planet or no place, or if any part can't be read or is out of range.
+- Long links, which have `lookout=` and the place to its last digit, open as they always have.
+
+A tenth of a degree is up to 10 km, which can take a flock in or out of sight. A lookout's link has
+to see the flocks that it saw, at every setting of the dial, so there are two exceptions:
+
+- Copy link gives the long link if the short one would see other flocks. That's about one place in
+  170, and never a great crossing.
+- A short link passes over a kept lookout that sees other flocks than its coordinates do.
+
 ## The rules, and how they're kept
 
 **Routes are chosen on the globe, by distance and the cost of crossing water.** A route is a chain
@@ -176,7 +199,8 @@ that return, so they don't rule out a panic.
 - A removed lookout's name stays on its card until she posts again, so Keep undoes a slip.
 - A title that she has typed for a poster outlasts a renaming.
 - A lookout's link stays in the address, so a reload or Back opens it again. It's also damaged if
-  it has only some of its parts, if its planet can't be read, or if its name is blank or too long.
+  its name is blank or too long, if it's a long link that has only some of its parts, or if `at` has
+  more than one decimal. A link that has both `lookout` and `at` is a long one, and `at` is ignored.
 - Birds fly beneath the pins and the flag too, since those are drawn over the lands' names.
 - A land's area includes its lakes. What a projection crops off doesn't count as drawn.
 
