@@ -102,3 +102,25 @@ fn degrees_text(angle: F64, positive: Str, negative: Str) -> Text {
   degrees = angle.to_degrees().round_to(1)
   "{degrees.abs().to_fixed(1)}°{if degrees < 0.0 { negative } else { positive }}"
 }
+
+// The coordinates as a link gives them, such as "36.1N5.4W".
+pub fn short_text(point: Point) -> Text { coordinates(point).replace("°", "").replace(" ", "") }
+
+// Someone may have typed this, so it takes small letters and whole degrees too.
+pub fn from_short_text(text: Str) -> Point? {
+  upper = text.upper_ascii()
+  split = 1 + try upper.bytes.find_where(letter => letter is 'N' | 'S')
+  north = try degrees_in(upper[..split], "N", "S", most: 90)
+  east = try degrees_in(upper[split..], "E", "W", most: 180)
+  at_degrees(north, east)
+}
+
+fn degrees_in(text: Str, positive: Str, negative: Str, most: Int) -> F64? {
+  figure = text.strip_suffix(positive) else (try text.strip_suffix(negative))
+  (whole, decimals) = figure.cut('.')
+  [digit] = (decimals else "0").bytes else return none
+  tenths = 10 * (try whole.bytes.parse_digits_max(10, most)) + (try digit.to_digit(10))
+  if tenths > 10 * most { return none }
+
+  F64(if text.ends_with(negative) { -tenths } else { tenths }) / 10.0
+}
