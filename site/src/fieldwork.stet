@@ -7,6 +7,7 @@ import ./globe/atlas
 import ./globe/crossings { Crossing }
 import ./globe/flocks { Flock }
 import ./keeping
+import ./link { own_name, unnamed }
 import ./globe/lookout { Tally }
 import ./globe/migration { Flight }
 import ./reach { Click }
@@ -40,8 +41,6 @@ task drop_hint_on_leaving {
 
 pub data Post { planet: u32, name: Name, place: Point }
 
-const unnamed = "Your lookout"
-
 pub fn Post.to_keep(self) -> Kept {
   Kept { name: if @name == unnamed { sphere.coordinates(@place) } else { @name }, place: @place }
 }
@@ -74,7 +73,7 @@ pub fn post_near(place: Point, click: Click) {
 // A lookout that's on a crossing's very shore finds it.
 pub fn post_at(place: Point, name: Name? = none) {
   crossing = atlas.world.crossings.first_where(other => other.shore == place)
-  @last_post = Post { planet: atlas.seed, name: name else (crossing?.name else unnamed), place }
+  @last_post = Post { planet: atlas.seed, name: name else own_name(atlas.world, place), place }
   stop_following()
   Window.scroll_into_view("card")
   record_find(crossing else return)

@@ -1,8 +1,19 @@
 // A link to a lookout, and how it's written in an address.
+import ./globe/locating
+import ./globe/migration
+import ./globe/planet { Planet }
 import ./projection { Projection }
 import ./globe/routes { WaterCost }
 import ./globe/sphere { Point }
 import ./wording { Name }
+
+const usual_projection = Projection.mercator
+pub const unnamed = "Your lookout"
+
+// What a lookout is called until someone names it.
+pub fn own_name(world: Planet, place: Point) -> Name {
+  world.crossings.first_where(crossing => crossing.shore == place)?.name else unnamed
+}
 
 pub data Link {
   planet: u32,
@@ -16,6 +27,7 @@ pub data Link {
 pub data Query {
   planet: Text? = none,
   lookout: Text? = none,
+  at: Text? = none,
   name: Text? = none,
   dial: Text? = none,
   projection: Text? = none,
@@ -29,11 +41,26 @@ pub fn Link.address(self) -> Href {
 
 pub fn Query.is_plain(self) -> Bool { self == Query { planet: @planet } }
 
-// This is none if any part is missing, can't be read or is out of range.
-pub fn Query.link(self) -> Link? {
+// This is none if the link is damaged. `world` and `kept` are those of the planet that it names.
+pub fn Query.link(self, world: Planet, kept: [Point]) -> Link? {
+  if @lookout is some(exact) { return @link_at(try sphere.from_exact_text(exact)) }
+
+  place = locating.locate(world, try sphere.from_short_text(try @at), kept)
+  whole = Query {
+    ..self,
+    name: @name else own_name(world, place),
+    dial: @dial else "{migration.usual_water_cost}",
+    projection: @projection else usual_projection.name,
+  }
+
+  whole.link_at(place)
+}
+
+// This is none if any other part is missing, can't be read or is out of range.
+fn Query.link_at(self, place: Point) -> Link? {
   Link {
     planet: try u32.of(try (try @planet).to_int()),
-    place: try sphere.from_exact_text(try @lookout),
+    place,
     name: try wording.name_from(try @name),
     water_cost: try WaterCost.of(try (try @dial).to_int()),
     projection: try Projection.from_name(try @projection),

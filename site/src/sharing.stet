@@ -5,6 +5,7 @@ import widgets/toasts
 import ./globe/atlas
 import ./camera
 import ./fieldwork { Post }
+import ./keeping
 import ./link { Link, Query }
 
 var origin = window.origin
@@ -24,6 +25,7 @@ pub fn link_to(post: Post) -> Text {
 pub live query = Query {
   planet: router.query("planet"),
   lookout: router.query("lookout"),
+  at: router.query("at"),
   name: router.query("name"),
   dial: router.query("dial"),
   projection: router.query("projection"),
@@ -31,7 +33,7 @@ pub live query = Query {
 
 pub fn open_link() {
   if @query.is_plain() { return }
-  shared = @query.link() else {
+  shared = @query.link(atlas.world, keeping.places) else {
     toasts.show(
       "This link is damaged, so its lookout can’t be shown.",
       kind: :warning,

@@ -14,6 +14,11 @@ with test_tabs
 // Links that people have sent have to go on working.
 const eskava = "-0.4273959955534929_-0.8154307693285048_0.3903912440323956"
 const kettle = "/?planet=2&lookout={eskava}&name=Kettle%20%26%20Co.%20%231&dial=3&projection=globe"
+const ridge = "-0.4584002554950882_-0.7344491942442514_0.5004533812814214"
+const long_ridge = "/?planet=2&lookout={ridge}&name=Ridge&dial=10&projection=mercator"
+
+const short_eskava = "/?planet=2&at=23.0N117.7W"
+const short_kettle = "{short_eskava}&name=Kettle%20%26%20Co.%20%231&dial=3&projection=globe"
 
 const notice = "This link is damaged, so its lookout can’t be shown."
 
@@ -24,7 +29,7 @@ fn setting_of(tab: BrowserTab) -> Text {
 
 test "a link opens its planet, dial, projection and lookout, and finds a crossing but keeps nothing" {
   set_time_limit(120s)
-  tab = open_map(kettle)
+  tab = open_map(each(kettle, short_kettle))
   for _ in 0..2 {
     expect setting_of(tab) == "Globe. Norava at 23.0°N 117.7°W, dial 3"
     expect strokes_in(path_of(tab, ".ink-sea"))[0].all(point => point.length() < 353.0)
@@ -43,7 +48,7 @@ test "a visitor who has kept that very place sees her own name" {
   tab = open_map()
   keep_crossings(tab, [1])
   rename_to(tab, "Home")
-  tab.visit(kettle)
+  tab.visit(each(kettle, short_kettle))
   expect card_of(tab) == "Home, 138,379, Remove" and rows_of(tab) == ["Home 138,379 138,379"]
 }
 
@@ -66,6 +71,83 @@ test "a damaged link opens the planet as a plain one would, and says so" {
   tab = open_map(kettle.replace(part, damage))
   expect setting_of(tab) == "Mercator. Norava at 0.0°N 0.0°E, dial 10" and tab.is_visible(notice)
   expect tab.is_visible("Where do the hawks cross?") and tab.stored_keys(:local).is_empty()
+}
+
+test "a short link's parts come in any order, and those left out have their usual values" {
+  set_time_limit(120s)
+  tab = open_map(short_eskava)
+  expect setting_of(tab) == "Mercator. Norava at 23.0°N 117.7°W, dial 10"
+  expect card_of(tab) == "Eskava Strait, 133,886, Keep" and tab.is_visible("In 6 flocks")
+  expect tab.is_visible("1 of 7") and tab.stored(:local, "lookouts") is none
+
+  tab.visit("/?dial=1&at=0n0e&planet=2")
+  expect setting_of(tab) == "Mercator. Norava at 0.0°N 0.0°E, dial 1"
+  expect card_of(tab) == "Your lookout, 7,164, Keep"
+  tab.click("In 1 flock")
+  expect tab.texts(css(".lookout .name")) == ["Ochre harriers"]
+
+  tab.visit("/?planet=7&at=9.2n45w&projection=equal_earth")
+  expect setting_of(tab) == "Equal Earth. Selmere at 9.2°N 45.0°W, dial 10"
+  expect card_of(tab) == "Orvan Passage, 123,528, Keep" and tab.is_visible("In 11 flocks")
+  expect tab.is_visible("1 of 7")
+}
+
+test "a short link opens a kept lookout with its coordinates, and changes nothing that's kept" {
+  set_time_limit(120s)
+  (tab, visitor) = (open_map(long_ridge), open_map(browser: "visitor"))
+  expect card_of(tab) == "Ridge, 133,886, Keep" and center_of(tab) == "30.0°N 122.0°W"
+  tab.click("Keep")
+  saved = tab.stored(:local, "lookouts")
+  for (address, name) in [
+    ("/?planet=2&at=30.0N122.0W&name=Ridge", "Ridge"),
+    ("/?planet=2&at=30N122W", "Your lookout"),
+    ("/?planet=2&at=30N122W&name=Theirs", "Theirs"),
+  ] {
+    tab.visit(address)
+    expect card_of(tab) == "Ridge, 133,886, Remove" and rows_of(tab) == ["Ridge 133,886 133,886"]
+    expect tab.stored(:local, "lookouts") == saved
+    visitor.visit(address)
+    expect card_of(visitor) == "{name}, 133,886, Keep" and visitor.stored_keys(:local).is_empty()
+  }
+
+  tab.visit("/?planet=7&at=30N122W")
+  expect card_of(tab).starts_with("Your lookout") and card_of(tab).ends_with("Keep")
+}
+
+test "a long link opens its very place, whatever shares its coordinates or is added to it" {
+  set_time_limit(120s)
+  tab = open_map()
+  store_lookouts(tab, [sphere.at_degrees(30.0, -122.0)])
+  tab.visit("{long_ridge}{each("", "&at=23.0N117.7W", "&at=noon")}")
+  expect card_of(tab) == "Ridge, 133,886, Keep" and center_of(tab) == "30.0°N 122.0°W"
+}
+
+test "a damaged short link opens the planet as a plain one would, and says so" {
+  set_time_limit(120s)
+  tab = open_map(
+    each(
+      "/?planet=2&at=90.1N0.0E",
+      "/?planet=2&at=0.0N180.1W",
+      "/?planet=2&at=-23.0N117.7W",
+      "/?planet=2&at=23.0N117.7",
+      "/?planet=2&at=",
+      "/?at=23.0N117.7W",
+      "/?planet=mars&at=23.0N117.7W",
+      "{short_eskava}&dial=21",
+      "{short_eskava}&dial=",
+      "{short_eskava}&name=",
+      "{short_eskava}&dial=3&projection=glo",
+      "{short_eskava}&lookout=x",
+    )
+  )
+  expect setting_of(tab) == "Mercator. Norava at 0.0°N 0.0°E, dial 10" and tab.is_visible(notice)
+  expect tab.is_visible("Where do the hawks cross?") and tab.stored_keys(:local).is_empty()
+}
+
+test "a short link can open a lookout at a pole" {
+  tab = open_map("/?planet=2&at=90S180W")
+  expect tab.texts(css(".lookout hgroup > *")) == ["Your lookout", "90.0°S 180.0°W"]
+  expect center_of(tab).starts_with("90.0°S") and not tab.is_visible(notice)
 }
 
 test "a plain link has no lookout and no notice" {
