@@ -33,8 +33,19 @@ pub data Query {
   projection: Text? = none,
 }
 
+// This can be slow, since it may work out the routes at every setting of the dial.
+pub fn Link.address(self, world: Planet) -> Text {
+  at = locating.short_text_for(world, @place) else return "{@long_address()}"
+  var address = "/?planet={@planet}&at={at}"
+  is_named = @name != unnamed and @name != own_name(world, @place)
+  if is_named { address += "&name={@name.percent_encode()}" }
+  if @water_cost != migration.usual_water_cost { address += "&dial={@water_cost}" }
+  if @projection != usual_projection { address += "&projection={@projection.name}" }
+  address
+}
+
 // The projection comes last, so that a link that's cut short anywhere in its lookout can't be read.
-pub fn Link.address(self) -> Href {
+fn Link.long_address(self) -> Href {
   (lookout, dial, shown) = (sphere.exact_text(@place), @water_cost, @projection.name)
   "/?planet={@planet}&lookout={lookout}&name={@name}&dial={dial}&projection={shown}"
 }

@@ -73,7 +73,7 @@ view Count(post: Post) {
   </div>
   <div class="row" key={sphere.exact_text(post.place)}>
     <KeepButton post={post}/>
-    <CopyButton link={sharing.link_to(post)}/>
+    <CopyButton post={post}/>
   </div>
 }
 
@@ -167,13 +167,16 @@ view KeepButton(post: Post) {
   }
 }
 
-view CopyButton(link: Text) {
+view CopyButton(post: Post) {
   var was_refused = false
+
+  // This is slow, and isn't worked out until she asks for it.
+  live link = sharing.link_to(post)
 
   action copy_link() {
     skip if running
 
-    @was_refused = (await Copier.write(link)) is not :copied
+    @was_refused = (await Copier.write(@link)) is not :copied
     if @was_refused { Window.focus("link") } else { toasts.show("Link copied.", kind: :success) }
   }
 
@@ -181,7 +184,7 @@ view CopyButton(link: Text) {
   if @was_refused {
     <label class="reply">
       "This browser wouldn’t copy the link, so here it is."
-      <input id="link" readonly value={link} on.focus={select_all(event)}/>
+      <input id="link" readonly value={@link} on.focus={select_all(event)}/>
     </label>
   }
 }

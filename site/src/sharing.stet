@@ -19,7 +19,7 @@ pub fn link_to(post: Post) -> Text {
     projection: camera.projection,
   }
 
-  "{@origin}{shared.address()}"
+  "{@origin}{shared.address(atlas.world)}"
 }
 
 pub live query = Query {

@@ -178,10 +178,36 @@ test "a copied link has her name for the lookout, the dial and the projection" {
   set_time_limit(120s)
   tab = open_map()
   keep_crossings(tab, [1])
+  expect copy_link(tab) == short_eskava
   rename_to(tab, "  Kettle   & Co. #1 ")
   tab.type("Cost of water", "3")
   tab.click("Globe")
-  expect copy_link(tab) == kettle and tab.is_visible("Link copied.")
+  expect copy_link(tab) == short_kettle and tab.is_visible("Link copied.")
+}
+
+test "a link that was typed, or is long, is copied in its short form" {
+  set_time_limit(120s)
+  tab = open_map("/?dial=1&at=0n0e&planet=2")
+  expect copy_link(tab) == "/?planet=2&at=0.0N0.0E&dial=1"
+  tab.visit(long_ridge)
+  tab.click("Keep")
+  expect copy_link(tab) == "/?planet=2&at=30.0N122.0W&name=Ridge"
+}
+
+test "a lookout whose coordinates see other flocks gets a long link, which shows a visitor its own" {
+  set_time_limit(120s)
+  (tab, visitor) = (open_map(), open_map(browser: "visitor"))
+  store_lookouts(tab, [sphere.at_degrees(-32.5, -59.46)])
+  expect rows_of(tab) == ["Mine 15,858 15,858"]
+  tab.click("Mine")
+  visitor.visit(copy_link(tab))
+  expect visitor.address().contains("&lookout=") and card_of(visitor) == "Mine, 15,858, Keep"
+
+  // The link of a lookout at those very coordinates isn't taken over by the one that she has kept.
+  visitor.visit("/?planet=2&at=32.5S59.5W")
+  expect card_of(visitor) == "Your lookout, 0, Keep"
+  tab.visit(copy_link(visitor))
+  expect tab.address() == "/?planet=2&at=32.5S59.5W" and card_of(tab) == "Your lookout, 0, Keep"
 }
 
 test "a visitor sees the same card, for a lookout that's posted mid-glide or has any name" {
@@ -259,10 +285,10 @@ test "if the browser won't copy, the link is shown, and is never out of date"
   tab = open_map(kettle)
   tab.resize(320, 568)
   tab.press_in("Copy link", "enter")
-  expect tab.is_focused(css("#link")) and tab.value(css("#link")).ends_with(kettle)
+  expect tab.is_focused(css("#link")) and tab.value(css("#link")).ends_with(short_kettle)
   expect not tab.is_visible("Link copied.") and not tab.overflows_horizontally(css(".lookout"))
   tab.type("Cost of water", "4")
-  expect tab.value(css("#link")).ends_with(kettle.replace("dial=3", "dial=4"))
+  expect tab.value(css("#link")).ends_with(short_kettle.replace("dial=3", "dial=4"))
   for key in ["left", "left", "enter"] { tab.press_in(css(".surface"), key) }
   expect tab.count(css("#link")) == 0
 }

@@ -17,6 +17,13 @@ pub fn locate(world: Planet, named: Point, kept: [Point]) -> Point {
   own else named
 }
 
+// What a short link to this place has for `at`. It's none if that link would see other flocks.
+pub fn short_text_for(world: Planet, place: Point) -> Text? {
+  text = sphere.short_text(place)
+  named = sphere.from_short_text(text) else panic("a card's coordinates can be read")
+  if see_alike(world, place, locate(world, named, [])) { text } else { none }
+}
+
 fn share_coordinates(a: Point, b: Point) -> Bool { sphere.coordinates(a) == sphere.coordinates(b) }
 
 // Whether two places see the same flocks at every setting of the dial.
