@@ -33,9 +33,9 @@ pub data Query {
   projection: Text? = none,
 }
 
-// This can be slow, since it may work out the routes at every setting of the dial.
-pub fn Link.address(self, world: Planet) -> Text {
-  at = locating.short_text_for(world, @place) else return "{@long_address()}"
+// `short_text` is what locating gives for the place. Without one, the link is long.
+pub fn Link.address(self, world: Planet, short_text: Text?) -> Text {
+  at = short_text else return "{@long_address()}"
   var address = "/?planet={@planet}&at={at}"
   is_named = @name != unnamed and @name != own_name(world, @place)
   if is_named { address += "&name={@name.percent_encode()}" }

@@ -7,6 +7,7 @@ import ./camera
 import ./copying { Copier }
 import ./fieldwork { Post }
 import ./keeping
+import ./globe/locating
 import ./globe/lookout
 import ./poster_dialog { PosterDialog }
 import ./roster
@@ -170,8 +171,9 @@ view KeepButton(post: Post) {
 view CopyButton(post: Post) {
   var was_refused = false
 
-  // This is slow, and isn't worked out until she asks for it.
-  live link = sharing.link_to(post)
+  // This is slow, so it waits until she asks for the link, and doesn't follow the dial.
+  live short_text = locating.short_text_for(atlas.world, post.place)
+  live link = sharing.link_to(post, @short_text)
 
   action copy_link() {
     skip if running

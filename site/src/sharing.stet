@@ -10,7 +10,7 @@ import ./link { Link, Query }
 
 var origin = window.origin
 
-pub fn link_to(post: Post) -> Text {
+pub fn link_to(post: Post, short_text: Text?) -> Text {
   shared = Link {
     planet: post.planet,
     place: post.place,
@@ -19,7 +19,7 @@ pub fn link_to(post: Post) -> Text {
     projection: camera.projection,
   }
 
-  "{@origin}{shared.address(atlas.world)}"
+  "{@origin}{shared.address(atlas.world, short_text)}"
 }
 
 pub live query = Query {

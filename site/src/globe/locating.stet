@@ -2,6 +2,7 @@
 pub module
 
 import ./lookout
+import ./migration { Flight }
 import ./planet { Planet }
 import ./sphere { Point }
 
@@ -9,10 +10,12 @@ import ./sphere { Point }
 pub fn locate(world: Planet, named: Point, kept: [Point]) -> Point {
   crossing = world.crossings.first_where(other => share_coordinates(other.shore, named))
   if crossing is some(found) { return found.shore }
+  if not kept.any(place => share_coordinates(place, named)) { return named }
 
   // The link may have been copied from another lookout, whose flocks it has to see.
+  flights = at_every_setting(world)
   own = kept.first_where(
-    place => share_coordinates(place, named) and see_alike(world, place, named)
+    place => share_coordinates(place, named) and see_alike(place, named, flights)
   )
   own else named
 }
@@ -21,20 +24,19 @@ pub fn locate(world: Planet, named: Point, kept: [Point]) -> Point {
 pub fn short_text_for(world: Planet, place: Point) -> Text? {
   text = sphere.short_text(place)
   named = sphere.from_short_text(text) else panic("a card's coordinates can be read")
-  if see_alike(world, place, locate(world, named, [])) { text } else { none }
+  opened = locate(world, named, [])
+  if opened == place or see_alike(place, opened, at_every_setting(world)) { text } else { none }
 }
 
 fn share_coordinates(a: Point, b: Point) -> Bool { sphere.coordinates(a) == sphere.coordinates(b) }
 
-// Whether two places see the same flocks at every setting of the dial.
-fn see_alike(world: Planet, a: Point, b: Point) -> Bool {
-  if a == b { return true }
-  for cost in 1..=20 {
-    flights = world.flights(cost)
-    if flights.any(flight => lookout.is_seen(flight, a) != lookout.is_seen(flight, b)) {
-      return false
-    }
-  }
+// Each flock's flight at each setting of the dial. This takes about half a second.
+fn at_every_setting(world: Planet) -> List<Flight> {
+  var flights = List<Flight>()
+  for cost in 1..=20 { flights.append(world.flights(cost)) }
+  flights
+}
 
-  true
+fn see_alike(a: Point, b: Point, flights: [Flight]) -> Bool {
+  flights.all(flight => lookout.is_seen(flight, a) == lookout.is_seen(flight, b))
 }
