@@ -48,9 +48,13 @@ A lookout's link gives its place as the card does, so it can be read and typed:
 A tenth of a degree is up to 10 km, which can take a flock in or out of sight. A lookout's link has
 to see the flocks that it saw, at every setting of the dial, so there are two exceptions:
 
-- Copy link gives the long link if the short one would see other flocks. That's about one place in
-  170, and never a great crossing.
-- A short link passes over a kept lookout that sees other flocks than its coordinates do.
+- Copy link gives the long link if the short one would see other flocks. That's fewer than one
+  place in 100, and never a great crossing.
+- A short link passes over a kept lookout that sees other flocks than the point at its coordinates,
+  since it may have been copied from a lookout there.
+
+Comparing the flocks takes about half a second, when she copies a link away from a crossing or opens
+one at a kept lookout.
 
 ## The rules, and how they're kept
 
@@ -130,8 +134,13 @@ place twice.**
 **A lookout that's reopened from its row, its pin or its link sees the flocks that it saw before,**
 even after a reload, and at every setting of the dial.
 
-- Only tested: a place is saved and linked to its last digit. Two places that are a rounding error
-  apart, on either side of the edge of sight, are reopened in all three ways at all 20 settings.
+- Proved (locating): a place gets a short link just if that would show the same flocks, at all 20
+  settings, to a visitor who has kept nothing. Nothing that a visitor has kept changes the flocks
+  that a short link sees. It opens a crossing, a kept lookout or its own point as "Links" says.
+- Only tested: writing and reading the coordinates, which the claims share with the code, the rest of
+  a link, and that the page passes on this planet and its kept lookouts, and uses the answers. Also
+  that a place is saved, and put in a long link, to its last digit. Two places that are a rounding
+  error apart, on either side of the edge of sight, are reopened in all three ways at all 20 settings.
 
 **Every great crossing has a different land on each shore.** An island is a land, however small.
 
@@ -212,7 +221,7 @@ and globe/samples.tests.
 | Part | Files |
 |-|-|
 | The planet, in globe/ | sphere, field, terrain, lands, names, planet |
-| The hawks, in globe/ | flocks, airways, routes, migration, lookout, census, crossings |
+| The hawks, in globe/ | flocks, airways, routes, migration, lookout, census, crossings, locating |
 | Flattening and drawing | seam, sheet (with border and sheet_proofs), projection, lens, reach, scene, birds, poster, poster_files |
 | Her lookouts | wording, roster, link, copying |
 | The page's state | globe/atlas, camera, fieldwork, keeping, sharing |
