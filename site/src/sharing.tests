@@ -166,6 +166,17 @@ test "New planet leaves a link's lookout behind, and Back returns to it" {
   expect card_of(tab) == "Kettle & Co. #1, 138,379, Keep" and center_of(tab) == "23.0°N 117.7°W"
 }
 
+test "Back to a short link puts back the dial and the projection that it leaves out" {
+  set_time_limit(120s)
+  tab = open_map(short_eskava)
+  tab.type("Cost of water", "3")
+  click_and_settle(tab, "Globe")
+  click_and_settle(tab, "New planet")
+  tab.back()
+  expect setting_of(tab) == "Mercator. Norava at 23.0°N 117.7°W, dial 10"
+  expect card_of(tab) == "Eskava Strait, 133,886, Keep"
+}
+
 // The link's path and query.
 fn copy_link(tab: BrowserTab) -> Text {
   tab.click("Copy link")
