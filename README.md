@@ -48,8 +48,8 @@ A lookout's link gives its place as the card does, so it can be read and typed:
 A tenth of a degree is up to 10 km, which can take a flock in or out of sight. A lookout's link has
 to see the flocks that it saw, at every setting of the dial, so there are two exceptions:
 
-- Copy link gives the long link if the short one would see other flocks. That's fewer than one
-  place in 100, and never a great crossing.
+- Copy link gives the long link if the short one would see other flocks. That's about one in 55
+  of the places that see any hawks, and never a great crossing.
 - A short link passes over a kept lookout that sees other flocks than the point at its coordinates,
   since it may have been copied from a lookout there.
 
@@ -58,66 +58,65 @@ one at a kept lookout.
 
 ## The rules, and how they're kept
 
+Each rule says which part of it is proved. These gaps are common to them all:
+
+- The proofs are about the answers that are worked out. It's only tested that the page asks about the
+  right planet, dial, lookouts and pointer, and then shows, draws or saves the answer.
+- The proofs take measurements on trust. Distances on the globe and on the screen, and how much of a
+  leg is water, are only tested.
+- The proofs don't rule out a panic, and only the search for a route is proved to end.
+
 **Routes are chosen on the globe, by distance and the cost of crossing water.** A route is a chain
 of straight legs between waypoints that are spread over the globe and along its shores. It costs
 its kilometers of land, plus its kilometers of water times the dial's figure. A flock flies its own
 beeline in place of the cheapest chain whenever that costs less, and not on a tie. No flock can use
 another's beeline as a leg.
 
-- Proved (airways, routes, migration, planet): a planet's network has a leg each way between any
-  two waypoints within 1,500 km, and no others, each measured on that planet's ground. Every flock
-  has one flight. That's its beeline if every route between its homes by those legs is dearer at the
-  cost of water that's asked for, and otherwise it's the cheapest of those routes. The search always
-  ends, and finds a route if there is one.
-- Proved (planet): no flock's route costs more than its beeline, at any cost of water.
-- Proved (migration): the legs that were chosen, the stops that a lookout counts by and the track
-  that's drawn are one route. Each leg that's flown has one stream, with just the hawks that fly it.
-- Only tested: where the waypoints are, how much of a leg is water, the points along a leg, and that
-  the page passes on the dial's figure, draws those streams and has those figures on a flock's card.
-  That any two homes are joined is checked on every call. A route is the best of the chains and the
-  beeline, not of every curve on the globe. Water is sounded every 45 km, so a whole route's figure
-  can be out by about 120 km.
+- Proved (airways, routes, migration, planet): a leg joins two waypoints just if they're within
+  1,500 km. At every setting of the dial, each flock flies the cheapest chain between its homes, or
+  its beeline if that's cheaper still. So no route costs more than its beeline.
+- Proved (migration): a lookout counts by the same route that's given to the map to draw. Where
+  flocks share a leg, its line stands for just the hawks that fly it.
+- Checked on every call: that some chain joins a flock's homes.
+- Only tested: where the waypoints are, and the points that a leg is drawn through.
+
+A route is the best of the chains and the beeline, not of every curve on the globe. Water is sounded
+every 45 km, so a whole route's figure can be out: by 155 km at worst, on 20,000 planets with the
+dial at 10.
 
 **Routes never change with the projection.**
 
-- Checked by the compiler (package.stet): the planet, its routes and the dial's figure are all in
-  site/src/globe, which can't import the camera, a projection or a view. No other code may invent a
-  planet or make a flight, and only the notebook and the code that opens a link may set the dial.
+- Checked by the compiler (package.stet): the code that invents a planet and chooses its routes, in
+  site/src/globe, can't import the camera, a projection or a view. Only the notebook and the code
+  that opens a link may set the dial.
 - Only tested: that the map and the poster draw each route in its place. Tests read the routes of
   three planets back onto the globe, under all five projections, and two of them rolled and zoomed.
 
-**Coasts split cleanly at the map's edge.**
+**Coasts split cleanly at the map's edge.** They're cut on a plain rectangle of longitude and
+latitude, which each projection then bends. The proofs are about that rectangle.
 
-- Proved (seam): when a line is split, no step of any piece jumps more than half the map. Each cut
-  is in a step that crosses the edge, at the height where that step meets it, to a ten-thousandth of
-  a degree. The next piece comes in at the opposite edge and the same height. Without the points
-  that the cuts add, the pieces are the line, and a line that needs no cut is left whole.
-- Proved (sheet, border): each shore that's stroked is a loop or runs from edge to edge, and
-  together they take just the steps of the split coasts. The shapes that are filled are outlined by
-  those same steps, each as often and in the same direction, and otherwise only by steps of two
-  degrees or less along the map's border.
-- Only tested: that it's the land's side of that outline which is filled, and not the sea's. Also
-  turning the globe and laying its points on the sheet, cropping Mercator's map at 82° and the globe
-  at its horizon, the projections' formulas, and writing the paths. Generated planets are turned
-  every way, and what's painted is compared with their heights.
+- Proved (seam): no piece of a line streaks across the map. A line is cut just where it crosses the
+  edge, and goes on from the opposite edge at the same height. None of it is lost.
+- Proved (sheet, border): each piece of coast is a loop or runs from edge to edge. The shapes that
+  are filled are outlined by just those pieces and the map's border.
+- Only tested: that it's the land which is filled, and not the sea. Also turning the globe and laying
+  it on the rectangle, the projections, and cropping Mercator's map at 82° and the globe at its
+  horizon. Generated planets are turned every way, and what's painted is compared with their heights.
 
 **A lookout's count is exactly the sum of the flocks routed through it.** A flock is routed through
 a lookout if it passes within 300 km, which is the circle that the map draws.
 
-- Proved (lookout): the count is the sum of just those flocks. The list has just those flocks, once
-  each and largest first, and adds up to the count. No lookout counts more hawks than the planet
-  has.
-- Only tested: the distance from a lookout to a leg, which the claim shares with the code, that the
-  circle is drawn at 300 km, and that the card, the flag, the checklist and the poster show that
-  count.
+- Proved (lookout): the count is the sum of just those flocks, and they're listed once each, largest
+  first. No lookout counts more hawks than the planet has.
+- Only tested: that the circle is drawn at 300 km.
 
 **The census counts each flock that any kept lookout sees exactly once.** With the unseen flocks, it
 adds up to all the planet's hawks. "Only here" is the hawks that no other kept lookout sees.
 
-- Proved (census): all of that, for any places and flights. The unseen flocks are listed once each,
-  largest first. Each lookout has one row, with its own count, busiest first and with ties in order.
-- Only tested: the distance from a lookout to a leg, as above, and that the page passes on just this
-  planet's kept lookouts, in the order kept, and shows those figures.
+- Proved (census): the totals, and that the unseen flocks are listed once each, largest first.
+- Proved (census): comparing the lookouts gives one row for each, with its count and its "Only here",
+  busiest first and with ties in order.
+- Only tested: that the census passes those rows on unchanged.
 
 **Only Keep, Remove and renaming change what she has kept, and no planet has more than 12, or one
 place twice.**
@@ -125,35 +124,37 @@ place twice.**
 - Proved (roster): a planet's list never has more than 12, or one place twice. Keeping adds a
   lookout at the end just if there's room and its place is new. Removing and renaming change only
   the lookout at that place.
-- Checked by the compiler (package.stet): the saved lists are private to keeping.stet, and only the
-  lookout's card may call its three functions that change them.
-- Only tested: that the card calls those from just its buttons, that they change this planet's list
-  alone, and that lists outlast a reload and are shared by tabs. Browsers have no lock on this
-  storage, so if two tabs save within a few milliseconds, one change may be lost.
+- Checked by the compiler (package.stet): only the lookout's card may call the code that keeps,
+  removes or renames.
+- Only tested: that nothing but the card's buttons changes what's saved, that other planets' lists
+  are left alone, and that lists outlast a reload and are shared by tabs. If two tabs save within a
+  few milliseconds, one change may be lost.
 
 **A lookout that's reopened from its row, its pin or its link sees the flocks that it saw before,**
-even after a reload, and at every setting of the dial.
+even after a reload, and at every setting of the dial. That's the link that Copy link gives.
+Coordinates that are typed from a card or a poster are rounded, and can see other flocks.
 
-- Proved (locating): a place gets a short link just if that would show the same flocks, at all 20
-  settings, to a visitor who has kept nothing. Nothing that a visitor has kept changes the flocks
-  that a short link sees. It opens a crossing, a kept lookout or its own point as "Links" says.
-- Only tested: writing and reading the coordinates, which the claims share with the code, the rest of
-  a link, and that the page passes on this planet and its kept lookouts, and uses the answers. Also
-  that a place is saved, and put in a long link, to its last digit. Two places that are a rounding
-  error apart, on either side of the edge of sight, are reopened in all three ways at all 20 settings.
+- Proved (locating), for short links alone: a place gets one just if it would show the same flocks
+  at all 20 settings, whatever the visitor has kept. It opens a crossing, a kept lookout or a new one
+  as "Links" says.
+- Only tested: rows, pins and long links, and writing and reading any link's text. Two places that
+  are a rounding error apart, on either side of the edge of sight, are reopened from a row, a pin and
+  a link at all 20 settings.
 
 **Every great crossing has a different land on each shore.** An island is a land, however small.
 
-- Proved (field, crossings, planet): the ground is a mesh of heights, and no walk over its dry nodes
-  leads from the node at one shore to the node at the other.
-- Only tested: that both shores are dry, which node a shore belongs to, and which nodes are
-  neighbors. Tests compare the answer with the coasts, on rough ground and on 25 planets.
+- Proved (field, crossings, planet): the ground is a mesh of heights, and no walk over its dry points
+  leads from one shore to the other.
+- Only tested: that both shores are dry, and that the mesh agrees with the coasts that are drawn.
+  That's tried on rough ground and on 25 planets.
 
 **The great crossings are at least 1,700 km apart,** going by the shores where their lookouts stand.
 
-- Proved (crossings): that, and that each has two or more flocks in sight, with the busiest first.
-- Only tested: that any are found, that they go by the routes flown at a cost of 10, and that their
-  pins are drawn on them. That no busier one was passed over is tested on hand-made ground.
+- Proved (crossings): that distance. Also that each has two or more flocks in sight and the busiest
+  comes first, going by the routes that they were chosen from. At other settings of the dial the
+  order can differ, and a crossing can count no hawks at all.
+- Only tested: that any are found, and that they're chosen with the dial at 10. That no busier one
+  was passed over is tested on hand-made ground.
 
 **A click's reach is measured on the screen.** It's 12 of the picture's units, whose frame is 1,000
 wide, or 480 in a small window. That's the same everywhere, in every projection and at every zoom.
@@ -161,11 +162,9 @@ It's measured from the middle of a kept lookout's pin, or from a crossing's wate
 from shore to shore as it's drawn. What's cropped off, behind the globe or outside the window is out
 of reach. The nearest wins, and a tie goes to a crossing and then to the earliest kept.
 
-- Proved (reach): a click finds a crossing or a pin just if one is within 12 units. None is nearer
-  than the one that it finds, and none that's listed earlier is as near.
-- Only tested: the distance itself and what's drawn, which the claim shares with the code, that
-  crossings are listed before pins, and that the page passes on the pointer's position and the
-  window's size.
+- Proved (reach): a click finds a crossing or a pin just if one is within 12 units, and it finds the
+  nearest. A tie goes to the first that's listed.
+- Only tested: which ones are in view, and that crossings are listed first and then pins as kept.
 
 **A planet's number always gives the same planet,** since links and saved finds rely on it.
 
@@ -174,18 +173,18 @@ of reach. The nearest wins, and a tie goes to a crossing and then to the earlies
 
 **A poster is centered on its lookout.**
 
-- Proved (poster_files): a PNG is only given after each of the poster's words has been passed to the
-  function that paints them.
+- Only tested: the centering, and how the poster looks. The SVG's land, names, routes and circle are
+  read back onto the globe in every projection. The preview and the SVG are compared with the layout,
+  and one PNG is decoded and sampled for the map's colors and for ink where each word should be. No
+  test reads its letters. Titles are measured in this browser's fonts, so a very wide font elsewhere
+  could overrun an SVG.
+- Proved (poster_files): no PNG is made until each of the poster's words has been sent to be painted.
+  That doesn't prove that they show.
 - Checked on every call (poster): no words have a run of spaces, which a PNG and an SVG would draw
   differently.
-- Only tested: the rest. The SVG's land, names, routes and circle are read back onto the globe in
-  every projection. The preview and the SVG are compared with the layout, and one PNG is decoded and
-  sampled for the map's colors and for ink where each word should be. No test reads its letters.
-  Titles are measured in this browser's fonts, so a very wide font elsewhere could overrun an SVG.
 
 Everything else is only tested, including inventing planets, the areas, the gestures and the layout,
-which is tried in windows of 16 sizes. Apart from the search's ending, the proofs are about calls
-that return, so they don't rule out a panic.
+which is tried in windows of 16 sizes.
 
 ## Where the brief was silent
 
