@@ -1,6 +1,7 @@
-import test_tabs { BrowserTab, css, wait }
+import test_tabs { BoundingBox, BrowserTab, css, wait }
 import ./helpers {
-  center_of, click_and_settle, is_within, open_map, path_of, strokes_in, window_sizes,
+  Pointer, card_of, center_of, click_and_settle, is_within, open_map, open_with, path_of,
+  strokes_in, window_sizes,
 }
 
 with test_tabs
@@ -111,4 +112,26 @@ test "in a window of any size, a name is 7 px high, or on a tiny map a 45th of i
     map = tab.bounding_box(css(".surface"))
     expect height_of_a_name(tab) >= min(7.0, min(map.width, map.height) / 45.0)
   }
+}
+
+const small_windows = [(412, 380), (480, 270), (320, 256), (320, 320), (568, 320)]
+
+test "in a small window, a hint shows the whole map, and she can find, keep and save a crossing" {
+  set_time_limit(120s)
+  (pointer, (width, height)) = (each(Pointer.all), each(small_windows))
+  tab = open_with(pointer, width, height)
+  click_and_settle(tab, "Hint for crossing 1")
+  map = tab.bounding_box(css(".surface"))
+  expect map.width >= 150.0 and map.height >= 150.0
+  expect is_within(map, BoundingBox { x: 0.0, y: 0.0, width: F64(width), height: F64(height) })
+
+  if pointer == :finger { tab.tap(css(".surface")) } else { tab.click(css(".surface")) }
+  wait(10s)
+  tab.click("Keep")
+  expect card_of(tab) == "Eskava Strait, 133,886, Remove"
+  tab.click("Make a poster")
+  expect not tab.overflows_horizontally(css("html, dialog"))
+  tab.click("Save as SVG")
+  wait(1s)
+  expect tab.downloads().map(file => file.name) == ["Eskava Strait.svg"]
 }

@@ -1,6 +1,6 @@
 // What the page's tests share.
 import json
-import test_tabs { BoundingBox, BrowserTab, css, open_tab, role, wait }
+import test_tabs { BoundingBox, BrowserTab, css, open_blank_tab, open_tab, role, wait }
 import vectors
 import ./lens { Frame, Lens }
 import ./projection { Position, Projection, Shape }
@@ -11,6 +11,18 @@ import ./wording { Name }
 // Every frame redraws the whole map, so the tests ask for few of them.
 pub fn open_map(address: Str = "/", browser: Str = "tab") -> BrowserTab {
   tab = open_tab(address, browser: browser)
+  tab.set_frame_rate(4)
+  tab
+}
+
+pub type Pointer = mouse | finger
+
+// Opens planet 2 in Chromium. A touch screen gets larger buttons.
+pub fn open_with(pointer: Pointer, width: Int, height: Int) -> BrowserTab {
+  tab = open_blank_tab()
+  if pointer == :finger { tab.add_touch_screen() }
+  tab.resize(width, height)
+  tab.visit("/?planet=2")
   tab.set_frame_rate(4)
   tab
 }
