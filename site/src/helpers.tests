@@ -68,6 +68,10 @@ pub fn number_in(text: Str) -> F64 {
 
 pub fn center_of(tab: BrowserTab) -> Text { tab.texts(css(".center span")).join("") }
 
+pub fn place_at_center(tab: BrowserTab) -> Point {
+  sphere.from_short_text(center_of(tab).replace("°", "").replace(" ", "")) else panic("no center")
+}
+
 // The map's pixel for a position in the picture, whose frame is 1000 by 720.
 fn pixel_at(tab: BrowserTab, position: Position) -> Position {
   box = tab.bounding_box(css(".surface"))
