@@ -26,6 +26,8 @@ pages are experimental, and this one has been tried only in Chromium.
 - At a lookout, **Make a poster** saves the world centered there, as a PNG or an SVG. Each lookout
   keeps its title until the page is reloaded. Plate carrée and Equal Earth get a landscape sheet.
 - With the map focused, the arrows roll it, + and - zoom, and Enter posts a lookout at the center.
+- In any window of 320 by 256 or more, the map has at least 150 pixels each way, and nothing scrolls
+  sideways. In the smallest, the whole page scrolls, and a click on the map leaves it where it is.
 
 A planet's number is in the address, as in `/?planet=7`, so a link leads to the same one.
 
@@ -184,7 +186,7 @@ of reach. The nearest wins, and a tie goes to a crossing and then to the earlies
   differently.
 
 Everything else is only tested, including inventing planets, the areas, the gestures and the layout,
-which is tried in windows of 16 sizes.
+which is tried in windows of some 70 sizes.
 
 ## Where the brief was silent
 

@@ -13,7 +13,7 @@
 
 .atlas { display: grid; grid-template-columns: minmax(0, 1fr) 24rem; height: 100dvh; }
 
-/* The stage */
+/* The stage. The map's least height is what it takes to draw Mercator's 150 pixels high. */
 
 .atlas > main {
   --background: var(--night);
@@ -26,9 +26,10 @@
   --accent: #28484f;
   --border: #31525b;
   display: grid;
-  grid-template: auto minmax(0, 1fr) auto / minmax(0, 1fr);
+  grid-template: auto minmax(168px, 1fr) auto / minmax(0, 1fr);
   min-height: 0;
   padding: 0;
+  overflow-y: auto;
   color: var(--foreground);
   background: radial-gradient(ellipse at center, #1c3942, var(--night) 75%);
 }
@@ -215,7 +216,7 @@ dialog.poster {
 
 @media (max-width: 900px) and (orientation: portrait) {
   .atlas { grid-template: auto minmax(0, 1fr) / minmax(0, 1fr); }
-  .atlas > main { height: min(100vw + 4.5rem, 58dvh); }
+  .atlas > main { height: min(100vw + 4.5rem, 58dvh); min-height: min-content; }
   .notebook { display: block; overflow-y: auto; }
   .leaves { overflow: visible; }
   .toasts { --toasts-inset: auto 1rem 1rem auto; }
@@ -235,4 +236,19 @@ dialog.poster {
 @media (max-width: 900px) and (orientation: landscape) {
   .atlas { grid-template-columns: minmax(0, 1fr) 20rem; }
   .notebook { display: block; overflow-y: auto; }
+}
+
+/* In a short window, a notice on the left would cover the map's center. */
+
+@media (max-height: 359px), (max-width: 639px) and (max-height: 539px) {
+  .toasts { --toasts-inset: auto 0.5rem 0.5rem auto; }
+}
+
+/* If it's narrow too, the whole page scrolls, and fieldwork.stet has this query to know that. The
+   map can't be used to scroll, so it leaves some of the window for that. */
+
+@media (max-width: 639px) and (max-height: 539px) {
+  .atlas { display: block; height: auto; }
+  .atlas > main { height: auto; }
+  .map { height: clamp(168px, 100dvh - 7rem, 90vw); }
 }

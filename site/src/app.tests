@@ -164,8 +164,8 @@ test "on both sides of each change of layout, there's room for the map" {
   set_time_limit(240s)
   tab = open_with(each(Pointer.all), 320, 256)
   tab.click("Pause")
-  for width in [320, 500, 639, 640, 900, 901, 1920] {
-    for height in [256, 499, 500] { expect_room_for_map(tab, width, height) }
+  for width in [320, 541, 639, 640, 900, 901, 1920] {
+    for height in [256, 360, 539, 540] { expect_room_for_map(tab, width, height) }
   }
 }
 

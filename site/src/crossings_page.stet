@@ -16,7 +16,7 @@ pub view CrossingsPage() {
       <li class.found={fieldwork.has_found(crossing)}>
         <span class="rank">{i + 1}</span>
         if fieldwork.has_found(crossing) {
-          <button class="link" on.click={visit(crossing)}>{crossing.name}</button>
+          <button class="link" on.click={fieldwork.visit(crossing.shore)}>{crossing.name}</button>
           <span class="number">
             {lookout.tally(crossing.shore, atlas.flights).hawks.with_commas()}
           </span>
@@ -44,11 +44,6 @@ view Legend() {
     <li><i class="route"></i>"Wider for more hawks"</li>
     <li><b>"×2.0"</b>"Drawn at twice its area"</li>
   </ul>
-}
-
-fn visit(crossing: Crossing) {
-  fieldwork.post_at(crossing.shore)
-  camera.center_on(crossing.shore)
 }
 
 // The focus goes to the map, so that Enter posts the lookout.

@@ -4,6 +4,7 @@ import json { Json }
 import storage
 import widgets/toasts
 import ./globe/atlas
+import ./camera
 import ./globe/crossings { Crossing }
 import ./globe/flocks { Flock }
 import ./keeping
@@ -75,8 +76,20 @@ pub fn post_at(place: Point, name: Name? = none) {
   crossing = atlas.world.crossings.first_where(other => other.shore == place)
   @last_post = Post { planet: atlas.seed, name: name else own_name(atlas.world, place), place }
   stop_following()
-  Window.scroll_into_view("card")
+
+  // Scrolling the whole page would take the map from under her pointer.
+  if not Window.matches_media(whole_page_scrolls) { Window.scroll_into_view("card") }
   record_find(crossing else return)
+}
+
+// This is style.css's query for the smallest windows.
+const whole_page_scrolls = "(max-width: 639px) and (max-height: 539px)"
+
+// For a lookout that she chooses in the notebook.
+pub fn visit(place: Point) {
+  post_at(place)
+  camera.center_on(place)
+  Window.scroll_into_view("card")
 }
 
 fn record_find(crossing: Crossing) {

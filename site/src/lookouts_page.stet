@@ -2,7 +2,6 @@
 import fields
 import extra/data_table
 import ./globe/atlas
-import ./camera
 import ./globe/census { Census }
 import ./fieldwork
 import ./keeping
@@ -57,11 +56,7 @@ view Comparison(counts: [census.Row]) {
   </data_table.Table>
 }
 
-fn visit(row: Row) {
-  place = keeping.places[row.lookout]
-  fieldwork.post_at(place)
-  camera.center_on(place)
-}
+fn visit(row: Row) { fieldwork.visit(keeping.places[row.lookout]) }
 
 view Unseen(flights: [Size]) {
   if flights.is_empty() {
