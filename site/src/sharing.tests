@@ -303,3 +303,31 @@ test "if the browser won't copy, the link is shown, and is never out of date"
   for key in ["left", "left", "enter"] { tab.press_in(css(".surface"), key) }
   expect tab.count(css("#link")) == 0
 }
+
+test "a place on the date line is kept once, from either side" {
+  set_time_limit(120s)
+  (first, second) = each(("70N180E", "70N180W"), ("70N180W", "70N180E"))
+  tab = open_map("/?planet=2&at={first}")
+  tab.click("Keep")
+  rename_to(tab, "Line")
+  tab.visit("/?planet=2&at={second}")
+  expect card_of(tab) == "Line, 20,226, Remove" and rows_of(tab) == ["Line 20,226 20,226"]
+  tab.visit("/?planet=2&at=70N179.9W")
+  expect card_of(tab) == "Your lookout, 20,226, Keep"
+}
+
+test "each pole is kept once, at any longitude" {
+  set_time_limit(120s)
+  tab = open_map("/?planet=2&at=90N0E")
+  tab.click("Keep")
+  rename_to(tab, "Pole")
+  for at in ["90N90E", "90N37.5W"] {
+    tab.visit("/?planet=2&at={at}")
+    expect card_of(tab) == "Pole, 0, Remove"
+  }
+
+  tab.visit("/?planet=2&at=90S180W")
+  tab.click("Keep")
+  tab.visit("/?planet=2&at=90S0E")
+  expect tab.is_visible("Remove") and rows_of(tab).size == 2
+}
