@@ -32,7 +32,7 @@ pub fn Roster.name_at(self, place: Point) -> Name? {
 
 pub fn Roster.keep(edit self, lookout: Kept) {
   // It's added at the end just if there's room and its place is new. Nothing else changes.
-  spec is_new = every kept in old @lookouts { kept.place != lookout.place }
+  spec is_new = every kept in old @lookouts { not sphere.is_one_place(kept.place, lookout.place) }
   claim if is_new and old @lookouts.size < 12 {
     identical(@lookouts, old @lookouts + [lookout])
   } else {

@@ -36,3 +36,30 @@ test "saved text that has thirteen, or one place twice, isn't read" {
     expect (json.try_decode<Roster>("\{\"lookouts\":{lookouts}}") is not none) == is_read
   }
 }
+
+fn count_kept(links: [Text]) -> Int {
+  var roster = Roster()
+  for at in links {
+    roster.keep(Kept { name: at, place: sphere.from_short_text(at) else panic("it's a place") })
+  }
+
+  roster.lookouts.size
+}
+
+fn degrees(tenths: Int) -> Text { "{tenths / 10}.{tenths % 10}" }
+
+test "however links spell a place it's kept once, and the place next to it is another" {
+  side = each("N", "S")
+  for tenths in 0..900 {
+    latitude = "{degrees(tenths)}{side}"
+    expect count_kept(["{latitude}180E", "{latitude}180W"]) == 1
+    expect count_kept(["{latitude}0E", "{latitude}0W"]) == 1
+    expect count_kept(["180E", "179.9E", "179.9W", "0E"].map(east => latitude + east)) == 4
+  }
+
+  for longitude in List.filled_by(1801, degrees).flat_map(figure => [figure + "E", figure + "W"]) {
+    expect count_kept(["90{side}0E", "90{side}{longitude}"]) == 1
+    expect count_kept(["0N{longitude}", "0S{longitude}"]) == 1
+    expect count_kept(["90N", "89.9N", "89.9S", "90S"].map(north => north + longitude)) == 4
+  }
+}

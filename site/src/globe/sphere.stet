@@ -79,6 +79,15 @@ pub fn spread(count: Int) -> List<Point> {
   })
 }
 
+// Rounding leaves 180°E and 180°W a hair apart, and likewise a pole at two longitudes.
+pub fn is_one_place(a: Point, b: Point) -> Bool { without_dust(a) == without_dust(b) }
+
+fn without_dust(point: Point) -> Point {
+  vectors.vec3(zero_if_tiny(point.x), zero_if_tiny(point.y), point.z)
+}
+
+fn zero_if_tiny(n: F64) -> F64 { if n.abs() < 1e-15 { 0.0 } else { n } }
+
 // Unlike their coordinates, this tells any two points apart.
 pub fn exact_text(point: Point) -> Text {
   // A negative zero prints with no sign, which would turn 180°W into 180°E.
