@@ -44,6 +44,9 @@ A lookout's link gives its place as the card does, so it can be read and typed:
   when it's "Your lookout", or the own name of the great crossing that the lookout stands on.
 - It opens the great crossing whose card shows those coordinates. Failing that, it opens the
   visitor's earliest kept lookout whose card shows them, or else a new lookout just there.
+- 180°E and 180°W are one place, and so is a pole at any longitude. So a link also opens a crossing
+  or a kept lookout whose card shows another form of its coordinates, and that sees the same flocks.
+  But if she has kept the link's very point, other forms are passed over.
 - A link is damaged if it has no planet or no place, or if any part can't be read or is out of range.
 - Long links, which have `lookout=` and the place to its last digit, open as they always have.
 
@@ -120,12 +123,17 @@ adds up to all the planet's hawks. "Only here" is the hawks that no other kept l
   busiest first and with ties in order.
 - Only tested: that the census passes those rows on unchanged.
 
-**Only Keep, Remove and renaming change what she has kept, and no planet has more than 12, or one
-place twice.**
+**Only Keep, Remove and renaming change what she has kept, and no planet has more than 12, and no place
+can be kept twice.**
 
-- Proved (roster): a planet's list never has more than 12, or one place twice. Keeping adds a
-  lookout at the end just if there's room and its place is new. Removing and renaming change only
-  the lookout at that place.
+A list that was saved with a pole or a place on the date line twice keeps both lookouts. Once she
+removes one, its card shows the other.
+
+- Proved (roster): a planet's list never has more than 12, or the very same point twice. Keeping adds
+  a lookout at the end just if there's room and its place is new. Removing and renaming change only
+  the lookout at the point that they're given.
+- Only tested: that every way in which a link can write a place counts as that one place, and that
+  the card finds the lookout that's kept there.
 - Checked by the compiler (package.stet): only the lookout's card may call the code that keeps,
   removes or renames.
 - Only tested: that nothing but the card's buttons changes what's saved, that other planets' lists
@@ -204,8 +212,8 @@ which is tried in windows of some 70 sizes.
 - A hint goes after five seconds, or as soon as she finds a new crossing or changes planet.
 - Only finds and kept lookouts are saved. A reload clears the posted lookout, the dial and her
   titles.
-- Two lookouts are at one place only if they're at exactly the same point, and not just because
-  their cards round to the same coordinates.
+- Two lookouts are at one place only if they're at exactly the same point, however it's written, and
+  not just because their cards round to the same coordinates.
 - A removed lookout's name stays on its card until she posts again, so Keep undoes a slip.
 - A title that she has typed for a poster outlasts a renaming.
 - A lookout's link stays in the address, so a reload or Back opens it again. It's also damaged if

@@ -52,7 +52,7 @@ var last_post: Post? = none
 pub live post: Post? = match @last_post {
   some(last) if last.planet == atlas.seed => Post {
     ..last,
-    name: keeping.kept.name_at(last.place) else last.name,
+    name: keeping.kept.at(last.place)?.name else last.name,
   }
   else => none
 }

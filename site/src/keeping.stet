@@ -17,11 +17,11 @@ pub fn keep(lookout: Kept) {
 }
 
 pub fn remove(place: Point) {
-  planet = atlas.seed
-  @by_planet.change(all => all.get_or_insert(planet, Roster()).remove(place))
+  (planet, lookout) = (atlas.seed, @kept.at(place) else return)
+  @by_planet.change(all => all.get_or_insert(planet, Roster()).remove(lookout.place))
 }
 
 pub fn rename(place: Point, name: Name) {
-  planet = atlas.seed
-  @by_planet.change(all => all.get_or_insert(planet, Roster()).rename(place, name))
+  (planet, lookout) = (atlas.seed, @kept.at(place) else return)
+  @by_planet.change(all => all.get_or_insert(planet, Roster()).rename(lookout.place, name))
 }

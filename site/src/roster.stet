@@ -10,7 +10,8 @@ pub data Kept { name: Name, place: Point }
 pub Kept is Json
 
 // They're in the order that they were kept. The 12 is README.md's, and is written out so that a
-// change to `capacity` is refused.
+// change to `capacity` is refused. Points only have to differ in their digits, since a saved list
+// may have a pole or a place on the date line twice, and still has to be read.
 pub type Roster { pub readonly lookouts: List<Kept> }
   claim @lookouts.size <= 12
   // allow(slow-guard): there are at most 12.
@@ -24,10 +25,14 @@ pub fn Roster.new() -> Roster { Roster { lookouts: [] } }
 
 pub fn Roster.is_full(self) -> Bool { @lookouts.size == capacity }
 
-pub fn Roster.has(self, place: Point) -> Bool { @lookouts.any(kept => kept.place == place) }
+pub fn Roster.has(self, place: Point) -> Bool {
+  @lookouts.any(kept => sphere.is_one_place(kept.place, place))
+}
 
-pub fn Roster.name_at(self, place: Point) -> Name? {
-  @lookouts.first_where(kept => kept.place == place)?.name
+// If a saved list has this place twice, each lookout is found by its very point.
+pub fn Roster.at(self, place: Point) -> Kept? {
+  if @lookouts.first_where(kept => kept.place == place) is some(exact) { return exact }
+  @lookouts.first_where(kept => sphere.is_one_place(kept.place, place))
 }
 
 pub fn Roster.keep(edit self, lookout: Kept) {

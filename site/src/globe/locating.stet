@@ -9,17 +9,18 @@ import ./sphere { Point }
 
 // `named` is the point at the link's very coordinates, and `kept` is in the order kept.
 pub fn locate(world: Planet, named: Point, kept: [Point]) -> Point {
-  // A crossing with those coordinates comes first. Next is the earliest kept lookout that has them
-  // and sees the same flocks, and last is the point itself.
+  // A crossing with those coordinates comes first. Next is the first crossing or kept lookout that
+  // answers to them and sees the same flocks, and last is the point itself.
+  spec known = world.crossings.map(crossing => crossing.shore) + kept
   claim if world.crossings.first_where(other => share_coordinates(other.shore, named)) is some(at) {
     identical(result, at.shore)
-  } else if every place in kept { not stands_for(world, place, named) } {
+  } else if every place in known { not stands_for(world, place, named, kept) } {
     identical(result, named)
   } else {
-    any i in 0..kept.size {
-      identical(result, kept[i])
-        and stands_for(world, kept[i], named)
-        and every earlier in kept[..i] { not stands_for(world, earlier, named) }
+    any i in 0..known.size {
+      identical(result, known[i])
+        and stands_for(world, known[i], named, kept)
+        and every earlier in known[..i] { not stands_for(world, earlier, named, kept) }
     }
   }
 
@@ -28,12 +29,18 @@ pub fn locate(world: Planet, named: Point, kept: [Point]) -> Point {
 
   crossing = world.crossings.first_where(other => share_coordinates(other.shore, named))
   if crossing is some(found) { return found.shore }
-  if not kept.any(place => share_coordinates(place, named)) { return named }
+  places = world.crossings.map(other => other.shore) + kept
+  if not places.any(place => answers_to(place, named, kept)) { return named }
 
   // The link may have been copied from another lookout, whose flocks it has to see.
   flights = at_every_setting(world)
-  own = kept.first_where(
-    place => share_coordinates(place, named) and see_alike(place, named, flights)
+  prove every place in places {
+    stands_for(world, place, named, kept)
+      == (answers_to(place, named, kept) and see_alike(place, named, flights))
+  }
+
+  own = places.first_where(
+    place => answers_to(place, named, kept) and see_alike(place, named, flights)
   )
   own else named
 }
@@ -58,8 +65,10 @@ spec fn opened_by_a_stranger(world: Planet, named: Point) -> Point {
   world.crossings.first_where(other => share_coordinates(other.shore, named))?.shore else named
 }
 
-spec fn stands_for(world: Planet, kept: Point, named: Point) -> Bool {
-  sphere.coordinates(kept) == sphere.coordinates(named) and see_same_flocks(world, kept, named)
+spec fn stands_for(world: Planet, place: Point, named: Point, kept: [Point]) -> Bool {
+  is_same_form = sphere.coordinates(place) == sphere.coordinates(named)
+  is_any_form = sphere.is_one_place(sphere.rounded(place), named)
+  (is_same_form or (is_any_form and not kept.has(named))) and see_same_flocks(world, place, named)
 }
 
 spec fn see_same_flocks(world: Planet, a: Point, b: Point) -> Bool {
@@ -69,6 +78,13 @@ spec fn see_same_flocks(world: Planet, a: Point, b: Point) -> Bool {
 }
 
 fn share_coordinates(a: Point, b: Point) -> Bool { sphere.coordinates(a) == sphere.coordinates(b) }
+
+// A pole or a place on the date line has several coordinates, and answers to them all. But a saved
+// list may have it twice, so once the link's very point is kept, other forms are passed over.
+fn answers_to(place: Point, named: Point, kept: [Point]) -> Bool {
+  share_coordinates(place, named)
+    or (not kept.has(named) and sphere.is_one_place(sphere.rounded(place), named))
+}
 
 // Unlike `==`, this tells 0 from -0.
 fn is_same_point(a: Point, b: Point) -> Bool {

@@ -19,3 +19,23 @@ test "a kept lookout is passed over if it sees other flocks, even at just one se
   expect locate(world, named, [beyond]) == named
   expect locate(world, named, [beyond, alike]) == alike
 }
+
+test "a lookout whose card shows the date line or a pole is opened by every form of that" {
+  (world, beside) = (planet.invent(2), at_degrees(70.0, 179.94))
+  (line, pole) = (at_degrees(70.02, 179.97), at_degrees(89.97, 37.0))
+  for east in [180.0, -180.0] {
+    expect locate(world, at_degrees(70.0, east), [beside, pole, line]) == line
+    expect locate(world, at_degrees(90.0, east), [beside, line, pole]) == pole
+    expect locate(world, at_degrees(-90.0, east), [line, pole]) == at_degrees(-90.0, east)
+  }
+}
+
+test "a great crossing on the date line is opened from either side" {
+  // Their cards say 180.0°E and 180.0°W.
+  (seed, name, north) = each((97, "Kelmere Strait", -12.9), (472, "Yarria Strait", 22.0))
+  world = planet.invent(u32(seed))
+  crossing = world.crossings.first_where(other => other.name == name) else panic("it's there")
+  for east in [180.0, -180.0] {
+    expect locate(world, at_degrees(north, east), []) == crossing.shore
+  }
+}

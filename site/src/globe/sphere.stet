@@ -86,7 +86,9 @@ fn without_dust(point: Point) -> Point {
   vectors.vec3(zero_if_tiny(point.x), zero_if_tiny(point.y), point.z)
 }
 
-fn zero_if_tiny(n: F64) -> F64 { if n.abs() < 1e-15 { 0.0 } else { n } }
+fn zero_if_tiny(n: F64) -> F64 {
+  if n.abs() < 1e-15 { 0.0 } else { n }
+}
 
 // Unlike their coordinates, this tells any two points apart.
 pub fn exact_text(point: Point) -> Text {
@@ -110,6 +112,11 @@ pub fn coordinates(point: Point) -> Text {
 fn degrees_text(angle: F64, positive: Str, negative: Str) -> Text {
   degrees = angle.to_degrees().round_to(1)
   "{degrees.abs().to_fixed(1)}°{if degrees < 0.0 { negative } else { positive }}"
+}
+
+// The point at the very coordinates that a card shows.
+pub fn rounded(point: Point) -> Point {
+  at_degrees(latitude(point).to_degrees().round_to(1), longitude(point).to_degrees().round_to(1))
 }
 
 // The coordinates as a link gives them, such as "36.1N5.4W".
