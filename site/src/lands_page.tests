@@ -1,5 +1,5 @@
 import test_tabs { BrowserTab, css, wait }
-import ./helpers { center_of, click_and_settle, number_in, open_map }
+import ./helpers { center_of, click_and_settle, number_in, open_map, path_of, place_at_center }
 import ./globe/planet
 import ./globe/sphere
 
@@ -33,4 +33,25 @@ test "Equal Earth draws every land at its true size, even one that's cut by the 
     notes = tab.texts(css(".land-label .note"))
     expect notes.size > 5 and notes.all(note => note == "×1.0")
   }
+}
+
+test "a long land is centered on its middle, and drawn near its true size" {
+  set_time_limit(120s)
+  (seed, name, north, east) = each((1269, "Dunvan", 63.3, 64.1), (1051, "Torica", -31.1, 114.0))
+  tab = open_map("/?planet={seed}")
+  tab.click("Lands")
+  click_and_settle(tab, name)
+  expect swelling_of(tab, name) <= 1.2
+  expect sphere.distance_km(place_at_center(tab), sphere.at_degrees(north, east)) < 100.0
+}
+
+test "a land that's near its true size with north up is left that way" {
+  tab = open_map("/?planet=2")
+  tab.click("Lands")
+  click_and_settle(tab, "Kelora")
+  expect sphere.distance_km(place_at_center(tab), sphere.at_degrees(8.5, 59.1)) < 100.0
+  expect swelling_of(tab, "Kelora") == 1.1
+  chosen = path_of(tab, ".ink-land")
+  click_and_settle(tab, "North up")
+  expect path_of(tab, ".ink-land") == chosen
 }
