@@ -38,6 +38,6 @@ pub view LandsPage() {
 
 fn center_on(name: Str) {
   if atlas.world.lands.first_where(land => land.name == name) is some(land) {
-    camera.center_on(land.heart())
+    camera.glide_to(scene.turn_to_show(land))
   }
 }

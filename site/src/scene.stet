@@ -1,7 +1,7 @@
 // What a map is made of: paths, each in one of a few inks.
 import ./globe/flocks { Flock }
 import ./globe/lands { Land }
-import ./lens { Lens }
+import ./lens { Lens, Turn }
 import ./globe/lookout
 import ./globe/migration { Flight, Stream }
 import ./projection { Position }
@@ -117,6 +117,8 @@ pub fn Label.transform(self) -> Text {
 pub fn swelling_of(land: Land, through: Lens) -> F64 {
   through.apparent_km2(land.outline) / land.area_km2
 }
+
+pub fn turn_to_show(land: Land) -> Turn { lens.facing(land.heart()) }
 
 pub fn land_labels(lands: [Land], through: Lens) -> List<Label> {
   lands.filter_map(land => {
