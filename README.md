@@ -22,6 +22,10 @@ pages are experimental, and this one has been tried only in Chromium.
   they all miss.
 - **Copy link** shares a lookout, with its name, its planet, the dial and the projection.
 - Under **Flocks**, compare a flock's route with a beeline, and straighten it out.
+- Under **Lands**, choose one to center the middle of its area, even if that's water. North is up,
+  unless its row would then say more than ×1.2 in Mercator. In that case the land is laid across the
+  map. On planets 0 to 99,999, which are all that New planet gives, just one land still says more:
+  planet 57638's Isdal, at ×1.3.
 - The **dial** sets how much hawks dread water, and every flock chooses its route again.
 - At a lookout, **Make a poster** saves the world centered there, as a PNG or an SVG. Each lookout
   keeps its title until the page is reloaded. Plate carrée and Equal Earth get a landscape sheet.

@@ -12,7 +12,7 @@ fn swelling_of(tab: BrowserTab, name: Str) -> F64 {
 
 test "the polar land is huge on Mercator's map, and shrinks when it's put at the center" {
   lands = planet.invent(3).lands
-  polar = lands.max_by(land => land.heart().z) else panic("there's no land")
+  polar = lands.max_by(land => land.middle().z) else panic("there's no land")
   tab = open_map("/?planet=3")
   tab.click("Lands")
   expect tab.texts(css("tbody td:nth-child(2)"))
@@ -20,7 +20,7 @@ test "the polar land is huge on Mercator's map, and shrinks when it's put at the
   expect swelling_of(tab, polar.name) > 5.0
 
   click_and_settle(tab, polar.name)
-  expect center_of(tab) == sphere.coordinates(polar.heart())
+  expect center_of(tab) == sphere.coordinates(polar.middle())
   expect 1.0 <= swelling_of(tab, polar.name) <= 1.2
 }
 

@@ -1,10 +1,10 @@
 // What a map is made of: paths, each in one of a few inks.
 import ./globe/flocks { Flock }
 import ./globe/lands { Land }
-import ./lens { Lens, Turn }
+import ./lens { Frame, Lens, Turn }
 import ./globe/lookout
 import ./globe/migration { Flight, Stream }
-import ./projection { Position }
+import ./projection { Position, Shape }
 import ./globe/sphere { Point }
 import ./globe/terrain { Terrain }
 
@@ -118,7 +118,21 @@ pub fn swelling_of(land: Land, through: Lens) -> F64 {
   through.apparent_km2(land.outline) / land.area_km2
 }
 
-pub fn turn_to_show(land: Land) -> Turn { lens.facing(land.heart()) }
+// Centers a land with north up, unless its figure in Mercator would then be over ×1.2. In that case
+// it's laid across the map, at whichever tilt swells it least and doesn't put north at the bottom.
+pub fn turn_to_show(land: Land) -> Turn {
+  north_up = lens.facing(land.middle())
+  if swelling_in_mercator(land, north_up).round_to(1) <= 1.2 { return north_up }
+
+  tilts = List.filled_by(36, i => (F64(i) * 5.0 - 90.0).to_radians())
+  turns = tilts.map(tilt => lens.about(lens.front, tilt).times(north_up))
+  turns.min_by(turn => swelling_in_mercator(land, turn)) else panic("there are 36")
+}
+
+// The frame's size makes no difference.
+fn swelling_in_mercator(land: Land, turn: Turn) -> F64 {
+  swelling_of(land, Lens(Shape(:mercator), turn, Frame { width: 1.0, height: 1.0 }))
+}
 
 pub fn land_labels(lands: [Land], through: Lens) -> List<Label> {
   lands.filter_map(land => {

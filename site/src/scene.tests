@@ -39,7 +39,7 @@ test "with a land rolled onto the map's edge, just the ground above sea level is
   click_and_settle(tab, world.lands[1].name)
   for projection in Projection.all {
     click_and_settle(tab, projection.title)
-    through = lens_on(projection, world.lands[1].heart())
+    through = lens_on(projection, world.lands[1].middle())
     expect_land(strokes_of(tab, "land"), through, world.terrain)
     expect_coast(strokes_of(tab, "coast"), through, world.terrain)
   }
@@ -108,12 +108,12 @@ test "four times the hawks make a stream twice as wide" {
 
 test "a land that's cut by the edge has its name where there's room" {
   lands = planet.invent(2).lands
-  through = lens_on(:plate_carree, lands[0].heart() * -1.0)
+  through = lens_on(:plate_carree, lands[0].inland[0] * -1.0)
   expect land_labels(lands, through)[0].position.x.abs() <= 490.0 - 34.0
 }
 
 fn mercator_at(turn: Turn) -> Lens {
-  Lens(Shape(:mercator), turn, lens.Frame { width: 1000.0, height: 720.0 })
+  Lens(Shape(:mercator), turn, Frame { width: 1000.0, height: 720.0 })
 }
 
 // As its row would say it.
@@ -167,4 +167,9 @@ test "so is each of a planet's lands, whose middle is the mean of the points ins
 
     expect_shown_fairly(land, total.normalize_or_zero())
   }
+}
+
+test "the most swollen land that has been found has README.md's figure" {
+  land = planet.invent(57_638).lands[0]
+  expect land.name == "Isdal" and figure_of(land, turn_to_show(land)) == 1.3
 }

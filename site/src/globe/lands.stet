@@ -39,7 +39,14 @@ pub fn find(terrain: Terrain, seed: u32) -> List<Land> {
   lands.sorted_by(land => -land.area_km2)
 }
 
-pub fn Land.heart(self) -> Point { @inland[0] }
+// The middle of the whole land by area, which may be water. By Stokes's theorem, adding up all the
+// points inside an outline comes to adding up its sides' cross products.
+pub fn Land.middle(self) -> Point {
+  var total = Point.zero()
+  for i, corner in @outline { total += corner.cross(@outline[(i + 1) % @outline.size]) }
+
+  total.normalize() else panic("a land has some area")
+}
 
 // Which of the shores is nearest to a point, and how many kilometers away it is.
 pub fn nearest_shore(shores: [Ring], point: Point) -> (Int, F64) {

@@ -15,6 +15,7 @@ test "lands are found largest first, and neither a lake nor an islet is one" {
 
   expect lands.size == 2 and lands[0].name != lands[1].name
   expect (lands[1].area_km2 / (pi * 1500.0 * 1500.0)).is_near(1.0, 0.03)
-  expect sphere.distance_km(lands[1].heart(), small) < 400.0
+  expect sphere.distance_km(lands[1].inland[0], small) < 400.0
+  expect sphere.distance_km(lands[1].middle(), small) < 10.0
   expect lands[0].inland.all(point => sphere.distance_km(point, large) < 3000.0)
 }
