@@ -1,5 +1,7 @@
 import test_tabs { BrowserTab, css, wait }
-import ./helpers { card_of, click_and_settle, keep_crossings, keep_twelve, open_map, rename_to }
+import ./helpers {
+  card_of, click_and_settle, keep_crossings, keep_twelve, open_map, rename_to, rows_of,
+}
 
 with test_tabs
 
@@ -127,4 +129,29 @@ test "a name that she doesn't save goes to no lookout" {
 
     expect tab.count("Name") == 0 and saved(tab) == before
   }
+}
+
+test "a lookout that's removed in one tab keeps its name in another, and Keep brings it back" {
+  set_time_limit(120s)
+  first = open_map("/?planet=2&at=30N122W")
+  first.click("Keep")
+  rename_to(first, "Ridge")
+  second = open_map("/?planet=2")
+  second.click("Lookouts")
+  second.click("Ridge")
+  first.click("Remove")
+  wait(1s)
+  for tab in [first, second] { expect card_of(tab) == "Ridge, 133,886, Keep" }
+
+  second.click("Keep")
+  wait(1s)
+  for tab in [first, second] { expect rows_of(tab) == ["Ridge 133,886 133,886"] }
+
+  rename_to(first, "Spur")
+  first.click("Remove")
+  wait(1s)
+  for tab in [first, second] { expect card_of(tab) == "Spur, 133,886, Keep" }
+
+  first.reload()
+  expect card_of(first) == "Your lookout, 133,886, Keep" and rows_of(first).is_empty()
 }
