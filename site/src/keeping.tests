@@ -1,3 +1,4 @@
+import random
 import test_tabs { BrowserTab, css, wait }
 import ./helpers {
   card_of, click_and_settle, keep_crossings, keep_twelve, open_map, rename_to, rows_of,
@@ -154,4 +155,54 @@ test "a lookout that's removed in one tab keeps its name in another, and Keep br
 
   first.reload()
   expect card_of(first) == "Your lookout, 133,886, Keep" and rows_of(first).is_empty()
+}
+
+type Step = keep_or_remove | rename | post_again | leave_the_planet
+
+// "Your lookout" is a name that she can give, like any other.
+const names: List<wording.Name> = ["Ridge", "Spur", "Your lookout"]
+
+test "whatever two tabs do to a lookout, each card has the latest name since it was posted" {
+  set_time_limit(240s)
+  tabs = [open_map(), open_map()]
+  for tab in tabs {
+    tab.click("Pause")
+    tab.press_in(css(".surface"), "enter")
+  }
+
+  var rng = random.new(u32(each(1, 2, 3)))
+  var kept_as: Text? = none, held = List<Text?>.filled(2, none), is_away = [false, false]
+  for _ in 0..40 {
+    i = rng.below(2)
+    tab = tabs[i]
+    tab.show()
+    tabs[1 - i].hide()
+    if is_away[i] { tab.back() }
+    is_away[i] = false
+    expect card_of(tab)
+      == "{held[i] else "Your lookout"}, 0, {if kept_as is none { "Keep" } else { "Remove" }}"
+
+    match Step.all[rng.below(6) % 4] {
+      :keep_or_remove => {
+        tab.click(css(".keep"))
+        kept_as = if kept_as is none { held[i] else "0.0°N 0.0°E" } else { none }
+      }
+      :rename => if kept_as is not none {
+        name = names[rng.below(3)]
+        rename_to(tab, name)
+        kept_as = name
+      }
+      :post_again => {
+        tab.press_in(css(".surface"), "enter")
+        held[i] = none
+      }
+      :leave_the_planet => {
+        tab.click("New planet")
+        is_away[i] = true
+      }
+    }
+
+    wait(1s)
+    if kept_as is not none { held.fill(kept_as) }
+  }
 }
