@@ -218,7 +218,8 @@ which is tried in windows of some 70 sizes.
   titles.
 - Two lookouts are at one place only if they're at exactly the same point, however it's written, and
   not just because their cards round to the same coordinates.
-- A removed lookout's name stays on its card until she posts again, so Keep undoes a slip.
+- Whichever tab removes a lookout, its latest name stays on each tab's card until she posts again
+  there, so Keep in any of them undoes a slip.
 - A title that she has typed for a poster outlasts a renaming.
 - A lookout's link stays in the address, so a reload or Back opens it again. It's also damaged if
   its name is blank or too long, if it's a long link that has only some of its parts, or if `at` has

@@ -1,5 +1,6 @@
 // What the viewer has done on this planet: where her lookout is, which crossings she has found, and
 // which flock she's following.
+import browser
 import json { Json }
 import storage
 import widgets/toasts
@@ -40,22 +41,43 @@ task drop_hint_on_leaving {
   show_hint.stop()
 }
 
-pub data Post { planet: u32, name: Name, place: Point }
+pub data Post { planet: u32, name: Name, place: Point, was_kept: Bool = false }
 
 pub fn Post.to_keep(self) -> Kept {
-  Kept { name: if @name == unnamed { sphere.coordinates(@place) } else { @name }, place: @place }
+  has_name = @was_kept or @name != unnamed
+  Kept { name: if has_name { @name } else { sphere.coordinates(@place) }, place: @place }
 }
+
+fn Post.under_name_of(self, kept: Kept) -> Post { Post { ..self, name: kept.name, was_kept: true } }
 
 var last_post: Post? = none
 
-// A lookout stays behind on its own planet. One that's kept has her name, however she came to it.
-pub live post: Post? = match @last_post {
-  some(last) if last.planet == atlas.seed => Post {
-    ..last,
-    name: keeping.kept.at(last.place)?.name else last.name,
+// A lookout that's kept has her name, however she came to it.
+live named_post: Post? = match @last_post {
+  some(last) if keeping.kept_on(last.planet).at(last.place) is some(kept) => {
+    last.under_name_of(kept)
   }
-  else => none
+  else => @last_post
 }
+
+// Her name stays on the card whichever tab removes the lookout, so that Keep undoes a slip.
+task hold_name {
+  restart on @named_post
+
+  @last_post = @named_post
+}
+
+// A tab that was frozen wakes up to the newest list, so it never sees a name that was given and
+// removed meanwhile. The browser still tells it of each save.
+task hold_missed_name {
+  window.on_storage(event => {
+    last = @last_post else return
+    @last_post = last.under_name_of(keeping.removed_by(event, last.planet, last.place) else return)
+  })
+}
+
+// A lookout stays behind on its own planet.
+pub live post: Post? = if @named_post?.planet == atlas.seed { @named_post } else { none }
 
 pub live tally = match @post {
   some(here) => lookout.tally(here.place, atlas.flights)
@@ -102,9 +124,6 @@ fn record_find(crossing: Crossing) {
   ending = if is_last { ", and that’s every crossing on {atlas.world.name}!" } else { "." }
   toasts.show("You found {crossing.name}{ending}", kind: :success)
 }
-
-// Lets the posted lookout go on under her name for it, even once it's no longer kept.
-pub fn hold_name() { @last_post = @post }
 
 pub fn leave_post() { @last_post = none }
 

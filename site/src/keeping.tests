@@ -157,6 +157,16 @@ test "a lookout that's removed in one tab keeps its name in another, and Keep br
   expect card_of(first) == "Your lookout, 133,886, Keep" and rows_of(first).is_empty()
 }
 
+test "a tab that missed a renaming still has that name once the lookout is removed" {
+  set_time_limit(120s)
+  tab = open_map("/?planet=2&at=30N122W&name=Ridge")
+  tab.click("Keep")
+  tab.store(:local, "lookouts", saved(tab)?.replace("Ridge", "Spur"), is_heard: false)
+  expect card_of(tab) == "Ridge, 133,886, Remove"
+  tab.store(:local, "lookouts", `[[2,{"lookouts":[]}]]`)
+  expect card_of(tab) == "Spur, 133,886, Keep"
+}
+
 type Step = keep_or_remove | rename | post_again | leave_the_planet
 
 // "Your lookout" is a name that she can give, like any other.

@@ -152,13 +152,7 @@ view KeepButton(post: Post) {
     @was_refused = not @is_kept
   }
 
-  // Her name stays on the card, so that Keep undoes a slip.
-  fn remove() {
-    fieldwork.hold_name()
-    keeping.remove(post.place)
-  }
-
-  <button class="keep" on.click={if @is_kept { remove() } else { keep() }}>
+  <button class="keep" on.click={if @is_kept { keeping.remove(post.place) } else { keep() }}>
     if @is_kept { <Icon name={icons.pin_off}/>"Remove" } else { <Icon name={icons.pin}/>"Keep" }
   </button>
   if @was_refused and keeping.kept.is_full() and not @is_kept {
