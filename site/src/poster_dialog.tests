@@ -1,8 +1,8 @@
-import test_tabs { BrowserTab, becomes_true, css, wait }
+import test_tabs { BrowserTab, becomes_true, css, role, wait }
 import vectors
 import ./helpers {
-  click_and_settle, is_within, keep_crossings, number_in, open_map, path_of, rename_to, strokes_in,
-  strokes_of, window_sizes,
+  click_and_settle, is_within, keep_crossings, number_in, open_map, path_of, rename_to, rows_of,
+  strokes_in, strokes_of, window_sizes,
 }
 import ./lens { Frame, Lens }
 import ./globe/lookout
@@ -395,5 +395,35 @@ test "either sheet has room for all 24 flocks, between the count and the small p
     expect words.text.starts_with(flight.flock.name)
       and lines[0].y + 20 < words.y < lines[25].y - 20
     expect words.x.abs() + 112 <= sheet.paper.width / 2 - 24
+  }
+}
+
+// Gives the title that the poster had.
+fn retitle(tab: BrowserTab, title: Str) -> Text {
+  tab.click("Make a poster")
+  before = tab.value("Title")
+  tab.type("Title", title)
+  tab.click("Close")
+  before
+}
+
+test "two lookouts whose cards show the same coordinates have their own titles" {
+  set_time_limit(120s)
+  edge = "-0.5274356949637165_-0.8488783005123139_-0.03488866001248847"
+  tab = open_map("/?planet=2&lookout={edge}&name=Edge&dial=10&projection=mercator")
+  tab.click("Keep")
+  tab.visit("/?planet=2&at=2.0S121.9W")
+  tab.click("Keep")
+  rename_to(tab, "Shore")
+  expect rows_of(tab) == ["Edge 133,886 133,886", "Shore 0 0"]
+  for (name, was, title) in [
+    ("Edge", "Edge", "First"),
+    ("Shore", "Shore", "Second"),
+    ("Edge", "First", "First"),
+    ("Shore", "Second", "Second"),
+  ] {
+    tab.click(role(:button, name))
+    expect tab.texts(css("#card hgroup")) == ["{name} 2.0°S 121.9°W"]
+    expect retitle(tab, title) == was
   }
 }
