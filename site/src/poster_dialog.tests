@@ -1,14 +1,16 @@
+import json
 import test_tabs { BrowserTab, becomes_true, css, role, wait }
 import vectors
 import ./helpers {
   click_and_settle, is_within, keep_crossings, number_in, open_map, path_of, rename_to, rows_of,
-  strokes_in, strokes_of, window_sizes,
+  store_lookouts, strokes_in, strokes_of, window_sizes,
 }
 import ./lens { Frame, Lens }
 import ./globe/lookout
 import ./globe/planet
 import ./projection { Position, Shape }
 import ./readback { expect_inked, expect_land, expect_sight, expect_streams }
+import ./roster { Kept }
 
 with test_tabs
 
@@ -426,4 +428,37 @@ test "two lookouts whose cards show the same coordinates have their own titles" 
     expect tab.texts(css("#card hgroup")) == ["{name} 2.0°S 121.9°W"]
     expect retitle(tab, title) == was
   }
+}
+
+test "however close two kept lookouts are, each keeps its own title" {
+  set_time_limit(240s)
+
+  // They're from a rounding error to a few kilometers apart, and the last two are one place that a
+  // saved list has twice. They all have one name.
+  apart = [0.0, 1e-13, 1e-9, 1e-5, 0.04].map(aside => sphere.at_degrees(-40.0, 10.0 + aside))
+  places = apart.list() + [sphere.at_degrees(-70.0, 180.0), sphere.at_degrees(-70.0, -180.0)]
+  lookouts = json.encode(places.map(place => Kept { name: "Mine", place }))
+  tab = open_map()
+  tab.click("Pause")
+  tab.store(:local, "lookouts", "[[2,\{\"lookouts\":{lookouts}}]]")
+  expect rows_of(tab) == List.filled(places.size, Text("Mine 0 0"))
+  for is_first_round in [true, false] {
+    for row in 1..=places.size {
+      tab.click(css("tbody tr:nth-child({row}) button"))
+      expect retitle(tab, "No. {row}") == if is_first_round { "Mine" } else { "No. {row}" }
+    }
+  }
+}
+
+test "one place has one title, however it's written and whether or not it's kept" {
+  set_time_limit(120s)
+  (at, north, east) = each(("70N180W", 70.0, 180.0), ("90N37.5W", 90.0, 0.0))
+  tab = open_map("/?planet=2&at={at}")
+  expect retitle(tab, "First") == "Your lookout"
+  store_lookouts(tab, [sphere.at_degrees(north, east)])
+  tab.click("Lookouts")
+  tab.click("Mine")
+  expect retitle(tab, "Second") == "First"
+  tab.click("Remove")
+  expect retitle(tab, "Third") == "Second"
 }
