@@ -5,24 +5,45 @@ import widgets/dialog
 import widgets/toasts
 import ./globe/atlas
 import ./fieldwork { Post }
+import ./keeping
 import ./picture { Layers }
 import ./poster { Design, Poster }
 import ./poster_files
 import ./projection { Projection }
-import ./globe/sphere
+import ./globe/sphere { Point }
 import ./wording
 
-// What she has typed at each lookout, by its planet and coordinates. This and her projection
-// outlast the dialog, which has to be closed to reach the dial.
-var drafts = Map<(u32, Text), Text>()
+data Draft { planet: u32, place: Point, text: Text }
+
+// What she has typed at each lookout. This and her projection outlast the dialog, which has to be
+// closed to reach the dial.
+var drafts = List<Draft>()
+
+// A draft that was typed at another form of the place will do, unless that's another kept lookout.
+fn find_draft(post: Post) -> Size? {
+  exact = @drafts.find_where(draft => draft.planet == post.planet and draft.place == post.place)
+  if exact is not none { return exact }
+
+  @drafts.find_where(draft => {
+    draft.planet == post.planet
+      and sphere.is_one_place(draft.place, post.place)
+      and keeping.kept.at(draft.place) == keeping.kept.at(post.place)
+  })
+}
+
+fn save_draft(post: Post, text: Str) {
+  match find_draft(post) {
+    some(at) => @drafts[at].text = text
+    none => @drafts.push(Draft { planet: post.planet, place: post.place, text })
+  }
+}
 
 // On this projection, whatever flies straight at the lookout is drawn straight.
 var chosen = Projection.azimuthal
 
 pub view PosterDialog(post: Post, on.close) {
   var title_ems = 0.0
-  live address = (post.planet, sphere.coordinates(post.place))
-  live draft = @drafts.get(@address) else post.name
+  live draft: Text = if find_draft(post) is some(at) { @drafts[at].text } else { post.name }
   live title: Text = if @draft.is_blank() { post.name } else { wording.tidy(@draft) }
   live design = Design {
     title: @title,
@@ -52,7 +73,7 @@ pub view PosterDialog(post: Post, on.close) {
           maxlength={wording.longest}
           placeholder={post.name}
           value={@draft}
-          on.input={@drafts[@address] = value}
+          on.input={save_draft(post, value)}
         />
       </label>
       <label>
