@@ -127,17 +127,17 @@ adds up to all the planet's hawks. "Only here" is the hawks that no other kept l
   busiest first and with ties in order.
 - Only tested: that the census passes those rows on unchanged.
 
-**Only Keep, Remove and renaming change what she has kept, and no planet has more than 12, and no place
-can be kept twice.**
+**Only Keep, Remove and renaming change what she has kept, no planet has more than 12, and no
+place can be kept twice.**
 
 A list that was saved with a pole or a place on the date line twice keeps both lookouts. Once she
 removes one, its card shows the other.
 
-- Proved (roster): a planet's list never has more than 12, or the very same point twice. Keeping adds
-  a lookout at the end just if there's room and its place is new. Removing and renaming change only
-  the lookout at the point that they're given.
-- Only tested: that every way in which a link can write a place counts as that one place, and that
-  the card finds the lookout that's kept there.
+- Proved (roster): a planet's list never has more than 12, or the very same point twice. Keeping
+  adds a lookout at the end just if there's room and its place is new. Removing and renaming change
+  only the lookout at the point that they're given.
+- Only tested: that every way in which a link can write a place counts as that one place, that other
+  places don't, and that the card finds the lookout that's kept there.
 - Checked by the compiler (package.stet): only the lookout's card may call the code that keeps,
   removes or renames.
 - Only tested: that nothing but the card's buttons changes what's saved, that other planets' lists
@@ -150,7 +150,7 @@ Coordinates that are typed from a card or a poster are rounded, and can see othe
 
 - Proved (locating), for short links alone: a place gets one just if it would show the same flocks
   at all 20 settings, whatever the visitor has kept. It opens a crossing, a kept lookout or a new one
-  as "Links" says.
+  as "Links" says. Which coordinates are forms of one place is only tested.
 - Only tested: rows, pins and long links, and writing and reading any link's text. Two places that
   are a rounding error apart, on either side of the edge of sight, are reopened from a row, a pin and
   a link at all 20 settings.
