@@ -1,5 +1,5 @@
 import test_tabs { css, open_blank_tab, wait }
-import ./helpers { click_and_settle, open_map }
+import ./helpers { click_and_settle, load_map, open_map }
 import ./globe/samples { crossings_of_planet_2 }
 
 // The page runs as JavaScript, and planet.tests doesn't.
@@ -10,8 +10,7 @@ test "the page gives the same crossings, and knows the finds that were saved ear
   finds = names.map(name => "\{\"planet\":2,\"crossing\":\"{name}\"}")
   tab = open_blank_tab()
   tab.store(:local, "finds", "[{finds.join(",")}]")
-  tab.visit("/?planet=2")
-  tab.set_frame_rate(4)
+  load_map(tab, "/?planet=2")
   expect tab.is_visible("Norava") and tab.is_visible("7 of 7")
 
   for i, name in names {
@@ -33,7 +32,7 @@ test "a saved find opens by its name, and is ignored if its planet has no such n
     "finds",
     `[{"planet":845,"crossing":"Falene Narrows"},{"planet":82,"crossing":"Yarava Narrows"}]`,
   )
-  tab.visit("/?planet=845")
+  load_map(tab, "/?planet=845")
   expect tab.is_visible("1 of 7") and tab.texts(css(".found button")) == ["Falene Narrows"]
   tab.visit("/?planet=82")
   expect tab.is_visible("0 of 7") and tab.count(css(".pin")) == 0

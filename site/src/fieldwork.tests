@@ -1,8 +1,8 @@
 import test_tabs { BrowserTab, css, wait }
 import vectors
 import ./helpers {
-  card_of, center_of, click_and_settle, click_at, keep_crossings, lens_on, number_in, open_map,
-  point_at, rename_to, rows_of, store_lookouts, touch_at,
+  card_of, center_of, click_and_settle, click_at, find_by_hint, keep_crossings, kept_at, lens_on,
+  number_in, open_map, point_at, rename_to, rows_of, store_lookouts, touch_at,
 }
 import ./globe/migration { Flight }
 import ./globe/planet
@@ -38,7 +38,7 @@ test "a click beside a strait finds it, and its count is its flocks in every pro
   set_time_limit(120s)
   world = planet.invent(2)
   crossing = world.crossings[2]
-  position = lens_on(:mercator, lens.front).position_of(crossing.shore) else panic("it's in view")
+  position = lens_on(:mercator).position_of(crossing.shore) else panic("it's in view")
   tab = open_map()
   click_at(tab, position + vectors.vec2(4.0, 0.0))
   expect tab.is_visible("You found {crossing.name}.") and tab.is_visible("1 of 7")
@@ -56,8 +56,7 @@ test "a click beside a strait finds it, and its count is its flocks in every pro
 }
 
 fn opening_position(north: F64, east: F64) -> Position {
-  lens_on(:mercator, lens.front).position_of(sphere.at_degrees(north, east))
-    else panic("it's in view")
+  lens_on(:mercator).position_of(sphere.at_degrees(north, east)) else panic("it's in view")
 }
 
 test "on planet 845, a click on the bay finds nothing, and one on the strait finds it" {
@@ -90,7 +89,7 @@ test "a click 8 pixels from a strait finds it and one 30 away doesn't, however f
 test "in every projection, a click reaches 12 units from any crossing's water, and no farther" {
   set_time_limit(120s)
   projection = each(Projection.all)
-  through = lens_on(projection, lens.front)
+  through = lens_on(projection)
   tab = open_map()
   tab.click("Pause")
   click_and_settle(tab, projection.title)
@@ -133,11 +132,6 @@ test "neither a drag nor a double click posts a lookout" {
   expect center_of(tab) == "72.7°S 17.3°E" and tab.is_visible("Where do the hawks cross?")
 }
 
-fn find_by_hint(tab: BrowserTab, number: Int) {
-  click_and_settle(tab, "Hint for crossing {number}")
-  tab.press("enter")
-}
-
 fn double_click_at(tab: BrowserTab, position: Position) {
   point_at(tab, position)
   tab.double_click(css(".surface"))
@@ -176,7 +170,8 @@ test "whatever she was doing, a double click or tap anywhere only centers that p
   var center = lens.front
   for i, (north, east) in [(-21.6, -83.1), (23.0, -120.0), (-15.8, -113.0), (35.0, -110.0)] {
     place = sphere.at_degrees(north, east)
-    position = lens_on(:mercator, center).position_of(place) else panic("it's in view")
+    position =
+      lens_on(:mercator, turn: lens.facing(center)).position_of(place) else panic("it's in view")
     for _ in 0..2 {
       if i % 2 == 0 { click_at(tab, position) } else { touch_at(tab, position) }
     }
@@ -312,7 +307,7 @@ test "a click on a kept crossing's pin or its water opens it under her name" {
   rename_to(tab, "Home")
   for place in [crossing.shore, crossing.far_shore] {
     tab.reload()
-    click_at(tab, lens_on(:mercator, lens.front).position_of(place) else panic("it's in view"))
+    click_at(tab, lens_on(:mercator).position_of(place) else panic("it's in view"))
     expect card_of(tab) == "Home, 133,886, Remove"
   }
 }
@@ -320,7 +315,7 @@ test "a click on a kept crossing's pin or its water opens it under her name" {
 test "a double click beside a pin only centers the place under the pointer" {
   set_time_limit(120s)
   tab = open_map()
-  store_lookouts(tab, [sphere.at_degrees(-20.0, -83.0)])
+  store_lookouts(tab, kept_at([sphere.at_degrees(-20.0, -83.0)]))
   double_click_at(tab, opening_position(-21.6, -83.1))
   expect center_of(tab) == "21.6°S 83.1°W" and tab.is_visible("Where do the hawks cross?")
   tab.press_in(css(".surface"), "enter")

@@ -1,5 +1,5 @@
 import test_tabs { BrowserTab, css }
-import ./helpers { click_and_settle, lens_on, number_in, open_map, strokes_of }
+import ./helpers { click_and_settle, find_by_hint, lens_on, number_in, open_map, strokes_of }
 import ./globe/planet
 import ./globe/sphere
 
@@ -66,7 +66,7 @@ fn stretch_of(tab: BrowserTab) -> F64 {
   }
 
   true_km = number_in(tab.texts(css(".journey span"))[0].cut(' ').0)
-  length / lens_on(:mercator, sphere.north_pole).scale * sphere.radius_km / true_km
+  length / lens_on(:mercator).scale * sphere.radius_km / true_km
 }
 
 test "straightening turns a route that's cut and stretched into one piece near its true length" {
@@ -87,8 +87,7 @@ test "straightening turns a route that's cut and stretched into one piece near i
 test "a flock can be followed from a lookout, which is still there afterward" {
   set_time_limit(120s)
   tab = open_map()
-  click_and_settle(tab, "Hint for crossing 1")
-  tab.press("enter")
+  find_by_hint(tab, 1)
   lookout_name = tab.texts(css("#card h3"))
   tab.click(css("summary"))
   flock_name = tab.texts(css(".sum .name"))[0]

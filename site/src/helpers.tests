@@ -1,18 +1,25 @@
 // What the page's tests share.
 import json
-import test_tabs { BoundingBox, BrowserTab, css, open_blank_tab, open_tab, role, wait }
+import test_tabs { BoundingBox, BrowserTab, css, open_blank_tab, role, wait }
 import vectors
-import ./lens { Frame, Lens }
+import ./lens { Frame, Lens, Turn }
 import ./projection { Position, Projection, Shape }
-import ./roster { Kept, Roster }
+import ./roster { Kept }
 import ./globe/sphere { Point }
 import ./wording { Name }
 
-// Every frame redraws the whole map, so the tests ask for few of them.
 pub fn open_map(address: Str = "/", browser: Str = "tab") -> BrowserTab {
-  tab = open_tab(address, browser: browser)
-  tab.set_frame_rate(4)
+  tab = open_blank_tab(browser: browser)
+  load_map(tab, address)
   tab
+}
+
+// For a blank tab that a test has set up first.
+pub fn load_map(tab: BrowserTab, address: Str) {
+  tab.visit(address)
+
+  // Every frame redraws the whole map, so the tests ask for few of them.
+  tab.set_frame_rate(4)
 }
 
 pub type Pointer = mouse | finger
@@ -22,8 +29,7 @@ pub fn open_with(pointer: Pointer, width: Int, height: Int) -> BrowserTab {
   tab = open_blank_tab()
   if pointer == :finger { tab.add_touch_screen() }
   tab.resize(width, height)
-  tab.visit("/?planet=2")
-  tab.set_frame_rate(4)
+  load_map(tab, "/?planet=2")
   tab
 }
 
@@ -72,7 +78,7 @@ pub fn place_at_center(tab: BrowserTab) -> Point {
   sphere.from_short_text(center_of(tab).replace("°", "").replace(" ", "")) else panic("no center")
 }
 
-// The map's pixel for a position in the picture, whose frame is 1000 by 720.
+// The map's pixel for a position in the usual frame.
 fn pixel_at(tab: BrowserTab, position: Position) -> Position {
   box = tab.bounding_box(css(".surface"))
   vectors.vec2(box.width, box.height) / 2.0 + position * min(box.width / 1000.0, box.height / 720.0)
@@ -104,9 +110,12 @@ pub fn strokes_of(tab: BrowserTab, ink: Str) -> List<List<Position>> {
   paths.flat_map(path => strokes_in(path))
 }
 
-// The lens that the page starts with, or has once it has been centered on a place.
-pub fn lens_on(projection: Projection, center: Point) -> Lens {
-  Lens(Shape(projection), lens.facing(center), Frame { width: 1000.0, height: 720.0 })
+// The picture's frame in a window of the tests' usual size.
+pub const usual_frame = Frame { width: 1000.0, height: 720.0 }
+
+// The page's lens in that window. It starts with no turn and no zoom.
+pub fn lens_on(projection: Projection, turn: Turn = Turn.identity(), zoom: F64 = 1.0) -> Lens {
+  Lens(Shape(projection), turn, usual_frame, zoom: zoom)
 }
 
 // The lookout's name, its count, and whether its card offers Keep or Remove.
@@ -114,10 +123,15 @@ pub fn card_of(tab: BrowserTab) -> Text {
   tab.texts(css(".lookout :is(h3, .count strong, .keep)")).join(", ")
 }
 
+// Posts the lookout at a great crossing, and leaves the map centered there.
+pub fn find_by_hint(tab: BrowserTab, number: Int) {
+  click_and_settle(tab, "Hint for crossing {number}")
+  tab.press("enter")
+}
+
 pub fn keep_crossings(tab: BrowserTab, numbers: [Int]) {
   for number in numbers {
-    click_and_settle(tab, "Hint for crossing {number}")
-    tab.press("enter")
+    find_by_hint(tab, number)
     tab.click("Keep")
   }
 }
@@ -143,9 +157,13 @@ pub fn rows_of(tab: BrowserTab) -> List<Text> {
   tab.texts(css("tbody tr"))
 }
 
-// Saves lookouts on planet 2, as another tab would.
-pub fn store_lookouts(tab: BrowserTab, places: [Point], name: Name = "Mine") {
-  var kept = Roster()
-  for place in places { kept.keep(Kept { name, place }) }
-  tab.store(:local, "lookouts", "[[2,{json.encode(kept)}]]")
+// Saves a list on planet 2, as another tab would. Each lookout is given as its saved text, and
+// nothing stops the list from having one place twice.
+pub fn store_lookouts(tab: BrowserTab, lookouts: [Text]) {
+  tab.store(:local, "lookouts", "[[2,\{\"lookouts\":[{lookouts.join(",")}]}]]")
+}
+
+// The saved text of a lookout at each place.
+pub fn kept_at(places: [Point], name: Name = "Mine") -> List<Text> {
+  places.map(place => json.encode(Kept { name, place }))
 }

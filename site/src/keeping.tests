@@ -1,7 +1,7 @@
 import random
 import test_tabs { BrowserTab, css, wait }
 import ./helpers {
-  card_of, click_and_settle, keep_crossings, keep_twelve, open_map, rename_to, rows_of,
+  card_of, find_by_hint, keep_crossings, keep_twelve, open_map, rename_to, rows_of,
 }
 
 with test_tabs
@@ -74,8 +74,7 @@ test "a tab that hasn't heard of another's twelve neither loses them nor adds a 
   set_time_limit(120s)
   (other, tab) = (open_map(browser: "other"), open_map())
   keep_twelve(other)
-  click_and_settle(tab, "Hint for crossing 1")
-  tab.press("enter")
+  find_by_hint(tab, 1)
   tab.store(:local, "lookouts", saved(other), is_heard: false)
   tab.click("Keep")
   expect tab.is_visible(refusal) and saved(tab) == saved(other)

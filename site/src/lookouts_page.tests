@@ -1,7 +1,7 @@
 import test_tabs { BrowserTab, css, wait }
 import ./helpers {
-  card_of, center_of, click_and_settle, keep_crossings, number_in, open_map, rename_to, rows_of,
-  store_lookouts,
+  card_of, center_of, click_and_settle, find_by_hint, keep_crossings, kept_at, number_in, open_map,
+  rename_to, rows_of, store_lookouts,
 }
 import ./globe/planet
 import ./globe/sphere
@@ -36,8 +36,7 @@ test "three crossings are compared, and one that's only posted plays no part" {
 
   before = tab.texts(css(".leaf"))
   tab.click("Crossings")
-  click_and_settle(tab, "Hint for crossing 5")
-  tab.press("enter")
+  find_by_hint(tab, 5)
   tab.click("Lookouts")
   expect card_of(tab) == "Halosk Strait, 79,442, Keep" and tab.texts(css(".leaf")) == before
 }
@@ -107,7 +106,7 @@ test "she's congratulated just while no flock is unseen" {
 
   tab = open_map()
   tab.click("Lookouts")
-  store_lookouts(tab, places)
+  store_lookouts(tab, kept_at(places))
   praise = "Well done! Every flock on Norava is in sight."
   expect census_of(tab) == "Together they see 361,939 of 361,939 hawks, in 24 of 24 flocks."
   expect tab.is_visible(praise) and tab.count(css(".unseen")) == 0

@@ -1,5 +1,5 @@
 import test_tabs { css, open_blank_tab, wait }
-import ./helpers { center_of, click_and_settle, open_map, path_of, point_at, strokes_in }
+import ./helpers { center_of, click_and_settle, load_map, open_map, path_of, point_at, strokes_in }
 
 with test_tabs
 
@@ -68,8 +68,7 @@ test "scrolling up zooms in, and scrolling down zooms out again" {
 test "for someone who prefers less motion, the map jumps and the birds stay still" {
   tab = open_blank_tab()
   tab.set_reduced_motion(true)
-  tab.visit("/?planet=2")
-  tab.set_frame_rate(4)
+  load_map(tab, "/?planet=2")
   tab.click("Hint for crossing 1")
   wait(500ms)
   expect center_of(tab) == "23.0°N 117.7°W" and tab.is_visible("Fly")

@@ -1,5 +1,5 @@
 import test_tabs { BrowserTab, css, open_blank_tab, wait }
-import ./helpers { card_of, click_and_settle, open_map, store_lookouts }
+import ./helpers { card_of, find_by_hint, kept_at, load_map, open_map, store_lookouts }
 import ./globe/sphere
 
 with test_tabs
@@ -27,8 +27,7 @@ test "whatever Tab or Shift+Tab comes to in the notebook can be seen" {
   set_time_limit(240s)
   tab = open_map()
   tab.click("Pause")
-  click_and_settle(tab, "Hint for crossing 1")
-  tab.press("enter")
+  find_by_hint(tab, 1)
   tab.click("Keep")
   tab.click(css("summary"))
   wait(10s)
@@ -52,9 +51,8 @@ test "twelve lookouts with the widest names fit a phone, where a tap on a row po
   name = "W".repeat(40)
   tab = open_blank_tab()
   tab.add_touch_screen()
-  store_lookouts(tab, sphere.spread(12), name: name)
-  tab.visit("/")
-  tab.set_frame_rate(4)
+  store_lookouts(tab, kept_at(sphere.spread(12), name: name))
+  load_map(tab, "/")
   tab.tap("Lookouts")
   for (width, height) in [(320, 568), (390, 800), (568, 320)] {
     tab.resize(width, height)

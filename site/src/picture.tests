@@ -1,13 +1,13 @@
 import test_tabs { BrowserTab, css }
 import vectors
 import ./helpers {
-  click_and_settle, keep_crossings, lens_on, number_in, open_map, position_in, rename_to,
-  store_lookouts, strokes_of,
+  click_and_settle, find_by_hint, keep_crossings, kept_at, lens_on, number_in, open_map,
+  position_in, rename_to, store_lookouts, strokes_of,
 }
 import ./globe/migration
-import ./lens { Frame, Lens }
+import ./lens { Lens }
 import ./globe/planet
-import ./projection { Position, Projection, Shape }
+import ./projection { Position, Projection }
 import ./readback { expect_inked, expect_land, expect_sight, expect_streams }
 
 with test_tabs
@@ -30,17 +30,14 @@ test "each pin is on its crossing, and the flag and a circle of 300 km are on th
   set_time_limit(120s)
   crossings = planet.invent(2).crossings
   tab = open_map("/?planet=2")
-  for number in [7, 2, 5, 3] {
-    click_and_settle(tab, "Hint for crossing {number}")
-    tab.press("enter")
-  }
+  for number in [7, 2, 5, 3] { find_by_hint(tab, number) }
 
   // The lookout is at the third crossing, and the map is centered somewhere else.
   click_and_settle(tab, "Hint for crossing 1")
   expect tab.texts(css(".pin")) == ["2", "5", "7"]
   for projection in Projection.all {
     click_and_settle(tab, projection.title)
-    through = lens_on(projection, crossings[0].shore)
+    through = lens_on(projection, turn: lens.facing(crossings[0].shore))
     expect_markers(tab, "pin", [1, 4, 6].map(i => crossings[i].shore), through)
     expect_markers(tab, "flag", [crossings[2].shore], through)
     if projection != :globe {
@@ -54,11 +51,11 @@ test "each kept lookout has its own kind of pin, which is in the key and stays o
   set_time_limit(120s)
   places = sphere.spread(12)
   tab = open_map()
-  store_lookouts(tab, places)
+  store_lookouts(tab, kept_at(places))
   expect tab.is_visible("Kept lookout") and tab.count(css(".pin")) == 0
   for projection in Projection.all {
     click_and_settle(tab, projection.title)
-    expect_markers(tab, "kept", places, lens_on(projection, lens.front))
+    expect_markers(tab, "kept", places, lens_on(projection))
   }
 
   tab.visit("/?planet=7")
@@ -85,7 +82,7 @@ test "each land's name is written on that land, with how swollen it is" {
   rows = cells.chunks(3).map(row => row[..].map(cell => Text(cell)))
   for i, land in world.lands {
     position = position_of(tab, ":nth-child({i + 1} of .land-label)")
-    place = lens_on(:mercator, lens.front).place_at(position) else panic("that's off the map")
+    place = lens_on(:mercator).place_at(position) else panic("that's off the map")
     expect land.inland.any(point => sphere.distance_km(point, place) < 5.0)
 
     // Mercator's map never shrinks a land, and the notebook gives the same figure.
@@ -106,14 +103,12 @@ test "rolling, zooming and changing the projection leave every route where it wa
   flights = world.flights(water_cost)
   tab = open_map("/?planet={seed}")
   tab.type("Cost of water", "{water_cost}")
-  click_and_settle(tab, "Hint for crossing 2")
-  tab.press("enter")
+  find_by_hint(tab, 2)
   tab.click("Flocks")
   before = figures_of(tab)
   expect before.size == 24 * 3 + 1
 
   var turn = lens.facing(world.crossings[1].shore)
-  frame = Frame { width: 1000.0, height: 720.0 }
   for projection in Projection.all {
     click_and_settle(tab, projection.title)
     tab.focus(css(".surface"))
@@ -125,7 +120,7 @@ test "rolling, zooming and changing the projection leave every route where it wa
 
     for (key, presses, zoom) in [("+", 8, 6.0), ("0", 1, 1.0)] {
       for _ in 0..presses { tab.press(key) }
-      through = Lens(Shape(projection), turn, frame, zoom: zoom)
+      through = lens_on(projection, turn: turn, zoom: zoom)
       expect_streams(strokes_of(tab, "faint_stream"), through, flights)
       expect_land(strokes_of(tab, "land"), through, world.terrain)
       expect figures_of(tab) == before
@@ -135,7 +130,7 @@ test "rolling, zooming and changing the projection leave every route where it wa
 
 test "the picture is centered in its frame, and each layer has its ink and its width" {
   world = planet.invent(2)
-  through = lens_on(:mercator, lens.front)
+  through = lens_on(:mercator)
   layers = scene.ground(world.terrain, through)
     + scene.flyways(migration.streams(world.flights(10)), :stream, through)
     + scene.homes(world.flocks, through)

@@ -1,22 +1,19 @@
-import json
 import test_tabs { BrowserTab, becomes_true, css, role, wait }
 import vectors
 import ./helpers {
-  click_and_settle, is_within, keep_crossings, number_in, open_map, path_of, rename_to, rows_of,
-  store_lookouts, strokes_in, strokes_of, window_sizes,
+  click_and_settle, find_by_hint, is_within, keep_crossings, kept_at, number_in, open_map, path_of,
+  rename_to, rows_of, store_lookouts, strokes_in, strokes_of, window_sizes,
 }
 import ./lens { Frame, Lens }
 import ./globe/lookout
 import ./globe/planet
 import ./projection { Position, Shape }
 import ./readback { expect_inked, expect_land, expect_sight, expect_streams }
-import ./roster { Kept }
 
 with test_tabs
 
 fn open_poster(tab: BrowserTab) {
-  click_and_settle(tab, "Hint for crossing 1")
-  tab.press("enter")
+  find_by_hint(tab, 1)
 
   // The poster is centered on the lookout, wherever the map has been rolled to since.
   for key in ["up", "left", "left"] { tab.press(key) }
@@ -253,8 +250,7 @@ fn run_errand(tab: BrowserTab, errand: Errand) {
     }
     :leave_the_lookout => tab.click("Leave this lookout")
     :title_another => {
-      click_and_settle(tab, "Hint for crossing 2")
-      tab.press("enter")
+      find_by_hint(tab, 2)
       tab.click("Make a poster")
       expect tab.value("Title") == "Selene Strait"
       tab.type("Title", "Another")
@@ -437,10 +433,9 @@ test "however close two kept lookouts are, each keeps its own title" {
   // saved list has twice. They all have one name.
   apart = [0.0, 1e-13, 1e-9, 1e-5, 0.04].map(aside => sphere.at_degrees(-40.0, 10.0 + aside))
   places = apart.list() + [sphere.at_degrees(-70.0, 180.0), sphere.at_degrees(-70.0, -180.0)]
-  lookouts = json.encode(places.map(place => Kept { name: "Mine", place }))
   tab = open_map()
   tab.click("Pause")
-  tab.store(:local, "lookouts", "[[2,\{\"lookouts\":{lookouts}}]]")
+  store_lookouts(tab, kept_at(places))
   expect rows_of(tab) == List.filled(places.size, Text("Mine 0 0"))
   for is_first_round in [true, false] {
     for row in 1..=places.size {
@@ -455,7 +450,7 @@ test "one place has one title, however it's written and whether or not it's kept
   (at, north, east) = each(("70N180W", 70.0, 180.0), ("90N37.5W", 90.0, 0.0))
   tab = open_map("/?planet=2&at={at}")
   expect retitle(tab, "First") == "Your lookout"
-  store_lookouts(tab, [sphere.at_degrees(north, east)])
+  store_lookouts(tab, kept_at([sphere.at_degrees(north, east)]))
   tab.click("Lookouts")
   tab.click("Mine")
   expect retitle(tab, "Second") == "First"

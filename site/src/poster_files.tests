@@ -1,7 +1,7 @@
 import gzip
 import test_tabs { becomes_true }
 import vectors
-import ./helpers { click_and_settle, open_map, strokes_in }
+import ./helpers { find_by_hint, open_map, strokes_in }
 import ./globe/planet
 import ./poster { Design }
 import ./projection { Position, Projection }
@@ -125,8 +125,7 @@ fn expect_map(picture: Bitmap, sheet: Poster) {
 test "the PNG has the poster's map in its colors, and all of its words" with test_tabs {
   set_time_limit(180s)
   tab = open_map("/?planet=2")
-  click_and_settle(tab, "Hint for crossing 1")
-  tab.press("enter")
+  find_by_hint(tab, 1)
   tab.click("Make a poster")
   (projection, width, height, lookout) = each(
     (Projection.azimuthal, 3000, 4242, vectors.vec2(500.0, 650.0)),

@@ -1,7 +1,9 @@
 import test_tabs { css }
-import ./helpers { click_and_settle, lens_on, number_in, open_map, strokes_in, strokes_of }
+import ./helpers {
+  click_and_settle, find_by_hint, lens_on, number_in, open_map, strokes_in, strokes_of,
+}
 import ./globe/planet
-import ./projection { Projection, Shape }
+import ./projection { Projection }
 import ./readback { expect_coast, expect_land, expect_streams, is_painted }
 
 with test_tabs
@@ -12,7 +14,7 @@ test "every projection draws the same routes on the globe, and nothing streaks a
   tab = open_map("/?planet=2")
   for projection in Projection.all {
     click_and_settle(tab, projection.title)
-    expect_streams(strokes_of(tab, "stream"), lens_on(projection, lens.front), flights)
+    expect_streams(strokes_of(tab, "stream"), lens_on(projection), flights)
     for stroke in strokes_of(tab, "stream") + strokes_of(tab, "coast") {
       for i in 1..stroke.size { expect (stroke[i] - stroke[i - 1]).length() < 30.0 }
     }
@@ -24,11 +26,7 @@ test "the cost of water redraws the routes" {
   tab = open_map("/?planet=2")
   tab.type("Cost of water", "1")
   expect tab.is_visible("1 km")
-  expect_streams(
-    strokes_of(tab, "stream"),
-    lens_on(:mercator, lens.front),
-    planet.invent(2).flights(1),
-  )
+  expect_streams(strokes_of(tab, "stream"), lens_on(:mercator), planet.invent(2).flights(1))
 }
 
 test "with a land rolled onto the map's edge, just the ground above sea level is painted" {
@@ -39,14 +37,14 @@ test "with a land rolled onto the map's edge, just the ground above sea level is
   click_and_settle(tab, world.lands[1].name)
   for projection in Projection.all {
     click_and_settle(tab, projection.title)
-    through = lens_on(projection, world.lands[1].middle())
+    through = lens_on(projection, turn: lens.facing(world.lands[1].middle()))
     expect_land(strokes_of(tab, "land"), through, world.terrain)
     expect_coast(strokes_of(tab, "coast"), through, world.terrain)
   }
 }
 
 test "open dots mark the summer homes, and solid ones the winter homes" {
-  (through, flocks) = (lens_on(:mercator, lens.front), planet.invent(2).flocks)
+  (through, flocks) = (lens_on(:mercator), planet.invent(2).flocks)
   summers = flocks.filter_map(flock => through.position_of(flock.summer.place))
   winters = flocks.filter_map(flock => through.position_of(flock.winter.place))
   tab = open_map("/?planet=2")
@@ -59,7 +57,7 @@ test "open dots mark the summer homes, and solid ones the winter homes" {
 
 test "the edge of a cut land isn't stroked, and each kind of scenery has its own ink" {
   scenery = terrain.invent(2)
-  through = lens_on(:plate_carree, lens.front)
+  through = lens_on(:plate_carree)
   layers = ground(scenery, through)
   for (ink, rings) in [
     (Ink.shallows, scenery.shallows), (Ink.forests, scenery.forests), (Ink.hills, scenery.hills),
@@ -81,19 +79,19 @@ test "a flock that's followed has its whole route drawn" {
   tab = open_map("/?planet=2")
   tab.click("Flocks")
   tab.click(flight.flock.name)
-  expect_streams(strokes_of(tab, "followed"), lens_on(:mercator, lens.front), [flight])
+  expect_streams(strokes_of(tab, "followed"), lens_on(:mercator), [flight])
 }
 
 test "at a lookout, only its own flocks are drawn boldly" {
   set_time_limit(120s)
   world = planet.invent(2)
   tab = open_map("/?planet=2")
-  click_and_settle(tab, "Hint for crossing 1")
-  tab.press("enter")
+  find_by_hint(tab, 1)
   tab.click(css("summary"))
   listed = tab.texts(css(".sum .name"))
   seen = world.flights(10).filter(flight => listed.has(flight.flock.name))
-  expect_streams(strokes_of(tab, "stream"), lens_on(:mercator, world.crossings[0].shore), seen)
+  through = lens_on(:mercator, turn: lens.facing(world.crossings[0].shore))
+  expect_streams(strokes_of(tab, "stream"), through, seen)
 }
 
 test "four times the hawks make a stream twice as wide" {
@@ -102,28 +100,23 @@ test "four times the hawks make a stream twice as wide" {
     Stream { ends: (0, 1), track, hawks: 16_400 },
     Stream { ends: (0, 1), track, hawks: 65_600 },
   ]
-  expect flyways(streams, :stream, lens_on(:globe, lens.front)).map(layer => layer.weight)
-    == [2.0, 4.0]
+  expect flyways(streams, :stream, lens_on(:globe)).map(layer => layer.weight) == [2.0, 4.0]
 }
 
 test "a land that's cut by the edge has its name where there's room" {
   lands = planet.invent(2).lands
-  through = lens_on(:plate_carree, lands[0].inland[0] * -1.0)
+  through = lens_on(:plate_carree, turn: lens.facing(lands[0].inland[0] * -1.0))
   expect land_labels(lands, through)[0].position.x.abs() <= 490.0 - 34.0
-}
-
-fn mercator_at(turn: Turn) -> Lens {
-  Lens(Shape(:mercator), turn, Frame { width: 1000.0, height: 720.0 })
 }
 
 // As its row would say it.
 fn figure_of(land: Land, turn: Turn) -> F64 {
-  number_in(swelling_of(land, mercator_at(turn)).to_fixed(1))
+  number_in(swelling_of(land, lens_on(:mercator, turn: turn)).to_fixed(1))
 }
 
 fn expect_shown_fairly(land: Land, middle: Point) {
   turn = turn_to_show(land)
-  (center, through) = (lens.center_of(turn), mercator_at(turn))
+  (center, through) = (lens.center_of(turn), lens_on(:mercator, turn: turn))
   expect sphere.distance_km(center, middle) < 100.0
   expect 1.0 <= figure_of(land, turn) <= 1.2
   expect land.outline.all(point => through.position_of(point) is not none)
@@ -158,7 +151,7 @@ test "so is each of a planet's lands, whose middle is the mean of the points ins
   set_time_limit(120s)
   (world, points) = (planet.invent(u32(each(2, 3, 1051, 1269))), sphere.spread(8000))
   for land in world.lands {
-    through = lens_on(:azimuthal, land.inland[0])
+    through = lens_on(:azimuthal, turn: lens.facing(land.inland[0]))
     painted = strokes_in(through.areas([land.outline]))
     var total = Point.zero()
     for point in points {

@@ -1,10 +1,9 @@
 import test_tabs { BrowserTab, css, role, wait }
 import ./copying { Copier }
 import ./helpers {
-  card_of, center_of, click_and_settle, click_at, keep_crossings, lens_on, open_map, path_of,
-  rename_to, rows_of, store_lookouts, strokes_in,
+  card_of, center_of, click_and_settle, click_at, keep_crossings, kept_at, lens_on, open_map,
+  path_of, rename_to, rows_of, store_lookouts, strokes_in,
 }
-import ./lens
 import ./globe/lookout
 import ./globe/planet
 import ./globe/sphere { Point }
@@ -117,7 +116,7 @@ test "a short link opens a kept lookout with its coordinates, and changes nothin
 test "a long link opens its very place, whatever shares its coordinates or is added to it" {
   set_time_limit(120s)
   tab = open_map()
-  store_lookouts(tab, [sphere.at_degrees(30.0, -122.0)])
+  store_lookouts(tab, kept_at([sphere.at_degrees(30.0, -122.0)]))
   tab.visit("{long_ridge}{each("", "&at=23.0N117.7W", "&at=noon")}")
   expect card_of(tab) == "Ridge, 133,886, Keep" and center_of(tab) == "30.0°N 122.0°W"
 }
@@ -208,7 +207,7 @@ test "a link that was typed, or is long, is copied in its short form" {
 test "a lookout whose coordinates see other flocks gets a long link, which shows a visitor its own" {
   set_time_limit(120s)
   (tab, visitor) = (open_map(), open_map(browser: "visitor"))
-  store_lookouts(tab, [sphere.at_degrees(-32.5, -59.46)])
+  store_lookouts(tab, kept_at([sphere.at_degrees(-32.5, -59.46)]))
   expect rows_of(tab) == ["Mine 15,858 15,858"]
   tab.click("Mine")
   visitor.visit(copy_link(tab))
@@ -259,7 +258,7 @@ test "at the very edge of sight, a lookout that's reopened in any way sees what 
   set_time_limit(240s)
   (world, place) = (planet.invent(2), edge_of_sight()[each(0, 1)])
   tab = open_map()
-  store_lookouts(tab, [place])
+  store_lookouts(tab, kept_at([place]))
   for way in Way.all {
     match way {
       :row => {
@@ -271,7 +270,7 @@ test "at the very edge of sight, a lookout that's reopened in any way sees what 
       }
       :pin => {
         tab.reload()
-        click_at(tab, lens_on(:mercator, lens.front).position_of(place) else panic("it's in view"))
+        click_at(tab, lens_on(:mercator).position_of(place) else panic("it's in view"))
       }
       :link => tab.visit(copy_link(tab))
     }
@@ -337,15 +336,10 @@ const saved_eskava = `{"name":"Eskava Strait","place":{"x":-0.4273959955534929,"
 const saved_west = `{"name":"West","place":{"x":-0.3420201433256688,"y":-4.188538737676993e-17,"z":0.9396926207859083}}`
 const saved_east = `{"name":"East","place":{"x":-0.3420201433256688,"y":4.188538737676993e-17,"z":0.9396926207859083}}`
 
-fn open_saved(lookouts: [Str]) -> BrowserTab {
-  tab = open_map()
-  tab.store(:local, "lookouts", "[[2,\{\"lookouts\":[{lookouts.join(",")}]}]]")
-  tab
-}
-
 test "a lookout on the date line is opened, renamed and removed by a link from either side" {
   set_time_limit(120s)
-  tab = open_saved([saved_eskava, saved_west])
+  tab = open_map()
+  store_lookouts(tab, [saved_eskava, saved_west])
   long_east = "lookout=-0.3420201433256688_4.188538737676993e-17_0.9396926207859083"
   place = each("at=70N180W", "at=70N180E", long_east)
   tab.visit("/?planet=2&{place}&name=Theirs&dial=10&projection=mercator")
@@ -359,7 +353,8 @@ test "a lookout on the date line is opened, renamed and removed by a link from e
 
 test "a saved list that has one place twice loses neither, and either can be removed alone" {
   set_time_limit(120s)
-  tab = open_saved([saved_eskava, saved_west, saved_east])
+  tab = open_map()
+  store_lookouts(tab, [saved_eskava, saved_west, saved_east])
   for (at, name) in [("70N180W", "West"), ("70N180E", "East")] {
     tab.visit("/?planet=2&at={at}")
     expect card_of(tab) == "{name}, 20,226, Remove"

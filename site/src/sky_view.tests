@@ -1,6 +1,5 @@
 import test_tabs { css, wait }
 import ./helpers { lens_on, open_map, path_of, strokes_in, strokes_of }
-import ./lens
 import ./globe/samples { flight_through }
 
 with test_tabs
@@ -32,8 +31,7 @@ test "while a flock is followed, the only birds are on its route" {
 
 test "a bird heads for its winter home" {
   flight = flight_through([(2.0, 0.0), (0.0, 0.0), (-2.0, 0.0)], 1)
-  [bird] =
-    strokes_in(birds.draw([flight], 0.0, lens_on(:mercator, lens.front))) else panic("not one")
+  [bird] = strokes_in(birds.draw([flight], 0.0, lens_on(:mercator))) else panic("not one")
   (beak, tail) = (bird[0], bird[bird.size / 2])
   expect beak.x == 0.0 and tail.x == 0.0 and beak.y > tail.y
 }
