@@ -1,8 +1,6 @@
 import random
 import test_tabs { BrowserTab, css, wait }
-import ./helpers {
-  card_of, find_by_hint, keep_crossings, keep_twelve, open_map, rename_to, rows_of,
-}
+import ./helpers { card_of, find_by_hint, keep_crossings, keep_twelve, open_map, rename_to, rows_of }
 
 with test_tabs
 

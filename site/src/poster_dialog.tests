@@ -1,48 +1,17 @@
 import test_tabs { BrowserTab, becomes_true, css, role, wait }
 import vectors
 import ./helpers {
-  click_and_settle, find_by_hint, is_within, keep_crossings, kept_at, number_in, open_map, path_of,
-  rename_to, rows_of, store_lookouts, strokes_in, strokes_of, window_sizes,
+  click_and_settle, find_by_hint, is_within, keep_crossings, kept_at, open_map, path_of, rename_to,
+  rows_of, store_lookouts, strokes_in, strokes_of, window_sizes,
 }
 import ./lens { Frame, Lens }
 import ./globe/lookout
 import ./globe/planet
 import ./projection { Position, Shape }
 import ./readback { expect_inked, expect_land, expect_sight, expect_streams }
+import ./saved_svg { elements_in, open_poster, paths_on, position_on, saved_svg, strokes_on }
 
 with test_tabs
-
-fn open_poster(tab: BrowserTab) {
-  find_by_hint(tab, 1)
-
-  // The poster is centered on the lookout, wherever the map has been rolled to since.
-  for key in ["up", "left", "left"] { tab.press(key) }
-  tab.click("Make a poster")
-}
-
-fn saved_svg(tab: BrowserTab) -> Text {
-  tab.click("Save as SVG")
-  wait(1s)
-  tab.downloads().last()?.text() else panic("nothing was saved")
-}
-
-fn path_in(svg: Str, ink: Str) -> Text {
-  (svg.cut_text("class=\"ink-{ink}\" d=\"").1 else panic("there's no such path")).cut('"').0
-}
-
-// The strokes of every path in one ink.
-fn strokes_on(svg: Str, ink: Str) -> List<List<Position>> {
-  svg.split_text("class=\"ink-{ink}\" d=\"")
-    .list()[1..]
-    .flat_map(rest => strokes_in(rest.cut('"').0))
-}
-
-// Where some words are written.
-fn position_on(svg: Str, text: Str) -> Position? {
-  (before, some(_)) = svg.cut_text(">{text}<") else return none
-  quoted = (try before.cut_last('<').1).split('"').list()
-  vectors.vec2(number_in(quoted[1]), number_in(quoted[3]))
-}
 
 test "the poster is centered on the lookout, and has its count and every flock" {
   set_time_limit(120s)
@@ -76,7 +45,7 @@ test "the lookout's circle is in the middle of the poster, in every projection" 
     tab.type("Drawn as", choice.name)
     svg = saved_svg(tab)
     expect svg.contains("{choice.title} projection")
-    expect strokes_in(path_in(svg, "sight_edge"))[0].all(point => 5.0 < point.length() < 23.0)
+    expect strokes_in(paths_on(svg, "sight_edge")[0])[0].all(point => 5.0 < point.length() < 23.0)
   }
 }
 
@@ -95,7 +64,7 @@ test "the land, the names, the routes and the homes are all rolled to put the lo
     expect_land(strokes_on(svg, "land"), through, world.terrain)
     expect_streams(strokes_on(svg, "faint_stream"), through, flights)
     expect_streams(strokes_on(svg, "stream"), through, seen)
-    edge = strokes_in(path_in(svg, "sight_edge"))
+    edge = strokes_in(paths_on(svg, "sight_edge")[0])
     expect_sight(strokes_on(svg, "sight"), edge, through, place)
 
     summers = seen.filter_map(flight => through.position_of(flight.flock.summer.place))
@@ -112,7 +81,7 @@ test "the land, the names, the routes and the homes are all rolled to put the lo
     }
 
     for ink in ["sea", "land", "coast", "sight"] {
-      expect path_of(tab, ".preview .ink-{ink}") == path_in(svg, ink)
+      expect path_of(tab, ".preview .ink-{ink}") == paths_on(svg, ink)[0]
     }
   }
 }
@@ -148,23 +117,11 @@ test "the poster draws boldly just the routes that the map does" {
   click_and_settle(tab, "Plate carrée")
   open_poster(tab)
   tab.type("Drawn as", "plate_carree")
-  on_poster = saved_svg(tab)
-    .split_text("class=\"ink-stream\"")
-    .list()[1..]
-    .sum(rest => { rest.cut('>').0.bytes.count(byte => byte == 'M') })
+  on_poster = strokes_on(saved_svg(tab), "stream").size
 
   tab.press("escape")
   click_and_settle(tab, "Center here")
   expect on_poster > 0 and on_poster == strokes_of(tab, "stream").size
-}
-
-// The attributes of each `<tag>` in a file, as they're written.
-fn tags_in(svg: Str, tag: Str) -> List<Text> {
-  svg.split_text("<{tag} ").list()[1..].map(rest => " {rest.cut('>').0}")
-}
-
-fn attribute_in(tag: Str, name: Str) -> Text? {
-  Text((try tag.cut_text(" {name}=\"").1).cut('"').0)
 }
 
 fn expect_lettered(words: poster.Words, attribute: fn(Str) -> Text?) {
@@ -182,24 +139,24 @@ test "at a lookout that's no crossing, the preview and the SVG both follow the p
   tab.click("Make a poster")
   svg = saved_svg(tab)
   expect svg.contains(">0.0°N 30.0°E, on the planet Norava<")
-  expect attribute_in(tags_in(svg, "svg")[0], "viewBox") == "-500 -650 1000 1414"
+  expect elements_in(svg, "svg")[0].attribute("viewBox") == "-500 -650 1000 1414"
   expect tab.attribute(css(".preview"), "viewBox") == "-500 -650 1000 1414"
 
   world = planet.invent(2)
   place = sphere.at_degrees(0.0, 30.0)
   design = Design { title: "Your lookout", place, projection: :azimuthal, water_cost: 10 }
   sheet = design.lay_out(world, world.flights(10))
-  (paths, texts) = (tags_in(svg, "path"), tags_in(svg, "text"))
+  (paths, texts) = (elements_in(svg, "path"), elements_in(svg, "text"))
   expect paths.size == sheet.layers.size == tab.count(css(".preview path"))
   for i, layer in sheet.layers {
-    expect_inked(layer, name => attribute_in(paths[i], name))
+    expect_inked(layer, name => paths[i].attribute(name))
     expect_inked(layer, name => tab.attribute(css(".preview path:nth-of-type({i + 1})"), name))
   }
 
   expect texts.size == sheet.words.size
   expect tab.texts(css(".preview text")) == sheet.words.map(words => words.text)
   for i, words in sheet.words {
-    expect_lettered(words, name => attribute_in(texts[i], name))
+    expect_lettered(words, name => texts[i].attribute(name))
     expect_lettered(words, name => tab.attribute(css(".preview text:nth-of-type({i + 1})"), name))
   }
 }
@@ -358,9 +315,9 @@ test "a wide map spans four fifths of a landscape sheet, whose words are all cle
   open_poster(tab)
   for projection in ["plate_carree", "equal_earth"] {
     tab.type("Drawn as", projection)
-    file = tags_in(saved_svg(tab), "svg")[0]
-    expect attribute_in(file, "width") == "1414" and attribute_in(file, "height") == "1000"
-    expect attribute_in(file, "viewBox") == "-707 -467 1414 1000"
+    file = elements_in(saved_svg(tab), "svg")[0]
+    expect file.attribute("width") == "1414" and file.attribute("height") == "1000"
+    expect file.attribute("viewBox") == "-707 -467 1414 1000"
     expect tab.attribute(css(".preview"), "viewBox") == "-707 -467 1414 1000"
 
     map = tab.bounding_box(css(".preview .ink-sea"))

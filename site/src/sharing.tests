@@ -1,9 +1,6 @@
 import test_tabs { BrowserTab, css, role, wait }
 import ./copying { Copier }
-import ./helpers {
-  card_of, center_of, click_and_settle, click_at, keep_crossings, kept_at, lens_on, open_map,
-  path_of, rename_to, rows_of, store_lookouts, strokes_in,
-}
+import ./helpers { card_of, center_of, click_and_settle, click_at, keep_crossings, kept_at, lens_on, open_map, path_of, rename_to, rows_of, store_lookouts, strokes_in }
 import ./globe/lookout
 import ./globe/planet
 import ./globe/sphere { Point }
