@@ -1,7 +1,10 @@
 import random
 import test_tabs { BoundingBox, BrowserTab, css, wait }
 import vectors
-import ./helpers { Pointer, card_of, center_of, click_and_settle, is_within, open_map, open_with, path_of, place_at_center, strokes_in, window_sizes }
+import ./helpers {
+  Pointer, card_of, center_of, click_and_settle, is_within, open_map, open_with, path_of,
+  place_at_center, strokes_in, window_sizes,
+}
 import ./lens { Frame, Lens }
 import ./globe/planet
 import ./projection { Shape }

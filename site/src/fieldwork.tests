@@ -1,6 +1,9 @@
 import test_tabs { BrowserTab, css, wait }
 import vectors
-import ./helpers { card_of, center_of, click_and_settle, click_at, find_by_hint, keep_crossings, kept_at, lens_on, number_in, open_map, point_at, rename_to, rows_of, store_lookouts, touch_at }
+import ./helpers {
+  card_of, center_of, click_and_settle, click_at, find_by_hint, keep_crossings, kept_at, lens_on,
+  number_in, open_map, point_at, rename_to, rows_of, store_lookouts, touch_at,
+}
 import ./globe/migration { Flight }
 import ./globe/planet
 import ./lens

@@ -1,6 +1,8 @@
 import random
-import test_tabs { BrowserTab, css, wait }
-import ./helpers { card_of, find_by_hint, keep_crossings, keep_twelve, open_map, rename_to, rows_of }
+import test_tabs { BrowserTab, css, role, wait }
+import ./helpers {
+  card_of, find_by_hint, keep_crossings, keep_twelve, open_map, rename_to, rows_of, store_lookouts,
+}
 
 with test_tabs
 
@@ -212,4 +214,70 @@ test "whatever two tabs do to a lookout, each card has the latest name since it 
     wait(1s)
     if kept_as is not none { held.fill(kept_as) }
   }
+}
+
+test "a place on the date line is kept once, from either side" {
+  set_time_limit(120s)
+  (first, second) = each(("70N180E", "70N180W"), ("70N180W", "70N180E"))
+  tab = open_map("/?planet=2&at={first}")
+  tab.click("Keep")
+  rename_to(tab, "Line")
+  tab.visit("/?planet=2&at={second}")
+  expect card_of(tab) == "Line, 20,226, Remove" and rows_of(tab) == ["Line 20,226 20,226"]
+  tab.visit("/?planet=2&at=70N179.9W")
+  expect card_of(tab) == "Your lookout, 20,226, Keep"
+}
+
+test "each pole is kept once, at any longitude" {
+  set_time_limit(120s)
+  tab = open_map("/?planet=2&at=90N0E")
+  tab.click("Keep")
+  rename_to(tab, "Pole")
+  for at in ["90N90E", "90N37.5W"] {
+    tab.visit("/?planet=2&at={at}")
+    expect card_of(tab) == "Pole, 0, Remove"
+  }
+
+  tab.visit("/?planet=2&at=90S180W")
+  tab.click("Keep")
+  tab.visit("/?planet=2&at=90S0E")
+  expect tab.is_visible("Remove") and rows_of(tab).size == 2
+}
+
+// These are in the words that the page saved them in, when it could keep one place twice.
+const saved_eskava = `{"name":"Eskava Strait","place":{"x":-0.4273959955534929,"y":-0.8154307693285048,"z":0.3903912440323956}}`
+const saved_west = `{"name":"West","place":{"x":-0.3420201433256688,"y":-4.188538737676993e-17,"z":0.9396926207859083}}`
+const saved_east = `{"name":"East","place":{"x":-0.3420201433256688,"y":4.188538737676993e-17,"z":0.9396926207859083}}`
+
+test "a lookout on the date line is opened, renamed and removed by a link from either side" {
+  set_time_limit(120s)
+  tab = open_map()
+  store_lookouts(tab, [saved_eskava, saved_west])
+  long_east = "lookout=-0.3420201433256688_4.188538737676993e-17_0.9396926207859083"
+  place = each("at=70N180W", "at=70N180E", long_east)
+  tab.visit("/?planet=2&{place}&name=Theirs&dial=10&projection=mercator")
+  expect card_of(tab) == "West, 20,226, Remove"
+  expect rows_of(tab).map(row => Text(row.cut(' ').0)) == ["Eskava", "West"]
+  rename_to(tab, "Line")
+  expect rows_of(tab)[1].starts_with("Line 20,226")
+  tab.click("Remove")
+  expect card_of(tab) == "Line, 20,226, Keep" and rows_of(tab) == ["Eskava Strait 133,886 133,886"]
+}
+
+test "a saved list that has one place twice loses neither, and either can be removed alone" {
+  set_time_limit(120s)
+  tab = open_map()
+  store_lookouts(tab, [saved_eskava, saved_west, saved_east])
+  for (at, name) in [("70N180W", "West"), ("70N180E", "East")] {
+    tab.visit("/?planet=2&at={at}")
+    expect card_of(tab) == "{name}, 20,226, Remove"
+  }
+
+  expect rows_of(tab).size == 3 and rows_of(tab)[1..] == ["West 20,226 0", "East 20,226 0"]
+  (removed, left) = each(("East", "West"), ("West", "East"))
+  tab.click(role(:button, removed))
+  tab.click("Remove")
+  expect card_of(tab) == "{left}, 20,226, Remove"
+  tab.reload()
+  expect rows_of(tab).map(row => Text(row.cut(' ').0)) == ["Eskava", left]
 }

@@ -1,4 +1,4 @@
-import test_tabs { BrowserTab, css, wait }
+import test_tabs { BrowserTab, css }
 import ./helpers { center_of, click_and_settle, number_in, open_map, path_of, place_at_center }
 import ./globe/planet
 import ./globe/sphere

@@ -1,5 +1,8 @@
 import test_tabs { BrowserTab, css, wait }
-import ./helpers { card_of, center_of, click_and_settle, find_by_hint, keep_crossings, kept_at, number_in, open_map, rename_to, rows_of, store_lookouts }
+import ./helpers {
+  card_of, center_of, click_and_settle, find_by_hint, keep_crossings, kept_at, number_in, open_map,
+  rename_to, rows_of, store_lookouts,
+}
 import ./globe/planet
 import ./globe/sphere
 

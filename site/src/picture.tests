@@ -1,6 +1,9 @@
 import test_tabs { BrowserTab, css }
 import vectors
-import ./helpers { click_and_settle, find_by_hint, keep_crossings, kept_at, lens_on, number_in, open_map, position_in, rename_to, store_lookouts, strokes_of }
+import ./helpers {
+  click_and_settle, find_by_hint, keep_crossings, kept_at, lens_on, number_in, open_map,
+  position_in, rename_to, store_lookouts, strokes_of,
+}
 import ./globe/migration
 import ./lens { Lens }
 import ./globe/planet

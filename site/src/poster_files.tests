@@ -1,11 +1,14 @@
 import gzip
-import test_tabs { becomes_true }
+import test_tabs { BrowserTab, becomes_true, css }
 import vectors
 import ./helpers { find_by_hint, open_map, strokes_in }
 import ./globe/planet
 import ./poster { Design }
 import ./projection { Position, Projection }
 import ./readback { distance_to, is_painted }
+import ./saved_svg { open_poster }
+
+with test_tabs
 
 // Red, green and blue, from 0 to 255.
 type Color = vectors.Vec3<F64>
@@ -122,7 +125,7 @@ fn expect_map(picture: Bitmap, sheet: Poster) {
   expect compared > 150
 }
 
-test "the PNG has the poster's map in its colors, and all of its words" with test_tabs {
+test "the PNG has the poster's map in its colors, and all of its words" {
   set_time_limit(180s)
   tab = open_map("/?planet=2")
   find_by_hint(tab, 1)
@@ -147,4 +150,34 @@ test "the PNG has the poster's map in its colors, and all of its words" with tes
   )
   for words in sheet.words { expect_words(picture, words) }
   expect_map(picture, sheet)
+}
+
+test "the PNG is a picture of 3000 by 4242" {
+  set_time_limit(120s)
+  tab = open_map()
+  open_poster(tab)
+  tab.type("Title", "Ann & me")
+  tab.click("Save as PNG")
+  expect becomes_true(30s, () => not tab.downloads().is_empty())
+  png = tab.downloads()[0]
+  expect png.name == "Ann & me.png" and png.body.size > 300_000
+  expect png.body.be32(16) == 3000 and png.body.be32(20) == 4242
+}
+
+fn saved_png(tab: BrowserTab) -> List<u8> {
+  before = tab.downloads().size
+  tab.click("Save as PNG")
+  expect becomes_true(30s, () => tab.downloads().size > before)
+  tab.downloads()[before].body
+}
+
+test "two titles that look the same in the preview give the same PNG" {
+  set_time_limit(120s)
+  tab = open_map()
+  open_poster(tab)
+  tab.type("Title", "Ann and me")
+  (shown, plain) = (tab.texts(css(".preview text")), saved_png(tab))
+  tab.type("Title", "Ann      and  me")
+  is_same_picture = saved_png(tab) == plain
+  expect tab.texts(css(".preview text")) == shown and is_same_picture
 }

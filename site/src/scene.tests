@@ -1,5 +1,7 @@
 import test_tabs { css }
-import ./helpers { click_and_settle, find_by_hint, lens_on, number_in, open_map, strokes_in, strokes_of }
+import ./helpers {
+  click_and_settle, find_by_hint, lens_on, number_in, open_map, strokes_in, strokes_of,
+}
 import ./globe/planet
 import ./projection { Projection }
 import ./readback { expect_coast, expect_land, expect_streams, is_painted }
