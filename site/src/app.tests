@@ -121,11 +121,12 @@ test "in a window of any size, a name is 7 px high, or on a tiny map a 45th of i
 
 fn expect_whole_map(tab: BrowserTab, width: Int, height: Int) {
   map = tab.bounding_box(css(".surface"))
-  expect map.width >= 150.0 and map.height >= 150.0
+  expect map.width >= 150.0 and map.height >= 150.0 and is_within(map, window_of(width, height))
+}
 
-  // A page scrolls by whole pixels, and its layout has fractions.
-  window = BoundingBox { x: 0.0, y: -0.5, width: F64(width), height: F64(height) + 1.0 }
-  expect is_within(map, window)
+// A page scrolls by whole pixels, and its layout has fractions.
+fn window_of(width: Int, height: Int) -> BoundingBox {
+  BoundingBox { x: 0.0, y: -0.5, width: F64(width), height: F64(height) + 1.0 }
 }
 
 const small_windows = [(412, 380), (480, 270), (320, 256), (320, 320), (568, 320), (640, 256)]
@@ -230,4 +231,35 @@ fn stroke(tab: BrowserTab, pointer: Pointer, x: F64, y: F64, down: F64) {
     if down != 0.0 { tab.point_at(map, x, y + down) }
     tab.pointer_up()
   }
+}
+
+// The notebook may have scrolled it out of sight, even where it's inside the window.
+fn shows_card_heading(tab: BrowserTab, width: Int, height: Int) -> Bool {
+  heading = tab.bounding_box(css("#card h3"))
+  is_within(heading, window_of(width, height))
+    and is_within(heading, tab.bounding_box(css(".notebook")))
+}
+
+test "a click on the map shows the card unless the whole page would scroll, and a row always does" {
+  set_time_limit(120s)
+  (width, height, page_scrolls) =
+    each((639, 400, true), (412, 539, true), (640, 400, false), (412, 540, false))
+  tab = open_with(:mouse, width, height)
+  if not page_scrolls {
+    tab.hover("Cost of water")
+    expect not shows_card_heading(tab, width, height)
+  }
+
+  map = tab.bounding_box(css(".surface"))
+  stroke(tab, :mouse, map.width / 2.0, map.height / 2.0, 0.0)
+  wait(1s)
+  expect tab.is_visible("Your lookout") and tab.bounding_box(css(".surface")) == map
+  expect shows_card_heading(tab, width, height) == not page_scrolls
+
+  tab.click("Keep")
+  tab.click("Lookouts")
+  tab.hover("Cost of water")
+  expect not shows_card_heading(tab, width, height)
+  click_and_settle(tab, css("tbody button"))
+  expect shows_card_heading(tab, width, height)
 }

@@ -1,5 +1,7 @@
 import test_tabs { BrowserTab, css }
-import ./helpers { click_and_settle, find_by_hint, lens_on, number_in, open_map, strokes_of }
+import ./helpers {
+  card_of, click_and_settle, find_by_hint, lens_on, number_in, open_map, strokes_of,
+}
 import ./globe/planet
 import ./globe/sphere
 
@@ -95,6 +97,27 @@ test "a flock can be followed from a lookout, which is still there afterward" {
   expect tab.texts(css("#card h3")) == [flock_name]
   tab.click("Stop following")
   expect tab.texts(css("#card h3")) == lookout_name
+}
+
+test "a followed flock's route stands out at any dial, and the lookout goes on counting" {
+  set_time_limit(120s)
+  tab = open_map("/?planet=2&at=23.0N117.7W")
+  (bold, faint) = (strokes_of(tab, "stream"), strokes_of(tab, "faint_stream"))
+  tab.click("Flocks")
+  tab.click("Dusky buzzards")
+  beeline = "11,478 km, 4,871 over water"
+  expect tab.texts(css(".journey span")) == ["12,341 km, 788 over water", beeline]
+  expect strokes_of(tab, "stream").is_empty() and strokes_of(tab, "faint_stream") == faint
+  expect tab.count(css(".ink-followed")) == 1 and tab.texts(css(".flag text")) == ["133,886"]
+
+  tab.type("Cost of water", "1")
+  expect tab.texts(css(".journey span")) == List.filled(2, Text(beeline))
+  expect tab.texts(css(".flag text")) == ["19,332"]
+
+  tab.type("Cost of water", "10")
+  tab.click("Stop following")
+  expect card_of(tab) == "Eskava Strait, 133,886, Keep" and tab.count(css(".ink-followed")) == 0
+  expect strokes_of(tab, "stream") == bold and strokes_of(tab, "faint_stream") == faint
 }
 
 test "a flock is no longer followed on another planet" {

@@ -167,3 +167,12 @@ pub fn store_lookouts(tab: BrowserTab, lookouts: [Text]) {
 pub fn kept_at(places: [Point], name: Name = "Mine") -> List<Text> {
   places.map(place => json.encode(Kept { name, place }))
 }
+
+// Titles the lookout's poster, and gives the title that it had.
+pub fn retitle(tab: BrowserTab, title: Str) -> Text {
+  tab.click("Make a poster")
+  before = tab.value("Title")
+  tab.type("Title", title)
+  tab.click("Close")
+  before
+}

@@ -1,7 +1,8 @@
 import random
 import test_tabs { BrowserTab, css, role, wait }
 import ./helpers {
-  card_of, find_by_hint, keep_crossings, keep_twelve, open_map, rename_to, rows_of, store_lookouts,
+  card_of, find_by_hint, keep_crossings, keep_twelve, open_map, rename_to, retitle, rows_of,
+  store_lookouts,
 }
 
 with test_tabs
@@ -166,6 +167,38 @@ test "a tab that missed a renaming still has that name once the lookout is remov
   expect card_of(tab) == "Spur, 133,886, Keep"
 }
 
+test "a removed lookout keeps its name until she posts again, even if that's Your lookout" {
+  set_time_limit(120s)
+  tab = open_map("/?planet=2")
+  tab.press_in(css(".surface"), "enter")
+  for label in ["Keep", "Remove"] { tab.click(label) }
+  expect card_of(tab) == "0.0°N 0.0°E, 0, Keep"
+  tab.press_in(css(".surface"), "enter")
+  expect card_of(tab) == "Your lookout, 0, Keep"
+
+  tab.click("Keep")
+  rename_to(tab, "Your lookout")
+  for label in ["Remove", "Keep"] { tab.click(label) }
+  expect rows_of(tab) == ["Your lookout 0 0"]
+}
+
+test "a lookout that she left on another planet gets the name that it was removed under" {
+  set_time_limit(120s)
+  first = open_map("/?planet=2")
+  keep_crossings(first, [7])
+  rename_to(first, "Home")
+  first.click("New planet")
+  expect first.is_visible("Where do the hawks cross?")
+
+  second = open_map("/?planet=2")
+  second.click("Pelmere Narrows")
+  rename_to(second, "Pass")
+  second.click("Remove")
+  wait(1s)
+  first.back()
+  expect card_of(first) == "Pass, 57,445, Keep" and first.is_visible("1 of 7")
+}
+
 type Step = keep_or_remove | rename | post_again | leave_the_planet
 
 // "Your lookout" is a name that she can give, like any other.
@@ -280,4 +313,35 @@ test "a saved list that has one place twice loses neither, and either can be rem
   expect card_of(tab) == "{left}, 20,226, Remove"
   tab.reload()
   expect rows_of(tab).map(row => Text(row.cut(' ').0)) == ["Eskava", left]
+}
+
+test "two lookouts that a saved list has at one place keep their own names and titles" {
+  set_time_limit(120s)
+  tab = open_map()
+  store_lookouts(tab, [saved_eskava, saved_west, saved_east])
+  tab.click("Lookouts")
+  for (name, title) in [("West", "Dusk"), ("East", "Dawn")] {
+    tab.click(role(:button, name))
+    expect retitle(tab, title) == name
+  }
+
+  rename_to(tab, "Far East")
+  expect retitle(tab, "Dawn") == "Dawn"
+  expect rows_of(tab)[1..] == ["West 20,226 0", "Far East 20,226 0"]
+  tab.click("Remove")
+  expect card_of(tab) == "West, 20,226, Remove" and rows_of(tab)[1..] == ["West 20,226 20,226"]
+  tab.click(role(:button, "West"))
+  expect retitle(tab, "Dusk") == "Dusk"
+}
+
+test "if another tab has just removed one of those two, her change to it leaves the other alone" {
+  set_time_limit(120s)
+  tab = open_map("/?planet=2&at=70N180E")
+  store_lookouts(tab, [saved_west])
+  only_west = saved(tab)
+  store_lookouts(tab, [saved_west, saved_east])
+  tab.store(:local, "lookouts", only_west, is_heard: false)
+  expect card_of(tab) == "East, 20,226, Remove"
+  if each(false, true) { rename_to(tab, "Far East") } else { tab.click("Remove") }
+  expect rows_of(tab) == ["West 20,226 20,226"]
 }

@@ -55,3 +55,14 @@ test "a land that's near its true size with north up is left that way" {
   click_and_settle(tab, "North up")
   expect path_of(tab, ".ink-land") == chosen
 }
+
+test "a land is laid across the map by its figure in Mercator, whichever projection is on show" {
+  set_time_limit(120s)
+  tab = open_map("/?planet=1269")
+  tab.click("Lands")
+  click_and_settle(tab, "Globe")
+  for (label, figure) in [("Dunvan", 0.8), ("Mercator", 1.0), ("North up", 1.5)] {
+    click_and_settle(tab, label)
+    expect center_of(tab) == "63.3°N 64.1°E" and swelling_of(tab, "Dunvan") == figure
+  }
+}

@@ -1,6 +1,6 @@
 import test_tabs { BrowserTab, css, role }
 import ./helpers {
-  find_by_hint, kept_at, open_map, rename_to, rows_of, store_lookouts, window_sizes,
+  find_by_hint, kept_at, open_map, rename_to, retitle, rows_of, store_lookouts, window_sizes,
 }
 import ./globe/planet
 import ./readback { expect_inked }
@@ -148,15 +148,6 @@ test "in a window of any size, the preview has the poster's proportions" {
   }
 }
 
-// Gives the title that the poster had.
-fn retitle(tab: BrowserTab, title: Str) -> Text {
-  tab.click("Make a poster")
-  before = tab.value("Title")
-  tab.type("Title", title)
-  tab.click("Close")
-  before
-}
-
 test "two lookouts whose cards show the same coordinates have their own titles" {
   set_time_limit(120s)
   edge = "-0.5274356949637165_-0.8488783005123139_-0.03488866001248847"
@@ -208,4 +199,22 @@ test "one place has one title, however it's written and whether or not it's kept
   expect retitle(tab, "Second") == "First"
   tab.click("Remove")
   expect retitle(tab, "Third") == "Second"
+}
+
+test "a title follows the lookout's name until she types one, which outlasts renaming and removal" {
+  set_time_limit(120s)
+  tab = open_map("/?planet=2&at=30N122W")
+  tab.click("Keep")
+  rename_to(tab, "Ridge")
+  tab.click("Make a poster")
+  expect tab.value("Title") == "Ridge"
+  tab.click("Close")
+  rename_to(tab, "Spur")
+  expect retitle(tab, "Dawn") == "Spur"
+
+  rename_to(tab, "Crest")
+  tab.click("Remove")
+  expect retitle(tab, "  ") == "Dawn"
+  tab.click("Make a poster")
+  expect saved_svg(tab).contains(">Crest<") and tab.downloads().last()?.name == "Crest.svg"
 }

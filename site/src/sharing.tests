@@ -204,6 +204,14 @@ test "a link that was typed, or is long, is copied in its short form" {
   expect copy_link(tab) == "/?planet=2&at=30.0N122.0W&name=Ridge"
 }
 
+test "a great crossing on the date line opens from its other side, and is copied from its own" {
+  set_time_limit(120s)
+  tab = open_map("/?planet=97&at=12.9S180W")
+  expect tab.texts(css("#card hgroup")) == ["Kelmere Strait 12.9°S 180.0°E"]
+  expect card_of(tab) == "Kelmere Strait, 28,678, Keep" and tab.is_visible("In 2 flocks")
+  expect tab.count(css(".found")) == 1 and copy_link(tab) == "/?planet=97&at=12.9S180.0E"
+}
+
 test "a lookout whose coordinates see other flocks gets a long link, which shows a visitor its own" {
   set_time_limit(120s)
   (tab, visitor) = (open_map(), open_map(browser: "visitor"))
