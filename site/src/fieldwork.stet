@@ -97,6 +97,9 @@ pub fn post_near(place: Point, click: Click) {
 pub fn post_at(place: Point, name: Name? = none) {
   crossing = atlas.world.crossings.first_where(other => other.shore == place)
   @last_post = Post { planet: atlas.seed, name: name else own_name(atlas.world, place), place }
+
+  // If this lookout was already posted, `named_post` doesn't change, so `hold_name` won't run.
+  @last_post = @named_post
   stop_following()
 
   // Scrolling the whole page would take the map from under her pointer.

@@ -1,9 +1,10 @@
 import random
 import test_tabs { BrowserTab, css, role, wait }
 import ./helpers {
-  card_of, find_by_hint, keep_crossings, keep_twelve, open_map, rename_to, retitle, rows_of,
-  store_lookouts,
+  card_of, click_at, find_by_hint, keep_crossings, keep_twelve, open_map, rename_to, retitle,
+  rows_of, store_lookouts,
 }
+import ./projection { Position }
 
 with test_tabs
 
@@ -182,6 +183,16 @@ test "a removed lookout keeps its name until she posts again, even if that's You
   expect rows_of(tab) == ["Your lookout 0 0"]
 }
 
+test "a kept lookout that she posts twice over still keeps its name when it's removed" {
+  set_time_limit(120s)
+  tab = open_map("/?planet=2&at=30N122W&name=Ridge")
+  tab.click("Keep")
+  tab.click("Lookouts")
+  if each(false, true) { tab.click(css("tbody button")) } else { click_at(tab, Position.zero()) }
+  tab.click("Remove")
+  expect card_of(tab) == "Ridge, 133,886, Keep"
+}
+
 test "a lookout that she left on another planet gets the name that it was removed under" {
   set_time_limit(120s)
   first = open_map("/?planet=2")
@@ -212,7 +223,7 @@ test "whatever two tabs do to a lookout, each card has the latest name since it 
     tab.press_in(css(".surface"), "enter")
   }
 
-  var rng = random.new(u32(each(1, 2, 3)))
+  var rng = random.new(u32(each(1, 2, 3, 6)))
   var kept_as: Text? = none, held = List<Text?>.filled(2, none), is_away = [false, false]
   for _ in 0..40 {
     i = rng.below(2)
