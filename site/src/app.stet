@@ -3,6 +3,7 @@ import widgets/toasts
 import ./camera
 import ./copying { BrowserCopier, Copier }
 import ./map_view { WorldMap }
+import ./globe/notation
 import ./notebook { Notebook }
 import ./projection { Projection }
 import ./sharing
@@ -27,7 +28,7 @@ view Page() {
       <WorldMap/>
       <footer>
         <p class="caption"><b>"{camera.projection.title}. "</b>{camera.projection.description()}</p>
-        <p class="center">"Center " <span>{sphere.coordinates(camera.center)}</span></p>
+        <p class="center">"Center " <span>{notation.coordinates(camera.center)}</span></p>
         <button class="ghost small" on.click={camera.center_on(camera.center)}>
           <Icon name={icons.compass}/>"North up"
         </button>

@@ -12,6 +12,7 @@ import ./keeping
 import ./link { own_name, unnamed }
 import ./globe/lookout { Tally }
 import ./globe/migration { Flight }
+import ./globe/notation
 import ./reach { Click }
 import ./roster { Kept }
 import ./globe/sphere { Point }
@@ -45,7 +46,7 @@ pub data Post { planet: u32, name: Name, place: Point, was_kept: Bool = false }
 
 pub fn Post.to_keep(self) -> Kept {
   has_name = @was_kept or @name != unnamed
-  Kept { name: if has_name { @name } else { sphere.coordinates(@place) }, place: @place }
+  Kept { name: if has_name { @name } else { notation.coordinates(@place) }, place: @place }
 }
 
 fn Post.under_name_of(self, kept: Kept) -> Post { Post { ..self, name: kept.name, was_kept: true } }

@@ -48,7 +48,7 @@ test "a click beside a strait finds it, and its count is its flocks in every pro
   before = count_of(tab)
   click_and_settle(tab, "Azimuthal")
   click_and_settle(tab, "Center here")
-  expect count_of(tab) == before and center_of(tab) == sphere.coordinates(crossing.shore)
+  expect count_of(tab) == before and center_of(tab) == notation.coordinates(crossing.shore)
 
   tab.type("Cost of water", "1")
   expect_count(tab, crossing.shore, world.flights(1))
@@ -177,7 +177,7 @@ test "whatever she was doing, a double click or tap anywhere only centers that p
     }
 
     wait(1500ms)
-    expect center_of(tab) == sphere.coordinates(place) and fieldwork_of(tab) == before
+    expect center_of(tab) == notation.coordinates(place) and fieldwork_of(tab) == before
     center = place
   }
 

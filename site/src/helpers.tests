@@ -3,6 +3,7 @@ import json
 import test_tabs { BoundingBox, BrowserTab, css, open_blank_tab, role, wait }
 import vectors
 import ./lens { Frame, Lens, Turn }
+import ./globe/notation
 import ./projection { Position, Projection, Shape }
 import ./roster { Kept }
 import ./globe/sphere { Point }
@@ -75,7 +76,7 @@ pub fn number_in(text: Str) -> F64 {
 pub fn center_of(tab: BrowserTab) -> Text { tab.texts(css(".center span")).join("") }
 
 pub fn place_at_center(tab: BrowserTab) -> Point {
-  sphere.from_short_text(center_of(tab).replace("°", "").replace(" ", "")) else panic("no center")
+  notation.from_short_text(center_of(tab).replace("°", "").replace(" ", "")) else panic("no center")
 }
 
 // The map's pixel for a position in the usual frame.

@@ -1,5 +1,6 @@
 import test_tabs { BrowserTab, css }
 import ./helpers { center_of, click_and_settle, number_in, open_map, path_of, place_at_center }
+import ./globe/notation
 import ./globe/planet
 import ./globe/sphere
 
@@ -20,7 +21,7 @@ test "the polar land is huge on Mercator's map, and shrinks when it's put at the
   expect swelling_of(tab, polar.name) > 5.0
 
   click_and_settle(tab, polar.name)
-  expect center_of(tab) == sphere.coordinates(polar.middle())
+  expect center_of(tab) == notation.coordinates(polar.middle())
   expect 1.0 <= swelling_of(tab, polar.name) <= 1.2
 }
 

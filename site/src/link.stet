@@ -1,6 +1,7 @@
 // A link to a lookout, and how it's written in an address.
 import ./globe/locating
 import ./globe/migration
+import ./globe/notation
 import ./globe/planet { Planet }
 import ./projection { Projection }
 import ./globe/routes { WaterCost }
@@ -46,7 +47,7 @@ pub fn Link.address(self, world: Planet, short_text: Text?) -> Text {
 
 // The projection comes last, so that a link that's cut short anywhere in its lookout can't be read.
 fn Link.long_address(self) -> Href {
-  (lookout, dial, shown) = (sphere.exact_text(@place), @water_cost, @projection.name)
+  (lookout, dial, shown) = (notation.exact_text(@place), @water_cost, @projection.name)
   "/?planet={@planet}&lookout={lookout}&name={@name}&dial={dial}&projection={shown}"
 }
 
@@ -54,9 +55,9 @@ pub fn Query.is_plain(self) -> Bool { self == Query { planet: @planet } }
 
 // This is none if the link is damaged. `world` and `kept` are those of the planet that it names.
 pub fn Query.link(self, world: Planet, kept: [Point]) -> Link? {
-  if @lookout is some(exact) { return @link_at(try sphere.from_exact_text(exact)) }
+  if @lookout is some(exact) { return @link_at(try notation.from_exact_text(exact)) }
 
-  place = locating.locate(world, try sphere.from_short_text(try @at), kept)
+  place = locating.locate(world, try notation.from_short_text(try @at), kept)
   whole = Query {
     ..self,
     name: @name else own_name(world, place),

@@ -51,7 +51,7 @@ test "a link is long just if its coordinates see other flocks, if only at one se
   expect usual_link(at_degrees(north, east - 0.04)).copied(world) == "/?planet=2&at={at}"
   beyond = usual_link(at_degrees(north, east + 0.04))
   expect beyond.copied(world)
-    == "/?planet=2&lookout={sphere.exact_text(beyond.place)}"
+    == "/?planet=2&lookout={notation.exact_text(beyond.place)}"
       + "&name=Your%20lookout&dial=10&projection=mercator"
 }
 

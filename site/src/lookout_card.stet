@@ -9,10 +9,10 @@ import ./fieldwork { Post }
 import ./keeping
 import ./globe/locating
 import ./globe/lookout
+import ./globe/notation
 import ./poster_dialog { PosterDialog }
 import ./roster
 import ./sharing
-import ./globe/sphere
 import ./wording
 
 pub view LookoutCard() {
@@ -39,7 +39,7 @@ view Count(post: Post) {
   live tally = fieldwork.tally
 
   // A name that's half typed is dropped if the lookout moves or is removed.
-  <Heading post={post} key={(sphere.exact_text(post.place), keeping.kept.has(post.place))}/>
+  <Heading post={post} key={(notation.exact_text(post.place), keeping.kept.has(post.place))}/>
   <p class="count" role="status">
     <strong>{@tally.hawks.with_commas()}</strong> " hawks pass each autumn"
   </p>
@@ -72,7 +72,7 @@ view Count(post: Post) {
       <Icon name={icons.locate_fixed}/>"Center here"
     </button>
   </div>
-  <div class="row" key={sphere.exact_text(post.place)}>
+  <div class="row" key={notation.exact_text(post.place)}>
     <KeepButton post={post}/>
     <CopyButton post={post}/>
   </div>
@@ -92,7 +92,7 @@ view Heading(post: Post) {
     <header>
       <hgroup>
         <h3>{post.name}</h3>
-        <p class="muted">{sphere.coordinates(post.place)}</p>
+        <p class="muted">{notation.coordinates(post.place)}</p>
       </hgroup>
       if keeping.kept.has(post.place) {
         <button

@@ -2,6 +2,7 @@
 import ./lens { Frame, Lens }
 import ./globe/lookout
 import ./globe/migration { Flight }
+import ./globe/notation
 import ./globe/planet { Planet }
 import ./projection { Projection, Shape }
 import ./globe/routes { WaterCost }
@@ -114,7 +115,7 @@ fn rectangle(paper: Paper, margin: Int) -> Text {
 }
 
 fn Design.heading(self, world: Planet, paper: Paper) -> List<Words> {
-  address = "{sphere.coordinates(@place)}, on the planet {world.name}"
+  address = "{notation.coordinates(@place)}, on the planet {world.name}"
   (y, size) = (paper.layout().title_y, size_to_fit(@title, @title_ems, paper))
   [
     Words { text: "THE HAWK’S WORLD MAP", lettering: :masthead, size: 15, y: y - 70 },

@@ -1,3 +1,5 @@
+import ./globe/notation
+
 fn numbered(number: Int) -> Kept {
   Kept { name: "No. {number}", place: sphere.at_degrees(10.0, F64(number)) }
 }
@@ -40,7 +42,7 @@ test "saved text that has thirteen, or one place twice, isn't read" {
 fn count_kept(links: [Text]) -> Int {
   var roster = Roster()
   for at in links {
-    roster.keep(Kept { name: at, place: sphere.from_short_text(at) else panic("it's a place") })
+    roster.keep(Kept { name: at, place: notation.from_short_text(at) else panic("it's a place") })
   }
 
   roster.lookouts.size

@@ -3,6 +3,7 @@ pub module
 
 import ./lookout
 import ./migration { Flight }
+import ./notation
 import ./planet { Planet }
 import ./routes { WaterCost }
 import ./sphere { Point }
@@ -49,12 +50,12 @@ pub fn locate(world: Planet, named: Point, kept: [Point]) -> Point {
 pub fn short_text_for(world: Planet, place: Point) -> Text? {
   // It's given just if it shows a stranger this place's flocks. By `locate`'s claim, it then shows
   // them to everyone.
-  claim sphere.from_short_text(sphere.short_text(place)) is some(point)
+  claim notation.from_short_text(notation.short_text(place)) is some(point)
     and (result is not none) == see_same_flocks(world, place, opened_by_a_stranger(world, point))
-  claim result is none or result == sphere.short_text(place)
+  claim result is none or result == notation.short_text(place)
 
-  text = sphere.short_text(place)
-  named = sphere.from_short_text(text) else panic("a card's coordinates can be read")
+  text = notation.short_text(place)
+  named = notation.from_short_text(text) else panic("a card's coordinates can be read")
   opened = locate(world, named, [])
   is_safe = is_same_point(place, opened) or see_alike(place, opened, at_every_setting(world))
   if is_safe { text } else { none }
@@ -66,8 +67,8 @@ spec fn opened_by_a_stranger(world: Planet, named: Point) -> Point {
 }
 
 spec fn stands_for(world: Planet, place: Point, named: Point, kept: [Point]) -> Bool {
-  is_same_form = sphere.coordinates(place) == sphere.coordinates(named)
-  is_any_form = sphere.is_one_place(sphere.rounded(place), named)
+  is_same_form = notation.coordinates(place) == notation.coordinates(named)
+  is_any_form = sphere.is_one_place(notation.rounded(place), named)
   (is_same_form or (is_any_form and not kept.has(named))) and see_same_flocks(world, place, named)
 }
 
@@ -77,13 +78,15 @@ spec fn see_same_flocks(world: Planet, a: Point, b: Point) -> Bool {
   }
 }
 
-fn share_coordinates(a: Point, b: Point) -> Bool { sphere.coordinates(a) == sphere.coordinates(b) }
+fn share_coordinates(a: Point, b: Point) -> Bool {
+  notation.coordinates(a) == notation.coordinates(b)
+}
 
 // A pole or a place on the date line has several coordinates, and answers to them all. But a saved
 // list may have it twice, so once the link's very point is kept, other forms are passed over.
 fn answers_to(place: Point, named: Point, kept: [Point]) -> Bool {
   share_coordinates(place, named)
-    or (not kept.has(named) and sphere.is_one_place(sphere.rounded(place), named))
+    or (not kept.has(named) and sphere.is_one_place(notation.rounded(place), named))
 }
 
 // Unlike `==`, this tells 0 from -0.

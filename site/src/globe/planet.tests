@@ -2,15 +2,15 @@
 // what a number gives must never change. These figures are what the published page gave: if one
 // fails, mend the generator, and not the figure.
 import ./lookout
+import ./notation
 import ./samples { crossings_of_planet_2 }
-import ./sphere
 
 // Each crossing's name, place and count, in the checklist's order.
 fn crossings_of(world: Planet) -> List<Text> {
   flights = world.flights(10)
   world.crossings.map(crossing => {
     hawks = lookout.tally(crossing.shore, flights).hawks
-    "{crossing.name}, {sphere.coordinates(crossing.shore)}, {hawks.with_commas()}"
+    "{crossing.name}, {notation.coordinates(crossing.shore)}, {hawks.with_commas()}"
   })
 }
 
@@ -64,7 +64,7 @@ fn fingerprint(world: Planet) -> Int {
   land_lines = world.lands.map(land => "{land.name} {(land.area_km2 / 1e6).to_fixed(1)}")
   flock_lines = world.flights(10).map(flight => {
     flock = flight.flock
-    homes = [flock.summer, flock.winter].map(home => sphere.coordinates(home.place))
+    homes = [flock.summer, flock.winter].map(home => notation.coordinates(home.place))
     "{flock.name} {flock.hawks} {homes.join(" ")} {flight.km()} {flight.water_km()}"
   })
 
