@@ -96,7 +96,6 @@ pub fn post_near(place: Point, click: Click) {
 
 // A lookout that's on a crossing's very shore finds it.
 pub fn post_at(place: Point, name: Name? = none) {
-  crossing = atlas.world.crossings.first_where(other => other.shore == place)
   @last_post = Post { planet: atlas.seed, name: name else own_name(atlas.world, place), place }
 
   // If this lookout was already posted, `named_post` doesn't change, so `hold_name` won't run.
@@ -105,7 +104,7 @@ pub fn post_at(place: Point, name: Name? = none) {
 
   // Scrolling the whole page would take the map from under her pointer.
   if not Window.matches_media(whole_page_scrolls) { Window.scroll_into_view("card") }
-  record_find(crossing else return)
+  record_find(crossings.standing_at(place, atlas.world.crossings) else return)
 }
 
 // This is style.css's query for the smallest windows.

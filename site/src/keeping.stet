@@ -15,7 +15,7 @@ live by_planet = storage.slot(storage_key, Map<u32, Roster>())
 pub fn kept_on(planet: u32) -> Roster { @by_planet.value.get(planet) else Roster() }
 
 pub live kept = kept_on(atlas.seed)
-pub live places = @kept.lookouts.map(lookout => lookout.place)
+pub live places = @kept.places()
 
 // The lookout that another tab's save took from a place, as it was just before.
 pub fn removed_by(event: StorageEvent, planet: u32, place: Point) -> Kept? {
@@ -35,12 +35,12 @@ pub fn keep(lookout: Kept) {
   @by_planet.change(all => all.get_or_insert(planet, Roster()).keep(lookout))
 }
 
-pub fn remove(place: Point) {
-  (planet, lookout) = (atlas.seed, @kept.at(place) else return)
-  @by_planet.change(all => all.get_or_insert(planet, Roster()).remove(lookout.place))
+pub fn remove(lookout: Kept) {
+  planet = atlas.seed
+  @by_planet.change(all => all.get_or_insert(planet, Roster()).remove(lookout))
 }
 
-pub fn rename(place: Point, name: Name) {
-  (planet, lookout) = (atlas.seed, @kept.at(place) else return)
-  @by_planet.change(all => all.get_or_insert(planet, Roster()).rename(lookout.place, name))
+pub fn rename(lookout: Kept, name: Name) {
+  planet = atlas.seed
+  @by_planet.change(all => all.get_or_insert(planet, Roster()).rename(lookout, name))
 }

@@ -1,4 +1,5 @@
 // A link to a lookout, and how it's written in an address.
+import ./globe/crossings
 import ./globe/locating
 import ./globe/migration
 import ./globe/notation
@@ -13,7 +14,7 @@ pub const unnamed = "Your lookout"
 
 // What a lookout is called until someone names it.
 pub fn own_name(world: Planet, place: Point) -> Name {
-  world.crossings.first_where(crossing => crossing.shore == place)?.name else unnamed
+  crossings.standing_at(place, world.crossings)?.name else unnamed
 }
 
 pub data Link {

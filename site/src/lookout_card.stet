@@ -11,7 +11,8 @@ import ./globe/locating
 import ./globe/lookout
 import ./globe/notation
 import ./poster_dialog { PosterDialog }
-import ./roster
+import ./roster { Kept }
+import ./globe/sameness
 import ./sharing
 import ./wording
 
@@ -37,9 +38,11 @@ pub view LookoutCard() {
 view Count(post: Post) {
   var is_making_poster = false
   live tally = fieldwork.tally
+  live kept = keeping.kept.at(post.place)
+  live point = sameness.bits_of(post.place)
 
   // A name that's half typed is dropped if the lookout moves or is removed.
-  <Heading post={post} key={(notation.exact_text(post.place), keeping.kept.has(post.place))}/>
+  <Heading post={post} kept={@kept} key={(@point, @kept is none)}/>
   <p class="count" role="status">
     <strong>{@tally.hawks.with_commas()}</strong> " hawks pass each autumn"
   </p>
@@ -72,13 +75,13 @@ view Count(post: Post) {
       <Icon name={icons.locate_fixed}/>"Center here"
     </button>
   </div>
-  <div class="row" key={notation.exact_text(post.place)}>
+  <div class="row" key={@point}>
     <KeepButton post={post}/>
     <CopyButton post={post}/>
   </div>
 }
 
-view Heading(post: Post) {
+view Heading(post: Post, kept: Kept?) {
   var is_renaming = false
 
   fn stop_renaming() {
@@ -86,15 +89,15 @@ view Heading(post: Post) {
     Window.focus("rename")
   }
 
-  if @is_renaming {
-    <NameForm post={post} on.close={stop_renaming()}/>
+  if @is_renaming and kept is some(own) {
+    <NameForm kept={own} on.close={stop_renaming()}/>
   } else {
     <header>
       <hgroup>
         <h3>{post.name}</h3>
         <p class="muted">{notation.coordinates(post.place)}</p>
       </hgroup>
-      if keeping.kept.has(post.place) {
+      if kept is not none {
         <button
           id="rename"
           class="ghost icon small"
@@ -115,11 +118,11 @@ view Heading(post: Post) {
   }
 }
 
-view NameForm(post: Post, on.close) {
-  var typed: Text = post.name
+view NameForm(kept: Kept, on.close) {
+  var typed: Text = kept.name
 
   fn save() {
-    if wording.name_from(@typed) is some(name) { keeping.rename(post.place, name) }
+    if wording.name_from(@typed) is some(name) { keeping.rename(kept, name) }
     on.close()
   }
 
@@ -145,14 +148,15 @@ fn select_all(event: BasicEvent) {
 
 view KeepButton(post: Post) {
   var was_refused = false
-  live is_kept = keeping.kept.has(post.place)
+  live kept = keeping.kept.at(post.place)
+  live is_kept = @kept is not none
 
   fn keep() {
     keeping.keep(post.to_keep())
     @was_refused = not @is_kept
   }
 
-  <button class="keep" on.click={if @is_kept { keeping.remove(post.place) } else { keep() }}>
+  <button class="keep" on.click={if @kept is some(own) { keeping.remove(own) } else { keep() }}>
     if @is_kept { <Icon name={icons.pin_off}/>"Remove" } else { <Icon name={icons.pin}/>"Keep" }
   </button>
   if @was_refused and keeping.kept.is_full() and not @is_kept {

@@ -1,6 +1,7 @@
 // Draws the map from the page's state.
 import ./globe/atlas
 import ./camera
+import ./globe/crossings
 import ./fieldwork
 import ./keeping
 import ./scene { Label, Layer }
@@ -64,7 +65,7 @@ view Lookouts() {
     label = label_at(place, "", "") else continue
 
     // A crossing's diamond is larger, so that it shows round the crossing's own pin.
-    size = if atlas.world.crossings.any(crossing => crossing.shore == place) { 16 } else { 11 }
+    size = if crossings.standing_at(place, atlas.world.crossings) is none { 11 } else { 16 }
     <path class="kept" transform={label.transform()} d="M0 -{size}L{size} 0L0 {size}L-{size} 0Z"/>
   }
   for i, crossing in atlas.world.crossings if fieldwork.has_found(crossing) {

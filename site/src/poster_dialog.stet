@@ -10,6 +10,7 @@ import ./picture { Layers }
 import ./poster { Design, Poster }
 import ./poster_files
 import ./projection { Projection }
+import ./globe/sameness
 import ./globe/sphere { Point }
 import ./wording
 
@@ -19,16 +20,14 @@ data Draft { planet: u32, place: Point, text: Text }
 // closed to reach the dial.
 var drafts = List<Draft>()
 
-// A draft that was typed at another form of the place will do, unless that's another kept lookout.
+// A title belongs to the lookout that its place leads to, so those of other lookouts are left out.
 fn find_draft(post: Post) -> Size? {
-  exact = @drafts.find_where(draft => draft.planet == post.planet and draft.place == post.place)
-  if exact is not none { return exact }
-
-  @drafts.find_where(draft => {
-    draft.planet == post.planet
-      and sphere.is_one_place(draft.place, post.place)
-      and keeping.kept.at(draft.place) == keeping.kept.at(post.place)
+  lookout = keeping.kept.at(post.place)
+  own = @drafts.filter(draft => {
+    draft.planet == post.planet and keeping.kept.at(draft.place) == lookout
   })
+
+  @drafts.find(own[try sameness.find(post.place, own.map(draft => draft.place))])
 }
 
 fn save_draft(post: Post, text: Str) {

@@ -1,5 +1,6 @@
 // The lookouts that are kept on one planet.
 import json { Json }
+import ./globe/sameness
 import ./globe/sphere { Point }
 import ./wording { Name }
 
@@ -25,43 +26,41 @@ pub fn Roster.new() -> Roster { Roster { lookouts: [] } }
 
 pub fn Roster.is_full(self) -> Bool { @lookouts.size == capacity }
 
-pub fn Roster.has(self, place: Point) -> Bool {
-  @lookouts.any(kept => sphere.is_one_place(kept.place, place))
-}
+pub fn Roster.places(self) -> List<Point> { @lookouts.map(kept => kept.place) }
 
-// If a saved list has this place twice, each lookout is found by its very point.
-pub fn Roster.at(self, place: Point) -> Kept? {
-  if @lookouts.first_where(kept => kept.place == place) is some(exact) { return exact }
-  @lookouts.first_where(kept => sphere.is_one_place(kept.place, place))
-}
+// The lookout that's kept at a place, which may be given in any of its forms.
+pub fn Roster.at(self, place: Point) -> Kept? { @lookouts[try sameness.find(place, @places())] }
 
 pub fn Roster.keep(edit self, lookout: Kept) {
   // It's added at the end just if there's room and its place is new. Nothing else changes.
-  spec is_new = every kept in old @lookouts { not sphere.is_one_place(kept.place, lookout.place) }
+  spec is_new = every kept in old @lookouts { not sameness.is_one_place(kept.place, lookout.place) }
   claim if is_new and old @lookouts.size < 12 {
     identical(@lookouts, old @lookouts + [lookout])
   } else {
     identical(self, old self)
   }
 
-  if not @is_full() and not @has(lookout.place) { @lookouts.push(lookout) }
+  is_kept = @lookouts.any(kept => sameness.is_one_place(kept.place, lookout.place))
+  if not @is_full() and not is_kept { @lookouts.push(lookout) }
 }
 
-pub fn Roster.remove(edit self, place: Point) {
+// Removing and renaming take a lookout that `at` gave, and go by its very point. If another tab has
+// removed it since, they mustn't fall on a second lookout that an old list has at that place.
+pub fn Roster.remove(edit self, lookout: Kept) {
   // All the others stay, with their names and in their order.
-  claim identical(@lookouts, old @lookouts.filter(kept => kept.place != place))
+  claim identical(@lookouts, old @lookouts.filter(kept => kept.place != lookout.place))
 
-  @lookouts.retain(kept => kept.place != place)
+  @lookouts.retain(kept => kept.place != lookout.place)
 }
 
-pub fn Roster.rename(edit self, place: Point, name: Name) {
-  // No lookout comes, goes or moves, and only the one at that place gets the name.
+pub fn Roster.rename(edit self, lookout: Kept, name: Name) {
+  // No lookout comes, goes or moves, and only that one gets the name.
   claim @lookouts.size == old @lookouts.size
   claim every i, before in old @lookouts {
     identical(@lookouts[i].place, before.place)
-      and @lookouts[i].name == if before.place == place { name } else { before.name }
+      and @lookouts[i].name == if before.place == lookout.place { name } else { before.name }
   }
 
-  at = @lookouts.find_where(kept => kept.place == place) else return
+  at = @lookouts.find_where(kept => kept.place == lookout.place) else return
   @lookouts[at].name = name
 }

@@ -13,22 +13,22 @@ fn roster_of(numbers: [Int]) -> Roster {
 test "a thirteenth is refused until one of the twelve is removed" {
   var roster = roster_of(List.filled_by(13, i => i))
   expect roster.lookouts == List.filled_by(12, i => numbered(i))
-  roster.remove(numbered(0).place)
+  roster.remove(numbered(0))
   roster.keep(numbered(12))
   expect roster.lookouts == List.filled_by(12, i => numbered(i + 1))
 }
 
 test "a place is kept once, under the name that it had, and names may repeat" {
   var roster = roster_of([1, 2])
-  roster.rename(numbered(2).place, "No. 1")
+  roster.rename(numbered(2), "No. 1")
   roster.keep(numbered(2))
   expect roster.lookouts == [numbered(1), Kept { ..numbered(2), name: "No. 1" }]
 }
 
 test "renaming or removing a place that isn't kept changes nothing" {
   var roster = roster_of([1, 2])
-  roster.rename(numbered(3).place, "Home")
-  roster.remove(numbered(4).place)
+  roster.rename(numbered(3), "Home")
+  roster.remove(numbered(4))
   expect roster == roster_of([1, 2])
 }
 

@@ -10,6 +10,11 @@ import ./terrain { Terrain }
 // Its lookout stands on the `shore` that the hawks set out from.
 pub data Crossing { key name: Text, shore: Point, far_shore: Point }
 
+// The crossing whose lookout stands at this very point.
+pub fn standing_at(place: Point, all: [Crossing]) -> Crossing? {
+  all.first_where(crossing => crossing.shore == place)
+}
+
 const least_flocks = 2
 const least_apart_km = 1700.0
 const sounding_km = 20.0

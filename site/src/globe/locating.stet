@@ -6,44 +6,46 @@ import ./migration { Flight }
 import ./notation
 import ./planet { Planet }
 import ./routes { WaterCost }
+import ./sameness { share_coordinates }
 import ./sphere { Point }
 
-// `named` is the point at the link's very coordinates, and `kept` is in the order kept.
-pub fn locate(world: Planet, named: Point, kept: [Point]) -> Point {
-  // A crossing with those coordinates comes first. Next is the first crossing or kept lookout that
-  // answers to them and sees the same flocks, and last is the point itself.
+// `linked` is the point at the link's very coordinates, and `kept` is in the order kept.
+pub fn locate(world: Planet, linked: Point, kept: [Point]) -> Point {
+  // A crossing with those coordinates comes first. Next is the first crossing or kept lookout whose
+  // card fits them and that sees the same flocks, and last is the point itself.
   spec known = world.crossings.map(crossing => crossing.shore) + kept
-  claim if world.crossings.first_where(other => share_coordinates(other.shore, named)) is some(at) {
+  claim if world.crossings.first_where(other => share_coordinates(other.shore, linked))
+      is some(at) {
     identical(result, at.shore)
-  } else if every place in known { not stands_for(world, place, named, kept) } {
-    identical(result, named)
+  } else if every place in known { not stands_for(world, place, linked, kept) } {
+    identical(result, linked)
   } else {
     any i in 0..known.size {
       identical(result, known[i])
-        and stands_for(world, known[i], named, kept)
-        and every earlier in known[..i] { not stands_for(world, earlier, named, kept) }
+        and stands_for(world, known[i], linked, kept)
+        and every earlier in known[..i] { not stands_for(world, earlier, linked, kept) }
     }
   }
 
   // Nothing that a visitor has kept changes which flocks a link sees.
-  claim see_same_flocks(world, result, opened_by_a_stranger(world, named))
+  claim see_same_flocks(world, result, opened_by_a_stranger(world, linked))
 
-  crossing = world.crossings.first_where(other => share_coordinates(other.shore, named))
+  crossing = world.crossings.first_where(other => share_coordinates(other.shore, linked))
   if crossing is some(found) { return found.shore }
   places = world.crossings.map(other => other.shore) + kept
-  if not places.any(place => answers_to(place, named, kept)) { return named }
+  if not places.any(place => card_fits(place, linked, kept)) { return linked }
 
   // The link may have been copied from another lookout, whose flocks it has to see.
   flights = at_every_setting(world)
   prove every place in places {
-    stands_for(world, place, named, kept)
-      == (answers_to(place, named, kept) and see_alike(place, named, flights))
+    stands_for(world, place, linked, kept)
+      == (card_fits(place, linked, kept) and see_alike(place, linked, flights))
   }
 
-  own = places.first_where(
-    place => answers_to(place, named, kept) and see_alike(place, named, flights)
+  own = places.find_where(
+    place => card_fits(place, linked, kept) and see_alike(place, linked, flights)
   )
-  own else named
+  places[own else return linked]
 }
 
 // What a short link to this place has for `at`. It's none if that link would see other flocks.
@@ -55,21 +57,24 @@ pub fn short_text_for(world: Planet, place: Point) -> Text? {
   claim result is none or result == notation.short_text(place)
 
   text = notation.short_text(place)
-  named = notation.from_short_text(text) else panic("a card's coordinates can be read")
-  opened = locate(world, named, [])
-  is_safe = is_same_point(place, opened) or see_alike(place, opened, at_every_setting(world))
+  linked = notation.from_short_text(text) else panic("a card's coordinates can be read")
+  opened = locate(world, linked, [])
+
+  // A crossing's link opens that crossing, so it's spared the slow comparison.
+  is_safe = sameness.bits_of(place) == sameness.bits_of(opened)
+    or see_alike(place, opened, at_every_setting(world))
   if is_safe { text } else { none }
 }
 
 // Where a short link leads in a browser that has nothing saved.
-spec fn opened_by_a_stranger(world: Planet, named: Point) -> Point {
-  world.crossings.first_where(other => share_coordinates(other.shore, named))?.shore else named
+spec fn opened_by_a_stranger(world: Planet, linked: Point) -> Point {
+  world.crossings.first_where(other => share_coordinates(other.shore, linked))?.shore else linked
 }
 
-spec fn stands_for(world: Planet, place: Point, named: Point, kept: [Point]) -> Bool {
-  is_same_form = notation.coordinates(place) == notation.coordinates(named)
-  is_any_form = sphere.is_one_place(notation.rounded(place), named)
-  (is_same_form or (is_any_form and not kept.has(named))) and see_same_flocks(world, place, named)
+spec fn stands_for(world: Planet, place: Point, linked: Point, kept: [Point]) -> Bool {
+  is_same_form = notation.coordinates(place) == notation.coordinates(linked)
+  is_any_form = sameness.is_one_place(notation.rounded(place), linked)
+  (is_same_form or (is_any_form and not kept.has(linked))) and see_same_flocks(world, place, linked)
 }
 
 spec fn see_same_flocks(world: Planet, a: Point, b: Point) -> Bool {
@@ -78,22 +83,9 @@ spec fn see_same_flocks(world: Planet, a: Point, b: Point) -> Bool {
   }
 }
 
-fn share_coordinates(a: Point, b: Point) -> Bool {
-  notation.coordinates(a) == notation.coordinates(b)
-}
-
-// A pole or a place on the date line has several coordinates, and answers to them all. But a saved
-// list may have it twice, so once the link's very point is kept, other forms are passed over.
-fn answers_to(place: Point, named: Point, kept: [Point]) -> Bool {
-  share_coordinates(place, named)
-    or (not kept.has(named) and sphere.is_one_place(notation.rounded(place), named))
-}
-
-// Unlike `==`, this tells 0 from -0.
-fn is_same_point(a: Point, b: Point) -> Bool {
-  claim if result { identical(a, b) }
-
-  a.x.bits() == b.x.bits() and a.y.bits() == b.y.bits() and a.z.bits() == b.z.bits()
+// Whether this place's card shows the link's coordinates, or another form of them that will do.
+fn card_fits(place: Point, linked: Point, kept: [Point]) -> Bool {
+  share_coordinates(place, linked) or sameness.stands_in_for(notation.rounded(place), linked, kept)
 }
 
 // Each flock's flight at each setting of the dial. This takes about half a second.

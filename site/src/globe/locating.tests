@@ -14,10 +14,10 @@ test "a great crossing comes first, and then the earliest kept lookout with thos
 
 test "a kept lookout is passed over if it sees other flocks, even at just one setting" {
   // These two part only when the dial is at 20.
-  (named, beyond) = (at_degrees(-22.9, -54.0), at_degrees(-22.9, -53.96))
+  (linked, beyond) = (at_degrees(-22.9, -54.0), at_degrees(-22.9, -53.96))
   (world, alike) = (planet.invent(2), at_degrees(-22.9, -54.04))
-  expect locate(world, named, [beyond]) == named
-  expect locate(world, named, [beyond, alike]) == alike
+  expect locate(world, linked, [beyond]) == linked
+  expect locate(world, linked, [beyond, alike]) == alike
 }
 
 test "a lookout whose card shows the date line or a pole is opened by every form of that" {

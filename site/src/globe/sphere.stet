@@ -78,14 +78,3 @@ pub fn spread(count: Int) -> List<Point> {
     at_degrees(height.asin().to_degrees(), (F64(i) * 137.507764).floor_mod(360.0))
   })
 }
-
-// Rounding leaves 180°E and 180°W a hair apart, and likewise a pole at two longitudes.
-pub fn is_one_place(a: Point, b: Point) -> Bool { without_dust(a) == without_dust(b) }
-
-fn without_dust(point: Point) -> Point {
-  vectors.vec3(zero_if_tiny(point.x), zero_if_tiny(point.y), point.z)
-}
-
-fn zero_if_tiny(n: F64) -> F64 {
-  if n.abs() < 1e-15 { 0.0 } else { n }
-}
