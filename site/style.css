@@ -8,12 +8,13 @@
   --paper: #f8f2e3;
   --gold: #f2c063;
   --violet: #8a5cc7;
+  --least-map-height: 168px; /* That's what it takes to draw Mercator's map 150 pixels high. */
   background: var(--night);
 }
 
 .atlas { display: grid; grid-template-columns: minmax(0, 1fr) 24rem; height: 100dvh; }
 
-/* The stage. The map's least height is what it takes to draw Mercator's 150 pixels high. */
+/* The stage */
 
 .atlas > main {
   --background: var(--night);
@@ -26,7 +27,7 @@
   --accent: #28484f;
   --border: #31525b;
   display: grid;
-  grid-template: auto minmax(168px, 1fr) auto / minmax(0, 1fr);
+  grid-template: auto minmax(var(--least-map-height), 1fr) auto / minmax(0, 1fr);
   min-height: 0;
   padding: 0;
   overflow-y: auto;
@@ -160,25 +161,24 @@ h1 { margin: 0; font-size: 1.7rem; font-weight: 500; letter-spacing: 0; }
 .legend .diamond { width: 0.6rem; height: 0.6rem; rotate: 45deg; background: var(--violet); }
 .legend .route { width: 1.6rem; height: 4px; border-radius: 2px; background: #b5441d; }
 
-.toasts { --toasts-inset: auto auto 4rem 1.5rem; }
-.atlas:has(> main > .just-tapped) :is(.toasts, .toasts *) { pointer-events: none; }
-
 .journey { display: grid; grid-template-columns: auto 1fr; gap: 0.15rem 0.5rem; font-size: 0.8rem; }
 .journey > span:nth-child(2) { text-align: right; }
 .journey .bar { grid-column: span 2; display: flex; height: 0.5rem; }
 .journey .dry { background: #cdb67d; }
 .journey .wet { background: #3f8594; }
 
-/* Where there's room, the card stays in view and the leaf scrolls below it. */
-
-@media (min-width: 901px) and (min-height: 720px) {
-  .leaves { display: flex; flex-direction: column; }
-  .leaves > :not(.leaf) { flex: none; }
-  .leaf { min-height: 5rem; margin-inline: -1.25rem; padding-inline: 1.25rem; grid-auto-rows: max-content; overflow-y: auto; outline-offset: -2px; }
-}
-
 .leaf tr { --row-background: var(--paper); }
 .leaf :is(th, td) { height: auto; padding-block: 0.4rem; background: transparent; }
+
+/* Notices go at the bottom left. A layout that has no room for them there sets --notice-margin,
+   and they then go that far from the bottom right corner. */
+
+.toasts {
+  --bottom-right: auto var(--notice-margin) var(--notice-margin) auto;
+  --toasts-inset: var(--bottom-right, auto auto 4rem 1.5rem);
+}
+
+.atlas:has(> main > .just-tapped) :is(.toasts, .toasts *) { pointer-events: none; }
 
 /* The poster's dialog */
 
@@ -212,43 +212,55 @@ dialog.poster {
 
 .preview text { stroke-width: 3; paint-order: stroke; }
 
-/* On a narrow screen the notebook goes below the map, and scrolls by itself. */
+/* The layouts. Each builds on the rules above, and a later one outranks an earlier.
 
-@media (max-width: 900px) and (orientation: portrait) {
-  .atlas { grid-template: auto minmax(0, 1fr) / minmax(0, 1fr); }
-  .atlas > main { height: min(100vw + 4.5rem, 58dvh); min-height: min-content; }
-  .notebook { display: block; overflow-y: auto; }
-  .leaves { overflow: visible; }
-  .toasts { --toasts-inset: auto 1rem 1rem auto; }
+   Layout     Window, in pixels                What it's like
+   Wide       over 900 wide                    The notebook is beside the map, and its leaves scroll.
+   Roomy      wide, and at least 720 high      The card stays in view, and the leaf scrolls below it.
+   Narrow     up to 900 wide                   The controls shrink, and all the notebook scrolls.
+   Upright    narrow, and no wider than high   The notebook is below the map.
+   Short      under 360 high                   Notices go to the very corner.
+   Tiny       under 640 wide and 540 high      The whole page scrolls, with the notebook below.
+
+   Wide is the rules above. The page's code has to know when it's tiny, so layout.stet decides that.
+   It also gives the map a smaller frame in any window that's under 1024 wide or 640 high. */
+
+/* Roomy */
+@media (min-width: 901px) and (min-height: 720px) {
+  .leaves { display: flex; flex-direction: column; }
+  .leaves > :not(.leaf) { flex: none; }
+  .leaf { min-height: 5rem; margin-inline: -1.25rem; padding-inline: 1.25rem; grid-auto-rows: max-content; overflow-y: auto; outline-offset: -2px; }
 }
 
+/* Narrow */
 @media (max-width: 900px) {
+  .atlas { grid-template-columns: minmax(0, 1fr) 20rem; }
   .atlas > main > header, .atlas > main > footer { gap: 0.3rem 0.25rem; padding: 0.4rem 0.75rem; }
   h1 { font-size: 1.2rem; }
   .segmented { flex: 0 1 22.5rem; }
   .segmented button { flex: auto; padding-inline: 0.2rem; font-size: 0.8rem; }
   .caption { display: none; }
   .center { flex: 1; font-size: 0.85rem; }
+  .notebook { display: block; overflow-y: auto; }
   .notebook > header { padding-top: 0.6rem; }
   .leaves [role="tablist"] { gap: 0.75rem; }
 }
 
-@media (max-width: 900px) and (orientation: landscape) {
-  .atlas { grid-template-columns: minmax(0, 1fr) 20rem; }
-  .notebook { display: block; overflow-y: auto; }
+/* Upright */
+@media (max-width: 900px) and (orientation: portrait) {
+  .atlas { --notice-margin: 1rem; grid-template: auto minmax(0, 1fr) / minmax(0, 1fr); }
+  .atlas > main { height: min(100vw + 4.5rem, 58dvh); min-height: min-content; }
+  .leaves { overflow: visible; }
 }
 
-/* In a short window, a notice on the left would cover the map's center. */
-
-@media (max-height: 359px), (max-width: 639px) and (max-height: 539px) {
-  .toasts { --toasts-inset: auto 0.5rem 0.5rem auto; }
+/* Short */
+@media (max-height: 359px) {
+  .atlas { --notice-margin: 0.5rem; }
 }
 
-/* If it's narrow too, the whole page scrolls, and fieldwork.stet has this query to know that. The
-   map can't be used to scroll, so it leaves some of the window for that. */
-
-@media (max-width: 639px) and (max-height: 539px) {
-  .atlas { display: block; height: auto; }
-  .atlas > main { height: auto; }
-  .map { height: clamp(168px, 100dvh - 7rem, 90vw); }
+/* Tiny, which a printout never is. The map can't be used to scroll, so it leaves room for that. */
+@media screen {
+  .atlas.tiny { --notice-margin: 0.5rem; display: block; height: auto; }
+  .atlas.tiny > main { height: auto; }
+  .atlas.tiny .map { height: clamp(var(--least-map-height), 100dvh - 7rem, 90vw); }
 }

@@ -2,13 +2,13 @@ import icons { Icon }
 import widgets/toasts
 import ./camera
 import ./copying { BrowserCopier, Copier }
+import ./layout
 import ./map_view { WorldMap }
 import ./globe/notation
 import ./notebook { Notebook }
 import ./projection { Projection }
 import ./sharing
 import ./sky_view { PauseButton }
-import ./globe/sphere
 
 with Copier = BrowserCopier {}
 
@@ -19,7 +19,7 @@ task follow_address {
 }
 
 view Page() {
-  <div class="atlas">
+  <div class="atlas" class.tiny={layout.is_tiny}>
     <main class="dark">
       <header>
         <h1>"The Hawk’s World Map"</h1>

@@ -1,5 +1,6 @@
 // How the viewer is looking at the planet.
-import ./lens { Frame, Lens, Turn }
+import ./layout
+import ./lens { Lens, Turn }
 import ./projection { Position, Projection, Shape }
 import ./globe/sphere { Point }
 
@@ -9,25 +10,9 @@ pub var projection = Projection.mercator
 var shape = Shape(:mercator)
 var turn = Turn.identity()
 pub var zoom = 1.0
-pub var frame = frame_for_window()
 
-pub live through = Lens(@shape, @turn, @frame, zoom: @zoom)
+pub live through = Lens(@shape, @turn, layout.frame, zoom: @zoom)
 pub live center = lens.center_of(@turn)
-
-// A window that's narrow or short gets a smaller frame, so that its labels and lines aren't shrunk
-// along with the map.
-fn frame_for_window() -> Frame {
-  (width, height) = Window.size()
-  if width < 1024 or height < 640 { return Frame { width: 480.0, height: 430.0 } }
-  Frame { width: 1000.0, height: 720.0 }
-}
-
-task fit_frame {
-  loop {
-    await Window.wait_for(["resize"])
-    @frame = frame_for_window()
-  }
-}
 
 pub fn drag(from: Position, to: Position) {
   glide_to.stop()

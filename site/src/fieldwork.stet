@@ -9,6 +9,7 @@ import ./camera
 import ./globe/crossings { Crossing }
 import ./globe/flocks { Flock }
 import ./keeping
+import ./layout
 import ./link { own_name, unnamed }
 import ./globe/lookout { Tally }
 import ./globe/migration { Flight }
@@ -101,20 +102,15 @@ pub fn post_at(place: Point, name: Name? = none) {
   // If this lookout was already posted, `named_post` doesn't change, so `hold_name` won't run.
   @last_post = @named_post
   stop_following()
-
-  // Scrolling the whole page would take the map from under her pointer.
-  if not Window.matches_media(whole_page_scrolls) { Window.scroll_into_view("card") }
+  layout.show_card_unless_map_would_move()
   record_find(crossings.standing_at(place, atlas.world.crossings) else return)
 }
-
-// This is style.css's query for the smallest windows.
-const whole_page_scrolls = "(max-width: 639px) and (max-height: 539px)"
 
 // For a lookout that she chooses in the notebook.
 pub fn visit(place: Point) {
   post_at(place)
   camera.center_on(place)
-  Window.scroll_into_view("card")
+  layout.show_card()
 }
 
 fn record_find(crossing: Crossing) {
@@ -142,7 +138,7 @@ pub live featured: List<Flight> = match @followed {
 
 pub fn follow(flock: Flock) {
   @chosen_flock = flock
-  Window.scroll_into_view("card")
+  layout.show_card()
 }
 
 pub fn stop_following() { @chosen_flock = none }

@@ -4,6 +4,7 @@ import extra/gestures
 import extra/zoomable/buttons
 import ./camera
 import ./fieldwork
+import ./layout
 import ./lens { Frame }
 import ./picture { Labels, Picture }
 import ./projection { Position }
@@ -75,7 +76,7 @@ pub view WorldMap() {
 fn element_of(event: PointerEvent) -> Frame { Frame { width: event.width, height: event.height } }
 
 fn position_under(x: F64, y: F64, event: PointerEvent) -> Position {
-  camera.frame.position_under(x, y, element_of(event))
+  layout.frame.position_under(x, y, element_of(event))
 }
 
 fn place_under(event: PointerEvent) -> sphere.Point? {
@@ -85,12 +86,12 @@ fn place_under(event: PointerEvent) -> sphere.Point? {
 fn post_under(event: PointerEvent) {
   place = place_under(event) else return
   position = position_under(event.x, event.y, event)
-  window = camera.frame.shown_in(element_of(event))
+  window = layout.frame.shown_in(element_of(event))
   fieldwork.post_near(place, Click { position, through: camera.through, window })
 }
 
 fn post_at_center() {
-  click = Click { position: Position.zero(), through: camera.through, window: camera.frame }
+  click = Click { position: Position.zero(), through: camera.through, window: layout.frame }
   fieldwork.post_near(camera.center, click)
 }
 

@@ -4,11 +4,12 @@ import ./camera
 import ./globe/crossings
 import ./fieldwork
 import ./keeping
+import ./layout
 import ./scene { Label, Layer }
 import ./globe/sphere { Point }
 
 pub view Picture() {
-  <svg viewBox={camera.frame.view_box()} aria-hidden="true">
+  <svg viewBox={layout.frame.view_box()} aria-hidden="true">
     <Layers layers={scene.ground(atlas.world.terrain, camera.through)}/>
     <Routes/>
   </svg>
@@ -16,7 +17,7 @@ pub view Picture() {
 
 // The names and pins are a picture of their own, so that the birds can fly beneath them.
 pub view Labels() {
-  <svg class="labels" viewBox={camera.frame.view_box()} aria-hidden="true">
+  <svg class="labels" viewBox={layout.frame.view_box()} aria-hidden="true">
     <LandLabels/>
     <Lookouts/>
     <path class="crosshair" d="M-9 0h5M9 0h-5M0 -9v5M0 9v-5"/>

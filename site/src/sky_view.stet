@@ -3,6 +3,7 @@ import icons { Icon }
 import ./birds
 import ./camera
 import ./fieldwork
+import ./layout
 
 var is_flying = not camera.prefers_stillness()
 var seconds = 0.0
@@ -21,7 +22,7 @@ task fly {
 }
 
 pub view Sky() {
-  <svg class="sky" viewBox={camera.frame.view_box()} aria-hidden="true">
+  <svg class="sky" viewBox={layout.frame.view_box()} aria-hidden="true">
     <path class="birds" d={birds.draw(fieldwork.featured, @seconds, camera.through)}/>
   </svg>
 }
