@@ -1,21 +1,21 @@
 // The notebook's checklist of crossings.
 import ./globe/atlas
-import ./camera
-import ./globe/crossings { Crossing }
 import ./fieldwork
+import ./finds
+import ./hints
 import ./globe/lookout
 
 pub view CrossingsPage() {
   live all = atlas.world.crossings
 
   <p class="progress">
-    "You’ve found " <b>"{fieldwork.found.size} of {@all.size}"</b> " great crossings."
+    "You’ve found " <b>"{finds.found.size} of {@all.size}"</b> " great crossings."
   </p>
   <ol class="crossings">
     for i, crossing in @all {
-      <li class.found={fieldwork.has_found(crossing)}>
+      <li class.found={finds.has_found(crossing)}>
         <span class="rank">{i + 1}</span>
-        if fieldwork.has_found(crossing) {
+        if finds.has_found(crossing) {
           <button class="link" on.click={fieldwork.visit(crossing.shore)}>{crossing.name}</button>
           <span class="number">
             {lookout.tally(crossing.shore, atlas.flights).hawks.with_commas()}
@@ -25,7 +25,7 @@ pub view CrossingsPage() {
           <button
             class="ghost small"
             aria-label="Hint for crossing {i + 1}"
-            on.click={hint(crossing)}
+            on.click={hints.lead_to(crossing)}
           >
             "Hint"
           </button>
@@ -44,11 +44,4 @@ view Legend() {
     <li><i class="route"></i>"Wider for more hawks"</li>
     <li><b>"×2.0"</b>"Drawn at twice its area"</li>
   </ul>
-}
-
-// The focus goes to the map, so that Enter posts the lookout.
-fn hint(crossing: Crossing) {
-  camera.center_on(crossing.shore)
-  Window.focus("map")
-  fieldwork.show_hint()
 }

@@ -1,12 +1,10 @@
 // What the viewer has done on this planet: where her lookout is, which crossings she has found, and
 // which flock she's following.
 import browser
-import json { Json }
-import storage
-import widgets/toasts
 import ./globe/atlas
 import ./camera
-import ./globe/crossings { Crossing }
+import ./globe/crossings
+import ./finds
 import ./globe/flocks { Flock }
 import ./keeping
 import ./layout
@@ -18,30 +16,6 @@ import ./reach { Click }
 import ./roster { Kept }
 import ./globe/sphere { Point }
 import ./wording { Name }
-
-data Find { planet: u32, crossing: Text }
-Find is Json
-
-live finds = storage.slot("finds", List<Find>())
-
-pub fn has_found(crossing: Crossing) -> Bool {
-  @finds.value.has(Find { planet: atlas.seed, crossing: crossing.name })
-}
-
-pub live found = atlas.world.crossings.filter(crossing => has_found(crossing))
-
-// Only a toast that has a button can be taken down early, which stopping this action does.
-pub action show_hint() {
-  restart if running
-
-  _ = await toasts.show_with_button("Look at the very center of the map.", "OK", duration: 5s)
-}
-
-task drop_hint_on_leaving {
-  restart on atlas.seed
-
-  show_hint.stop()
-}
 
 pub data Post { planet: u32, name: Name, place: Point, was_kept: Bool = false }
 
@@ -103,7 +77,7 @@ pub fn post_at(place: Point, name: Name? = none) {
   @last_post = @named_post
   stop_following()
   layout.show_card_unless_map_would_move()
-  record_find(crossings.standing_at(place, atlas.world.crossings) else return)
+  finds.record(crossings.standing_at(place, atlas.world.crossings) else return)
 }
 
 // For a lookout that she chooses in the notebook.
@@ -111,17 +85,6 @@ pub fn visit(place: Point) {
   post_at(place)
   camera.center_on(place)
   layout.show_card()
-}
-
-fn record_find(crossing: Crossing) {
-  if has_found(crossing) { return }
-
-  show_hint.stop()
-  find = Find { planet: atlas.seed, crossing: crossing.name }
-  @finds.change(all => all.push(find))
-  is_last = @found.size == atlas.world.crossings.size
-  ending = if is_last { ", and that’s every crossing on {atlas.world.name}!" } else { "." }
-  toasts.show("You found {crossing.name}{ending}", kind: :success)
 }
 
 pub fn leave_post() { @last_post = none }

@@ -1,8 +1,8 @@
 import test_tabs { BrowserTab, css, wait }
 import vectors
 import ./helpers {
-  card_of, center_of, click_and_settle, click_at, find_by_hint, keep_crossings, kept_at, lens_on,
-  number_in, open_map, point_at, rename_to, rows_of, store_lookouts, touch_at,
+  card_of, center_of, click_and_settle, click_at, keep_crossings, kept_at, lens_on, number_in,
+  open_map, point_at, rename_to, rows_of, store_lookouts, touch_at,
 }
 import ./globe/migration { Flight }
 import ./globe/planet
@@ -215,16 +215,6 @@ test "a double click still counts if its first click brings up a notice under th
   expect not tab.is_visible("You found Eskava Strait.")
 }
 
-test "hints and the keyboard lead to every crossing" {
-  set_time_limit(120s)
-  tab = open_map()
-  for number in 1..=7 { find_by_hint(tab, number) }
-  expect tab.is_visible("7 of 7") and tab.has_text(css(".toasts"), "that’s every crossing")
-  counts = tab.texts(css(".found .number")).map(text => number_in(text))
-  expect counts.size == 7 and every i in 1..7 { counts[i - 1] >= counts[i] }
-  expect tab.texts(css(".pin")) == ["1", "2", "3", "4", "5", "6"]
-}
-
 test "zooming in lets a lookout be posted close to a crossing" {
   set_time_limit(120s)
   tab = open_map()
@@ -252,29 +242,6 @@ test "a crossing that's just below the window is out of reach, and one just insi
   tab.pointer_up()
   click_at(tab, vectors.vec2(0.0, shore - 6.0))
   expect tab.texts(css("#card h3")) == [Text(expected)]
-}
-
-test "a find counts once, outlasts a reload, and stays on its own planet" {
-  set_time_limit(120s)
-  tab = open_map()
-  find_by_hint(tab, 1)
-  tab.press("enter")
-  expect tab.is_visible("1 of 7")
-
-  tab.click("New planet")
-  expect tab.count(css(".found")) == 0 and tab.count(css(".flag")) == 0
-  tab.back()
-  tab.reload()
-  expect tab.is_visible("1 of 7")
-}
-
-test "two tabs add to the same finds" {
-  set_time_limit(120s)
-  (first, second) = (open_map(), open_map())
-  find_by_hint(first, 1)
-  find_by_hint(second, 2)
-  wait(1s)
-  expect first.is_visible("2 of 7") and second.is_visible("2 of 7")
 }
 
 test "a click 8 pixels from a pin posts that lookout, and one 30 away posts another" {

@@ -3,6 +3,7 @@ import ./globe/atlas
 import ./camera
 import ./globe/crossings
 import ./fieldwork
+import ./finds
 import ./keeping
 import ./layout
 import ./scene { Label, Layer }
@@ -69,7 +70,7 @@ view Lookouts() {
     size = if crossings.standing_at(place, atlas.world.crossings) is none { 11 } else { 16 }
     <path class="kept" transform={label.transform()} d="M0 -{size}L{size} 0L0 {size}L-{size} 0Z"/>
   }
-  for i, crossing in atlas.world.crossings if fieldwork.has_found(crossing) {
+  for i, crossing in atlas.world.crossings if finds.has_found(crossing) {
     label = label_at(crossing.shore, "{i + 1}", "") else continue
     if fieldwork.post?.place == crossing.shore { continue }
     <g class="pin" transform={label.transform()}>
