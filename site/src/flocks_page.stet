@@ -5,7 +5,7 @@ import extra/data_table
 import ./globe/airways
 import ./globe/atlas
 import ./camera
-import ./fieldwork
+import ./following
 import ./lens
 import ./globe/migration { Flight }
 
@@ -37,7 +37,7 @@ pub view FlocksPage() {
 }
 
 fn follow(name: Str) {
-  fieldwork.follow(atlas.world.flocks.first_where(flock => flock.name == name) else return)
+  following.start(atlas.world.flocks.first_where(flock => flock.name == name) else return)
 }
 
 pub view FlockCard(flight: Flight) {
@@ -55,11 +55,7 @@ pub view FlockCard(flight: Flight) {
           "{flock.hawks.with_commas()} birds, from {flock.summer.land} to {flock.winter.land}"
         </p>
       </hgroup>
-      <button
-        class="ghost icon small"
-        aria-label="Stop following"
-        on.click={fieldwork.stop_following()}
-      >
+      <button class="ghost icon small" aria-label="Stop following" on.click={following.stop()}>
         <Icon name={icons.x}/>
       </button>
     </header>

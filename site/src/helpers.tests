@@ -177,3 +177,10 @@ pub fn retitle(tab: BrowserTab, title: Str) -> Text {
   tab.click("Close")
   before
 }
+
+pub fn count_of(tab: BrowserTab) -> Text { tab.texts(css(".count strong")).join("") }
+
+// Where a place is drawn on the opening map.
+pub fn opening_position(north: F64, east: F64) -> Position {
+  lens_on(:mercator).position_of(sphere.at_degrees(north, east)) else panic("it's in view")
+}

@@ -5,12 +5,13 @@ import widgets/toasts
 import ./globe/atlas
 import ./camera
 import ./copying { Copier }
-import ./fieldwork { Post }
+import ./following
 import ./keeping
 import ./globe/locating
 import ./globe/lookout
 import ./globe/notation
 import ./poster_dialog { PosterDialog }
+import ./posting { Post }
 import ./roster { Kept }
 import ./globe/sameness
 import ./sharing
@@ -18,7 +19,7 @@ import ./wording
 
 pub view LookoutCard() {
   <section class="lookout" aria-label="Lookout">
-    if fieldwork.post is some(post) {
+    if posting.post is some(post) {
       <Count post={post}/>
     } else {
       <h3>"Where do the hawks cross?"</h3>
@@ -37,12 +38,11 @@ pub view LookoutCard() {
 
 view Count(post: Post) {
   var is_making_poster = false
-  live tally = fieldwork.tally
-  live kept = keeping.kept.at(post.place)
+  live tally = posting.tally
   live point = sameness.bits_of(post.place)
 
   // A name that's half typed is dropped if the lookout moves or is removed.
-  <Heading post={post} kept={@kept} key={(@point, @kept is none)}/>
+  <Heading post={post} key={(@point, posting.kept is none)}/>
   <p class="count" role="status">
     <strong>{@tally.hawks.with_commas()}</strong> " hawks pass each autumn"
   </p>
@@ -57,7 +57,7 @@ view Count(post: Post) {
         for i in @tally.flights {
           flock = atlas.flights[i].flock
           <li>
-            <button class="link name" on.click={fieldwork.follow(flock)}>{flock.name}</button>
+            <button class="link name" on.click={following.start(flock)}>{flock.name}</button>
             <span class="number">{flock.hawks.with_commas()}</span>
           </li>
         }
@@ -81,7 +81,7 @@ view Count(post: Post) {
   </div>
 }
 
-view Heading(post: Post, kept: Kept?) {
+view Heading(post: Post) {
   var is_renaming = false
 
   fn stop_renaming() {
@@ -89,15 +89,15 @@ view Heading(post: Post, kept: Kept?) {
     Window.focus("rename")
   }
 
-  if @is_renaming and kept is some(own) {
-    <NameForm kept={own} on.close={stop_renaming()}/>
+  if @is_renaming and posting.kept is some(kept) {
+    <NameForm kept={kept} on.close={stop_renaming()}/>
   } else {
     <header>
       <hgroup>
-        <h3>{post.name}</h3>
+        <h3>{post.heading()}</h3>
         <p class="muted">{notation.coordinates(post.place)}</p>
       </hgroup>
-      if kept is not none {
+      if posting.kept is not none {
         <button
           id="rename"
           class="ghost icon small"
@@ -107,11 +107,7 @@ view Heading(post: Post, kept: Kept?) {
           <Icon name={icons.pencil}/>
         </button>
       }
-      <button
-        class="ghost icon small"
-        aria-label="Leave this lookout"
-        on.click={fieldwork.leave_post()}
-      >
+      <button class="ghost icon small" aria-label="Leave this lookout" on.click={posting.leave()}>
         <Icon name={icons.x}/>
       </button>
     </header>
@@ -148,15 +144,15 @@ fn select_all(event: BasicEvent) {
 
 view KeepButton(post: Post) {
   var was_refused = false
-  live kept = keeping.kept.at(post.place)
-  live is_kept = @kept is not none
+  live is_kept = posting.kept is not none
 
-  fn keep() {
+  fn toggle() {
+    if posting.kept is some(kept) { return keeping.remove(kept) }
     keeping.keep(post.to_keep())
     @was_refused = not @is_kept
   }
 
-  <button class="keep" on.click={if @kept is some(own) { keeping.remove(own) } else { keep() }}>
+  <button class="keep" on.click={toggle()}>
     if @is_kept { <Icon name={icons.pin_off}/>"Remove" } else { <Icon name={icons.pin}/>"Keep" }
   </button>
   if @was_refused and keeping.kept.is_full() and not @is_kept {

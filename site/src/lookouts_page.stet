@@ -4,6 +4,7 @@ import extra/data_table
 import ./globe/atlas
 import ./globe/census { Census }
 import ./fieldwork
+import ./following
 import ./keeping
 import ./roster
 
@@ -67,7 +68,7 @@ view Unseen(flights: [Size]) {
       for i in flights {
         flock = atlas.flights[i].flock
         <li>
-          <button class="link" on.click={fieldwork.follow(flock)}>{flock.name}</button>
+          <button class="link" on.click={following.start(flock)}>{flock.name}</button>
           <span class="number">{flock.hawks.with_commas()}</span>
         </li>
       }

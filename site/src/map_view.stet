@@ -4,9 +4,12 @@ import extra/gestures
 import extra/zoomable/buttons
 import ./camera
 import ./fieldwork
+import ./globe/flocks { Flock }
+import ./following
 import ./layout
 import ./lens { Frame }
 import ./picture { Labels, Picture }
+import ./posting { Post }
 import ./projection { Position }
 import ./reach { Click }
 import ./sky_view { Sky }
@@ -15,10 +18,20 @@ import ./globe/sphere
 // An arrow key rolls the globe by ten degrees.
 const key_step = 10.0.to_radians()
 
+// What a tap can change, and a second tap has to put back. A crossing that it found stays found.
+data BeforeTap { post: Post?, flock: Flock? }
+
+fn BeforeTap.now() -> BeforeTap { BeforeTap { post: posting.latest, flock: following.flock } }
+
+fn BeforeTap.put_back(self) {
+  posting.set(@post)
+  following.resume(@flock)
+}
+
 pub view WorldMap() {
   var pointers = gestures.Pointers.new()
   var taps = gestures.Taps.new()
-  var before_tap = fieldwork.watch
+  var before_tap = BeforeTap.now()
 
   fn move(event: PointerEvent) {
     motion = @pointers.move(event) else return
@@ -30,10 +43,10 @@ pub view WorldMap() {
   // A single tap doesn't wait to see whether another follows, so a double tap has to undo it.
   fn tap(event: PointerEvent) {
     if @taps.is_double(event) {
-      fieldwork.resume(@before_tap)
+      @before_tap.put_back()
       camera.center_on(place_under(event) else return)
     } else {
-      @before_tap = fieldwork.watch
+      @before_tap = BeforeTap.now()
       await_second_tap()
       post_under(event)
     }

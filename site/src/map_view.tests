@@ -1,5 +1,10 @@
-import test_tabs { css, open_blank_tab, wait }
-import ./helpers { center_of, click_and_settle, load_map, open_map, path_of, point_at, strokes_in }
+import test_tabs { BrowserTab, css, open_blank_tab, wait }
+import ./helpers {
+  center_of, click_and_settle, click_at, count_of, kept_at, lens_on, load_map, open_map,
+  opening_position, path_of, point_at, store_lookouts, strokes_in, touch_at,
+}
+import ./lens
+import ./globe/notation
 
 with test_tabs
 
@@ -72,4 +77,109 @@ test "for someone who prefers less motion, the map jumps and the birds stay stil
   tab.click("Hint for crossing 1")
   wait(500ms)
   expect center_of(tab) == "23.0°N 117.7°W" and tab.is_visible("Fly")
+}
+
+fn double_click_at(tab: BrowserTab, position: Position) {
+  point_at(tab, position)
+  tab.double_click(css(".surface"))
+  wait(1500ms)
+}
+
+test "neither a drag nor a double click posts a lookout" {
+  tab = open_map()
+  point_at(tab, vectors.vec2(0.0, 0.0))
+  tab.pointer_down()
+  point_at(tab, vectors.vec2(60.0, 0.0))
+  tab.pointer_up()
+  expect tab.is_visible("Where do the hawks cross?")
+
+  double_click_at(tab, vectors.vec2(100.0, 250.0))
+  expect center_of(tab) == "72.7°S 17.3°E" and tab.is_visible("Where do the hawks cross?")
+}
+
+test "a double click on the sea centers it, and keeps the lookout and the followed flock" {
+  set_time_limit(120s)
+  tab = open_map()
+  click_at(tab, opening_position(23.0, -117.7))
+  tab.click("Flocks")
+  click_and_settle(tab, "Long-tailed harriers")
+  double_click_at(tab, opening_position(-21.6, -83.1))
+  expect center_of(tab) == "21.6°S 83.1°W"
+  expect tab.texts(css("#card h3")) == ["Long-tailed harriers"]
+  tab.click("Stop following")
+  expect tab.texts(css("#card h3")) == ["Eskava Strait"] and count_of(tab) == "133,886"
+}
+
+// The card, and the count at the lookout even while a flock's card is in its place.
+fn fieldwork_of(tab: BrowserTab) -> List<Text> {
+  tab.texts(css("#card hgroup")) + tab.texts(css(".flag text"))
+}
+
+test "whatever she was doing, a double click or tap anywhere only centers that place" {
+  set_time_limit(120s)
+  tab = open_map()
+  tab.click("Pause")
+  if each(false, true) { click_at(tab, opening_position(30.0, -125.0)) }
+  tab.click("Flocks")
+  if each(false, true) { tab.click("Tawny kites") }
+  wait(1s)
+
+  // These are the open sea, two places beside crossings, and dry land.
+  before = fieldwork_of(tab)
+  var center = lens.front
+  for i, (north, east) in [(-21.6, -83.1), (23.0, -120.0), (-15.8, -113.0), (35.0, -110.0)] {
+    place = sphere.at_degrees(north, east)
+    position =
+      lens_on(:mercator, turn: lens.facing(center)).position_of(place) else panic("it's in view")
+    for _ in 0..2 {
+      if i % 2 == 0 { click_at(tab, position) } else { touch_at(tab, position) }
+    }
+
+    wait(1500ms)
+    expect center_of(tab) == notation.coordinates(place) and fieldwork_of(tab) == before
+    center = place
+  }
+
+  // The pointer slips over the map's edge between the two clicks, one way and then the other.
+  edge = opening_position(0.0, 180.0)
+  for slip in [vectors.vec2(1.5, 0.0), vectors.vec2(-1.5, 0.0)] {
+    click_at(tab, edge - slip)
+    click_at(tab, edge + slip)
+    wait(1500ms)
+    expect fieldwork_of(tab) == before
+  }
+}
+
+test "a double click still counts if its first click brings up a notice under the pointer" {
+  set_time_limit(120s)
+  tab = open_map()
+
+  // The notice's words will be at one of these, and its button at the other.
+  corner = vectors.vec2(each(-300.0, -124.0), 346.0)
+  point_at(tab, opening_position(23.0, -117.7))
+  tab.pointer_down()
+  point_at(tab, corner)
+  tab.pointer_up()
+
+  for _ in 0..2 {
+    wait(200ms)
+    tab.pointer_down()
+    tab.pointer_up()
+  }
+
+  wait(1500ms)
+  expect center_of(tab) == "23.0°N 117.7°W" and tab.is_visible("Where do the hawks cross?")
+  expect tab.is_visible("You found Eskava Strait.")
+  click_and_settle(tab, "Dismiss")
+  expect not tab.is_visible("You found Eskava Strait.")
+}
+
+test "a double click beside a pin only centers the place under the pointer" {
+  set_time_limit(120s)
+  tab = open_map()
+  store_lookouts(tab, kept_at([sphere.at_degrees(-20.0, -83.0)]))
+  double_click_at(tab, opening_position(-21.6, -83.1))
+  expect center_of(tab) == "21.6°S 83.1°W" and tab.is_visible("Where do the hawks cross?")
+  tab.press_in(css(".surface"), "enter")
+  expect tab.texts(css("#card hgroup")) == ["Mine 20.0°S 83.0°W"]
 }

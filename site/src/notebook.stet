@@ -4,8 +4,8 @@ import widgets/tabs
 import ./globe/atlas
 import ./camera
 import ./crossings_page { CrossingsPage }
-import ./fieldwork
 import ./flocks_page { FlockCard, FlocksPage }
+import ./following
 import ./lands_page { LandsPage }
 import ./lens
 import ./lookout_card { LookoutCard }
@@ -33,7 +33,7 @@ pub view Notebook() {
     </header>
     <div class="leaves">
       <div id="card" tabindex="-1">
-        if fieldwork.followed is some(flight) {
+        if following.flight is some(flight) {
           <FlockCard flight={flight}/>
         } else {
           <LookoutCard/>

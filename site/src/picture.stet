@@ -2,12 +2,13 @@
 import ./globe/atlas
 import ./camera
 import ./globe/crossings
-import ./fieldwork
 import ./finds
 import ./keeping
 import ./layout
+import ./posting
 import ./scene { Label, Layer }
 import ./globe/sphere { Point }
+import ./spotlight
 
 pub view Picture() {
   <svg viewBox={layout.frame.view_box()} aria-hidden="true">
@@ -39,16 +40,14 @@ pub view Layers(layers: [Layer]) {
   }
 }
 
-// While a flock is followed, or a lookout has some in sight, the other routes fade.
+// The routes that aren't in the spotlight fade.
 view Routes() {
-  if fieldwork.followed is some(flight) {
+  if spotlight.current is not :on_all {
     <Layers layers={scene.flyways(atlas.streams, :faint_stream, camera.through)}/>
-    <Layers layers={scene.detour(flight, camera.through)}/>
-  } else if fieldwork.tally.flights.is_empty() {
-    <Layers layers={scene.flyways(atlas.streams, :stream, camera.through)}/>
-  } else {
-    <Layers layers={scene.flyways(atlas.streams, :faint_stream, camera.through)}/>
-    <Layers layers={scene.flyways(fieldwork.streams_in_sight, :stream, camera.through)}/>
+  }
+  match spotlight.current {
+    :followed(flight) => <Layers layers={scene.detour(flight, camera.through)}/>
+    else => <Layers layers={scene.flyways(spotlight.streams, :stream, camera.through)}/>
   }
   <Layers layers={scene.homes(atlas.world.flocks, camera.through)}/>
 }
@@ -72,15 +71,15 @@ view Lookouts() {
   }
   for i, crossing in atlas.world.crossings if finds.has_found(crossing) {
     label = label_at(crossing.shore, "{i + 1}", "") else continue
-    if fieldwork.post?.place == crossing.shore { continue }
+    if posting.post?.place == crossing.shore { continue }
     <g class="pin" transform={label.transform()}>
       <circle r="8"/>
       <text y="3.5">{label.name}</text>
     </g>
   }
-  if fieldwork.post is some(post) {
+  if posting.post is some(post) {
     <Layers layers={scene.sight(post.place, camera.through)}/>
-    if label_at(post.place, post.name, fieldwork.tally.hawks.with_commas()) is some(label) {
+    if label_at(post.place, post.heading(), posting.tally.hawks.with_commas()) is some(label) {
       <g class="flag" transform={label.transform()}>
         <path d="M0 0V-36h62l-7 10l7 10H0"/>
         <text x="28" y="-22">{label.note}</text>

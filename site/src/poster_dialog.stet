@@ -4,11 +4,11 @@ import icons { Icon }
 import widgets/dialog
 import widgets/toasts
 import ./globe/atlas
-import ./fieldwork { Post }
 import ./keeping
 import ./picture { Layers }
 import ./poster { Design, Poster }
 import ./poster_files
+import ./posting { Post }
 import ./projection { Projection }
 import ./globe/sameness
 import ./globe/sphere { Point }
@@ -42,8 +42,8 @@ var chosen = Projection.azimuthal
 
 pub view PosterDialog(post: Post, on.close) {
   var title_ems = 0.0
-  live draft: Text = if find_draft(post) is some(at) { @drafts[at].text } else { post.name }
-  live title: Text = if @draft.is_blank() { post.name } else { wording.tidy(@draft) }
+  live draft: Text = if find_draft(post) is some(at) { @drafts[at].text } else { post.heading() }
+  live title: Text = if @draft.is_blank() { post.heading() } else { wording.tidy(@draft) }
   live design = Design {
     title: @title,
     title_ems: @title_ems,
@@ -70,7 +70,7 @@ pub view PosterDialog(post: Post, on.close) {
         <input
           autofocus
           maxlength={wording.longest}
-          placeholder={post.name}
+          placeholder={post.heading()}
           value={@draft}
           on.input={save_draft(post, value)}
         />

@@ -4,9 +4,10 @@ import router
 import widgets/toasts
 import ./globe/atlas
 import ./camera
-import ./fieldwork { Post }
+import ./fieldwork
 import ./keeping
 import ./link { Link, Query }
+import ./posting { Post }
 
 var origin = window.origin
 
@@ -14,7 +15,7 @@ pub fn link_to(post: Post, short_text: Text?) -> Text {
   shared = Link {
     planet: post.planet,
     place: post.place,
-    name: post.name,
+    name: post.heading(),
     water_cost: atlas.water_cost,
     projection: camera.projection,
   }

@@ -2,8 +2,8 @@
 import icons { Icon }
 import ./birds
 import ./camera
-import ./fieldwork
 import ./layout
+import ./spotlight
 
 var is_flying = not camera.prefers_stillness()
 var seconds = 0.0
@@ -23,7 +23,7 @@ task fly {
 
 pub view Sky() {
   <svg class="sky" viewBox={layout.frame.view_box()} aria-hidden="true">
-    <path class="birds" d={birds.draw(fieldwork.featured, @seconds, camera.through)}/>
+    <path class="birds" d={birds.draw(spotlight.flights, @seconds, camera.through)}/>
   </svg>
 }
 
