@@ -3,7 +3,7 @@ import fields
 import extra/data_table
 import ./globe/atlas
 import ./camera
-import ./scene
+import ./true_size
 
 data Row { name: Text, area: F64, swelling: F64 }
 Row is fields.Fields
@@ -12,7 +12,7 @@ pub view LandsPage() {
   live rows = atlas.world.lands.map(land => Row {
     name: land.name,
     area: land.area_km2 / 1e6,
-    swelling: scene.swelling_of(land, camera.through),
+    swelling: true_size.swelling_of(land, camera.through),
   })
 
   live columns = [
@@ -38,6 +38,6 @@ pub view LandsPage() {
 
 fn center_on(name: Str) {
   if atlas.world.lands.first_where(land => land.name == name) is some(land) {
-    camera.glide_to(scene.turn_to_show(land))
+    camera.glide_to(true_size.turn_to_show(land))
   }
 }

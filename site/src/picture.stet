@@ -6,8 +6,8 @@ import ./finds
 import ./keeping
 import ./layout
 import ./posting
-import ./scene { Label, Layer }
-import ./globe/sphere { Point }
+import ./projection { Position }
+import ./scene { Layer }
 import ./spotlight
 
 pub view Picture() {
@@ -54,7 +54,7 @@ view Routes() {
 
 view LandLabels() {
   for label in scene.land_labels(atlas.world.lands, camera.through) {
-    <g class="land-label" transform={label.transform()}>
+    <g class="land-label" transform={translation_to(label.position)}>
       <text>{label.name}</text>
       <text class="note" y="13">{label.note}</text>
     </g>
@@ -63,31 +63,35 @@ view LandLabels() {
 
 view Lookouts() {
   for i, place in keeping.places key i {
-    label = label_at(place, "", "") else continue
+    position = camera.through.position_of(place) else continue
 
     // A crossing's diamond is larger, so that it shows round the crossing's own pin.
     size = if crossings.standing_at(place, atlas.world.crossings) is none { 11 } else { 16 }
-    <path class="kept" transform={label.transform()} d="M0 -{size}L{size} 0L0 {size}L-{size} 0Z"/>
+    <path
+      class="kept"
+      transform={translation_to(position)}
+      d="M0 -{size}L{size} 0L0 {size}L-{size} 0Z"
+    />
   }
   for i, crossing in atlas.world.crossings if finds.has_found(crossing) {
-    label = label_at(crossing.shore, "{i + 1}", "") else continue
+    position = camera.through.position_of(crossing.shore) else continue
     if posting.post?.place == crossing.shore { continue }
-    <g class="pin" transform={label.transform()}>
+    <g class="pin" transform={translation_to(position)}>
       <circle r="8"/>
-      <text y="3.5">{label.name}</text>
+      <text y="3.5">{i + 1}</text>
     </g>
   }
   if posting.post is some(post) {
     <Layers layers={scene.sight(post.place, camera.through)}/>
-    if label_at(post.place, post.heading(), posting.tally.hawks.with_commas()) is some(label) {
-      <g class="flag" transform={label.transform()}>
+    if camera.through.position_of(post.place) is some(position) {
+      <g class="flag" transform={translation_to(position)}>
         <path d="M0 0V-36h62l-7 10l7 10H0"/>
-        <text x="28" y="-22">{label.note}</text>
+        <text x="28" y="-22">{posting.tally.hawks.with_commas()}</text>
       </g>
     }
   }
 }
 
-fn label_at(place: Point, name: Str, note: Str) -> Label? {
-  Label { name, note, position: try camera.through.position_of(place) }
+fn translation_to(position: Position) -> Text {
+  "translate({position.x.to_fixed(1)} {position.y.to_fixed(1)})"
 }

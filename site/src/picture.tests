@@ -7,8 +7,9 @@ import ./helpers {
 import ./globe/migration
 import ./lens { Lens }
 import ./globe/planet
-import ./projection { Position, Projection }
+import ./projection { Projection }
 import ./readback { expect_inked, expect_land, expect_sight, expect_streams }
+import ./globe/sphere { Point }
 
 with test_tabs
 

@@ -1,12 +1,13 @@
-// What a map is made of: paths, each in one of a few inks.
+// What a map is made of: paths, each in one of a few inks, and the lands' names.
 import ./globe/flocks { Flock }
 import ./globe/lands { Land }
-import ./lens { Frame, Lens, Turn }
+import ./lens { Lens }
 import ./globe/lookout
 import ./globe/migration { Flight, Stream }
-import ./projection { Position, Shape }
+import ./projection { Position }
 import ./globe/sphere { Point }
 import ./globe/terrain { Terrain }
+import ./true_size
 
 pub table Ink  | fill: Literal | stroke: Literal | width: F64 | opacity: F64 {
   rim          | "none"        | "#2c4650"       | 3.0        | 1.0
@@ -107,37 +108,13 @@ pub fn sight(place: Point, through: Lens) -> List<Layer> {
   [Layer { ink: :sight, path: area }, Layer { ink: :sight_edge, path: edge }]
 }
 
+// `note` says how swollen the land is.
 pub data Label { key name: Text, note: Text, position: Position }
-
-pub fn Label.transform(self) -> Text {
-  "translate({@position.x.to_fixed(1)} {@position.y.to_fixed(1)})"
-}
-
-// How many times its true area a land takes up on a map.
-pub fn swelling_of(land: Land, through: Lens) -> F64 {
-  through.apparent_km2(land.outline) / land.area_km2
-}
-
-// Centers a land with north up, unless its figure in Mercator would then be over ×1.2. In that case
-// it's laid across the map, at whichever tilt swells it least and doesn't put north at the bottom.
-pub fn turn_to_show(land: Land) -> Turn {
-  north_up = lens.facing(land.middle())
-  if swelling_in_mercator(land, north_up).round_to(1) <= 1.2 { return north_up }
-
-  tilts = List.filled_by(36, i => (F64(i) * 5.0 - 90.0).to_radians())
-  turns = tilts.map(tilt => lens.about(lens.front, tilt).times(north_up))
-  turns.min_by(turn => swelling_in_mercator(land, turn)) else panic("there are 36")
-}
-
-// The frame's size makes no difference.
-fn swelling_in_mercator(land: Land, turn: Turn) -> F64 {
-  swelling_of(land, Lens(Shape(:mercator), turn, Frame { width: 1.0, height: 1.0 }))
-}
 
 pub fn land_labels(lands: [Land], through: Lens) -> List<Label> {
   lands.filter_map(land => {
     // A land that's only a sliver at the globe's rim has no room for its name.
-    swelling = swelling_of(land, through)
+    swelling = true_size.swelling_of(land, through)
     if swelling < 0.2 { return none }
 
     positions = land.inland.filter_map(point => through.position_of(point))
