@@ -1,4 +1,4 @@
-// The notebook's list of flocks, and the card that explains one flock's detour.
+// The notebook's table and lists of flocks, and the card that explains one flock's detour.
 import fields
 import icons { Icon }
 import extra/data_table
@@ -40,11 +40,25 @@ fn follow(name: Str) {
   following.start(atlas.world.flocks.first_where(flock => flock.name == name) else return)
 }
 
+// Some flocks and their sizes, each of which can be followed. They're given by their positions
+// among the planet's flights.
+pub view FlockList(flights: [Size], ...ul) {
+  <ul ...>
+    for i in flights {
+      flock = atlas.flights[i].flock
+      <li>
+        <button class="link name" on.click={following.start(flock)}>{flock.name}</button>
+        <span class="number">{flock.hawks.with_commas()}</span>
+      </li>
+    }
+  </ul>
+}
+
 pub view FlockCard(flight: Flight) {
   flock = flight.flock
-  (land_km, water_km) =
+  (_, water_km) =
     airways.measure(atlas.world.terrain.height, flock.summer.place, flock.winter.place)
-  straight_km = Int(land_km) + water_km
+  straight_km = flight.beeline_km()
   longest_km = max(flight.km(), straight_km)
 
   <section class="flock" aria-label="Flock">

@@ -5,7 +5,7 @@ import widgets/toasts
 import ./globe/atlas
 import ./camera
 import ./copying { Copier }
-import ./following
+import ./flocks_page { FlockList }
 import ./keeping
 import ./globe/locating
 import ./globe/lookout
@@ -53,15 +53,7 @@ view Count(post: Post) {
   } else {
     <details>
       <summary>"In {@tally.flights.size.with_noun("flock", "flocks")}"</summary>
-      <ul class="sum">
-        for i in @tally.flights {
-          flock = atlas.flights[i].flock
-          <li>
-            <button class="link name" on.click={following.start(flock)}>{flock.name}</button>
-            <span class="number">{flock.hawks.with_commas()}</span>
-          </li>
-        }
-      </ul>
+      <FlockList class="sum" flights={@tally.flights}/>
     </details>
   }
   if @is_making_poster {

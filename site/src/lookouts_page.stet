@@ -4,7 +4,7 @@ import extra/data_table
 import ./globe/atlas
 import ./globe/census { Census }
 import ./fieldwork
-import ./following
+import ./flocks_page { FlockList }
 import ./keeping
 import ./roster
 
@@ -64,14 +64,6 @@ view Unseen(flights: [Size]) {
     <p class="alert success">"Well done! Every flock on {atlas.world.name} is in sight."</p>
   } else {
     <h4>"Flocks that none of them sees"</h4>
-    <ul class="unseen">
-      for i in flights {
-        flock = atlas.flights[i].flock
-        <li>
-          <button class="link" on.click={following.start(flock)}>{flock.name}</button>
-          <span class="number">{flock.hawks.with_commas()}</span>
-        </li>
-      }
-    </ul>
+    <FlockList class="unseen" flights={flights}/>
   }
 }

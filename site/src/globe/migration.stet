@@ -72,11 +72,13 @@ pub const track_step_km = 150.0
 pub fn Flight.km(self) -> Int { @legs.sum(leg => Int(leg.land_km) + leg.water_km) }
 pub fn Flight.water_km(self) -> Int { @legs.sum(leg => Int(leg.water_km)) }
 
-// How much longer the route is than a straight line. Rounding each leg could make that negative.
-pub fn Flight.detour_km(self) -> Int {
-  straight_km = sphere.distance_km(@flock.summer.place, @flock.winter.place)
-  max(@km() - straight_km.round().to_int_clamped(0, 65_535), 0)
+// The length of a straight line between the flock's homes, whichever way it flies.
+pub fn Flight.beeline_km(self) -> Int {
+  sphere.distance_km(@flock.summer.place, @flock.winter.place).round().to_int_clamped(0, 65_535)
 }
+
+// How much longer the route is than that. Rounding each leg could make the difference negative.
+pub fn Flight.detour_km(self) -> Int { max(@km() - @beeline_km(), 0) }
 
 pub fn chart_for(all: [Flock], terrain: Terrain) -> Airways {
   airways.chart(terrain, all.flat_map(flock => [flock.summer.place, flock.winter.place]))
