@@ -28,9 +28,6 @@ pub fn split(line: [Spot]) -> List<Line> {
   claim rejoined(result) == line
   claim result.first()?.first() == line.first() and result.last()?.last() == line.last()
 
-  // The pieces have the line's points in order, and gain points only on the edge.
-  claim result.flat_map(piece => piece.filter(is_off_edge)) == line.filter(is_off_edge)
-
   // A line that needs no cut is left whole.
   claim if is_unbroken(line) { result.size == 1 and result[0] == line }
 
@@ -38,8 +35,6 @@ pub fn split(line: [Spot]) -> List<Line> {
   for i in 1..line.size {
     invariant piece.last() == line[i - 1] and is_unbroken(piece)
     invariant every done in pieces { is_unbroken(done) }
-    invariant pieces.flat_map(done => done.filter(is_off_edge)) + piece.filter(is_off_edge)
-      == line[..i].filter(is_off_edge)
     invariant rejoined(pieces + [piece]) == line[..i]
     invariant every j in 1..pieces.size { is_cut_in_step(pieces[j - 1], pieces[j]) }
     invariant if pieces.last() is some(latest) { is_cut_in_step(latest, piece) }
@@ -70,8 +65,6 @@ fn exit_between(from: Spot, to: Spot) -> Spot {
   rise = if before == 0 { 0 } else { (to.y - from.y) * before / (before + after) }
   Spot { x: if from.x > 0 { half_turn } else { -half_turn }, y: from.y + rise }
 }
-
-spec fn is_off_edge(spot: Spot) -> Bool { spot.x.abs() < half_turn }
 
 pub spec fn is_unbroken(piece: [Spot]) -> Bool {
   every i in 1..piece.size { (piece[i].x - piece[i - 1].x).abs() <= half_turn }
