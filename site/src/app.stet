@@ -1,3 +1,4 @@
+// The whole page: the map with its controls, and the notebook.
 import icons { Icon }
 import widgets/toasts
 import ./camera

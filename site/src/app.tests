@@ -1,7 +1,19 @@
-import test_tabs { css, wait }
-import ./helpers { click_and_settle, open_map, path_of, strokes_in }
+import test_tabs { becomes_true, css, wait }
+import ./helpers { card_of, click_and_settle, find_by_hint, open_map, path_of, strokes_in }
 
 with test_tabs
+
+test "README.md's first poster can be made as it says" {
+  set_time_limit(120s)
+  tab = open_map()
+  expect tab.is_visible("Planet no. 2") and tab.is_visible("Norava")
+  find_by_hint(tab, 1)
+  expect card_of(tab) == "Eskava Strait, 133,886, Keep" and tab.is_visible("In 6 flocks")
+  tab.click("Make a poster")
+  expect tab.texts(css(".preview text")).has("133,886 hawks")
+  tab.click("Save as PNG")
+  expect becomes_true(30s, () => tab.downloads().map(file => file.name) == ["Eskava Strait.png"])
+}
 
 test "each projection has its own outline and caption" {
   tab = open_map()

@@ -4,7 +4,7 @@ import ./lens { Frame, Lens }
 import ./projection { Position }
 import ./globe/sphere { Point }
 
-// About a fingertip, in the picture's units.
+// This is in the picture's units.
 const farthest = 12.0
 
 // Steps this short stay small on the screen, even where a map stretches most.
